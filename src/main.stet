@@ -1,0 +1,64 @@
+// Forecasts when each bottle in a cellar will be ready to drink. state.stet has the data, and
+// access.stet says who may see it. NOTES.md has the rules that must always hold.
+//
+// What must never happen, and what stops it:
+// - Someone reads another collector's cellar. access.stet's claims refuse that, whichever route
+//   tries.
+// - Someone changes another collector's cellar. `State.rules` refuses that, whichever route tries.
+// - A collector's rows are kept after they leave. `State.remove_collector` won't compile until it
+//   lists every table.
+
+import cores
+import settings
+import system
+import server/auth
+import server/config
+import server/http
+import server/members
+import server/private_rows
+import server/saved_state
+import ./access
+import ./accounts
+import ./cellars
+import ./state { database }
+
+// A saved row can only be read for its owner. That takes this claim and those in access.stet. It
+// trusts sign-in, and doesn't hide keys, counts or what's in an index.
+claim never uses private_rows.read_as except [access.viewer_for, access.writer_for]
+
+fn add_routes(edit router: http.Router<Text>) {
+  accounts.add_routes(edit router)
+  cellars.add_routes(edit router)
+  router.health("/healthz", () => true)
+}
+
+fn sign_in(request: http.SignInRequest) -> auth.SignIn<Text> {
+  members.identify_caller(request, database.members())
+}
+
+// README.md lists the settings.
+fn main() {
+  system.private_file_modes()  // so that this machine's other users can't read what it saves
+  host = settings.host("HOST") else "127.0.0.1"
+  port = settings.port("PORT") else 8080
+  http_config = http.Config {
+    max_body: 65_536,
+    logged_params: ["id"],  // The log shows each write's :id, so it mustn't be a secret.
+  }
+
+  // Check the settings first, since opening the data may upgrade it, and that can't be undone.
+  http_config.validate(host)
+  with saved_state.Store = database.open() {
+    cores.each(config.core_count(port), _ => {
+      http.serve(
+        host,
+        port,
+        http_config,
+        sign_in,
+        http.coded_errors,
+        add_routes,
+        store: database.upkeep(),
+      )
+    })
+  }
+}
