@@ -1,0 +1,109 @@
+// When a wine is ready to drink, given the history of its cellar.
+import time { Date }
+import ./aging { Day, History, Reading, aged, effective_day, seconds_per_day, temperature_at }
+
+const year = 365
+
+// Both columns are in days.
+pub table Style | min_age: Int | span: Int {
+  rose          | 90           | 2 * year
+  light_white   | 180          | 4 * year
+  sparkling     | 1 * year     | 8 * year
+  full_white    | 2 * year     | 8 * year
+  light_red     | 1 * year     | 6 * year
+  medium_red    | 3 * year     | 10 * year
+  full_red      | 5 * year     | 20 * year
+  sweet         | 5 * year     | 25 * year
+  fortified     | 10 * year    | 40 * year
+}
+
+pub type Vintage = Int where 1800 <= it <= 2499
+pub type BottlingDate = Date where 1800 <= it.year <= 2499
+
+pub data Wine { vintage: Vintage, style: Style, bottled_on: BottlingDate }
+  where vintage <= bottled_on.year
+
+// A wine is ready from the start of `opens_on`, and is past its best from the start of `closes_on`.
+pub data Window { opens_on: Date, closes_on: Date }
+
+pub fn Wine.bottled(self) -> Day { @bottled_on.day_number() }
+
+// A wine's age counts from the end of its vintage year, or from bottling if that's earlier.
+pub fn Wine.born(self) -> Day {
+  claim result <= @bottled()
+
+  min(Date { year: @vintage + 1, month: 1, day: 1 }.day_number(), @bottled())
+}
+
+// Its effective age, in the units of aging.stet. The time before bottling counts at the reference.
+pub spec fn age_on(wine: Wine, readings: [Reading], day: Int) -> Int {
+  (wine.bottled() - wine.born()) * effective_day
+    + aged(readings, wine.bottled() * seconds_per_day, day * seconds_per_day)
+}
+
+fn Wine.age(self, history: History, day: Day) -> Int {
+  require @bottled() <= day
+  claim result == age_on(self, history.readings, day)
+
+  (@bottled() - @born()) * effective_day + history.aging(@bottled(), day)
+}
+
+// Its effective age, in whole days.
+pub fn Wine.effective_age(self, history: History, day: Day) -> Int {
+  require @bottled() <= day
+  claim result == age_on(self, history.readings, day) / effective_day
+
+  @age(history, day) / effective_day
+}
+
+// Whether `day` is the first, from `earliest` on, when the wine is `days` effective days old.
+spec fn is_first_at_age(
+  day: Int,
+  wine: Wine,
+  readings: [Reading],
+  earliest: Int,
+  days: Int,
+) -> Bool {
+  day >= earliest
+    and age_on(wine, readings, day) >= days * effective_day
+    and (day == earliest or age_on(wine, readings, day - 1) < days * effective_day)
+}
+
+// Even the coldest cellar adds an effective day in this many days.
+const slowest = 38
+
+fn Wine.first_day_at_age(self, history: History, earliest: Day, days: Int) -> Day {
+  require @bottled() <= earliest <= 1_000_000, 0 <= days <= 20_000
+  claim is_first_at_age(result, self, history.readings, earliest, days)
+  claim result <= earliest + slowest * days
+
+  var low = earliest, high = earliest + slowest * days
+  while low < high {
+    invariant earliest <= low <= high <= earliest + slowest * days
+    invariant age_on(self, history.readings, high) >= days * effective_day
+    invariant low == earliest or age_on(self, history.readings, low - 1) < days * effective_day
+
+    middle = low + (high - low) / 2
+    if @age(history, middle) >= days * effective_day { high = middle } else { low = middle + 1 }
+  }
+
+  low
+}
+
+// The window opens at the style's minimum age, and closes a span later, both in effective days.
+// Heat can bring neither before the minimum time in the bottle has passed.
+pub fn Wine.window(self, history: History) -> Window {
+  claim result.opens_on.day_number() >= @bottled_on.day_number() + @style.min_age
+  claim result.opens_on.day_number() < result.closes_on.day_number()
+  claim is_window(result, self, history.readings)
+
+  opens = @first_day_at_age(history, @bottled() + @style.min_age, @style.min_age)
+  closes = @first_day_at_age(history, opens + 1, @style.min_age + @style.span)
+  Window { opens_on: Date.from_day_number(opens), closes_on: Date.from_day_number(closes) }
+}
+
+spec fn is_window(window: Window, wine: Wine, readings: [Reading]) -> Bool {
+  (opens, closes) = (window.opens_on.day_number(), window.closes_on.day_number())
+  is_first_at_age(opens, wine, readings, wine.bottled() + wine.style.min_age, wine.style.min_age)
+    and is_first_at_age(closes, wine, readings, opens + 1, wine.style.min_age + wine.style.span)
+}

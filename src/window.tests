@@ -1,0 +1,58 @@
+import ./aging { Tenths, reference }
+
+fn date(text: Str) -> Date { Date.parse(text) else panic("that's a date") }
+
+fn wine(vintage: Vintage, style: Style, bottled_on: Str) -> Wine {
+  Wine { vintage, style, bottled_on: date(bottled_on) }
+}
+
+fn log(entries: [(Str, Tenths)]) -> History {
+  History(entries.map(((day, tenths)) => Reading {
+    at: date(day).start_of_day().seconds(),
+    tenths,
+  }))
+}
+
+fn dates(window: Window) -> Text { "{window.opens_on} to {window.closes_on}" }
+
+const beaujolais = Wine {
+  vintage: 2020,
+  style: :light_red,
+  bottled_on: Date { year: 2020, month: 12, day: 1 },
+}
+
+test "at the reference, a window runs from the minimum age for the span" {
+  expect dates(beaujolais.window(log([]))) == "2021-12-01 to 2027-11-30"
+  expect dates(beaujolais.window(log([("2019-01-01", reference)]))) == "2021-12-01 to 2027-11-30"
+  expect beaujolais.effective_age(log([]), date("2021-03-01").day_number()) == 90
+}
+
+test "warmth brings the close forward, but not the opening" {
+  expect dates(beaujolais.window(log([("2019-01-01", 230)]))) == "2021-12-01 to 2024-06-01"
+}
+
+test "cold puts off both" {
+  expect dates(beaujolais.window(log([("2019-01-01", 30)]))) == "2022-12-01 to 2034-11-28"
+}
+
+test "what happened in the cellar before bottling doesn't count" {
+  history = log([("2010-01-01", 850), ("2020-12-01", reference)])
+  expect beaujolais.window(history) == beaujolais.window(log([]))
+}
+
+test "of two wines bottled on one day, the older vintage closes sooner" {
+  expect dates(wine(2020, :medium_red, "2021-01-01").window(log([]))) == "2024-01-01 to 2033-12-29"
+  expect dates(wine(2018, :medium_red, "2021-01-01").window(log([]))) == "2024-01-01 to 2031-12-29"
+}
+
+test "a wine that's spent before it may open gets one day" {
+  expect dates(beaujolais.window(log([("2019-01-01", 850)]))) == "2021-12-01 to 2021-12-02"
+  expect dates(wine(1990, :rose, "2021-01-01").window(log([]))) == "2021-04-01 to 2021-04-02"
+}
+
+test "the oldest and newest wines have windows at either end of the thermometer" {
+  style = each(Style.all)
+  bottle = each(wine(1800, style, "1800-01-01"), wine(2499, style, "2499-12-31"))
+  window = bottle.window(log([("1970-01-01", each(-400, 850))]))
+  expect bottle.bottled_on < window.opens_on < window.closes_on
+}
