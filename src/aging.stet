@@ -63,6 +63,40 @@ pub proof fn aging_adds_up(readings: [Reading], from: Int, middle: Int, to: Int)
   if middle < to { aging_adds_up(readings, from, middle, to - 1) }
 }
 
+// Whether `warm` is at least as warm as `cool` at every second.
+pub spec fn is_no_colder(warm: [Reading], cool: [Reading]) -> Bool {
+  every second: Int { temperature_at(warm, second) >= temperature_at(cool, second) }
+}
+
+pub proof fn warmer_ages_more(warm: [Reading], cool: [Reading], from: Int, to: Int) {
+  require is_no_colder(warm, cool)
+  decreases max(to - from, 0)
+  claim aged(warm, from, to) >= aged(cool, from, to)
+
+  if from < to {
+    warmer_ages_more(warm, cool, from, to - 1)
+    warmer_is_faster(temperature_at(cool, to - 1), temperature_at(warm, to - 1))
+  }
+}
+
+proof fn constant_temperature(readings: [Reading], second: Int) {
+  require every reading in readings { reading.tenths == reference }
+  claim temperature_at(readings, second) == reference
+
+  if readings.size > 0 { constant_temperature(readings[..readings.size - 1], second) }
+}
+
+pub proof fn reference_keeps_time(readings: [Reading], from: Int, to: Int) {
+  require from <= to, every reading in readings { reading.tenths == reference }
+  decreases to - from
+  claim aged(readings, from, to) == reference_pace * (to - from)
+
+  if from < to {
+    reference_keeps_time(readings, from, to - 1)
+    constant_temperature(readings, to - 1)
+  }
+}
+
 spec fn in_order(readings: [Reading]) -> Bool {
   every i in 1..readings.size { readings[i - 1].at < readings[i].at }
 }

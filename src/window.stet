@@ -1,6 +1,6 @@
 // When a wine is ready to drink, given the history of its cellar.
 import time { Date }
-import ./aging { Day, History, Reading, aged, effective_day, seconds_per_day, temperature_at }
+import ./aging { Day, History, Reading, aged, effective_day, seconds_per_day }
 
 const year = 365
 
@@ -96,6 +96,7 @@ pub fn Wine.window(self, history: History) -> Window {
   claim result.opens_on.day_number() >= @bottled_on.day_number() + @style.min_age
   claim result.opens_on.day_number() < result.closes_on.day_number()
   claim is_window(result, self, history.readings)
+  claim never panics
 
   opens = @first_day_at_age(history, @bottled() + @style.min_age, @style.min_age)
   closes = @first_day_at_age(history, opens + 1, @style.min_age + @style.span)
@@ -106,4 +107,46 @@ spec fn is_window(window: Window, wine: Wine, readings: [Reading]) -> Bool {
   (opens, closes) = (window.opens_on.day_number(), window.closes_on.day_number())
   is_first_at_age(opens, wine, readings, wine.bottled() + wine.style.min_age, wine.style.min_age)
     and is_first_at_age(closes, wine, readings, opens + 1, wine.style.min_age + wine.style.span)
+}
+
+pub proof fn effective_age_is_calendar_age_at_reference(wine: Wine, history: History, day: Day) {
+  require wine.bottled() <= day
+  require every reading in history.readings { reading.tenths == aging.reference }
+  claim wine.effective_age(history, day) == day - wine.born()
+
+  aging.reference_keeps_time(
+    history.readings,
+    wine.bottled() * seconds_per_day,
+    day * seconds_per_day,
+  )
+}
+
+pub proof fn warmer_is_never_later(wine: Wine, warm: History, cool: History) {
+  require aging.is_no_colder(warm.readings, cool.readings)
+  claim wine.window(warm).opens_on.day_number() <= wine.window(cool).opens_on.day_number()
+  claim wine.window(warm).closes_on.day_number() <= wine.window(cool).closes_on.day_number()
+
+  (early, late) = (wine.window(warm), wine.window(cool))
+  warmer_is_older(wine, warm, cool, early.opens_on.day_number() - 1, late.opens_on.day_number())
+  warmer_is_older(wine, warm, cool, early.closes_on.day_number() - 1, late.closes_on.day_number())
+}
+
+// A wine in the warm cellar is at least as old as it was in the cool one on any earlier day.
+proof fn warmer_is_older(
+  wine: Wine,
+  warm: History,
+  cool: History,
+  day: Int,
+  earlier: time.DayNumber,
+) {
+  require aging.is_no_colder(warm.readings, cool.readings)
+  claim if wine.bottled() <= earlier <= day {
+    age_on(wine, warm.readings, day) >= age_on(wine, cool.readings, earlier)
+  }
+
+  if wine.bottled() <= earlier <= day {
+    start = wine.bottled() * seconds_per_day
+    aging.warmer_ages_more(warm.readings, cool.readings, start, earlier * seconds_per_day)
+    aging.aging_adds_up(warm.readings, start, earlier * seconds_per_day, day * seconds_per_day)
+  }
 }

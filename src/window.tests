@@ -56,3 +56,17 @@ test "the oldest and newest wines have windows at either end of the thermometer"
   window = bottle.window(log([("1970-01-01", each(-400, 850))]))
   expect bottle.bottled_on < window.opens_on < window.closes_on
 }
+
+// Each entry lasts for a quarter of a year, and gives both cellars' temperatures.
+test "a warmer log never gives a later window" (style: Style, quarters: List<(Tenths, Tenths)>) {
+  bottle = wine(2019, style, "2020-06-01")
+  var warm = List<Reading>(), cool = List<Reading>()
+  for i, (a, b) in quarters {
+    at = (bottle.bottled() + i * 91) * seconds_per_day + 1_234
+    warm.push(Reading { at, tenths: max(a, b) })
+    cool.push(Reading { at, tenths: min(a, b) })
+  }
+
+  (early, late) = (bottle.window(History(warm)), bottle.window(History(cool)))
+  expect early.opens_on <= late.opens_on and early.closes_on <= late.closes_on
+}
