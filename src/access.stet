@@ -4,6 +4,7 @@
 import server/http
 import server/private_rows { Private, Reader }
 import server/saved_state { Tx }
+import ./state { Bottle, BottleKey, Cellar, CellarKey, State }
 
 // Who is asking. The field is private, so that handlers can't read a row themselves.
 pub check Viewer { reader: Reader }
@@ -23,11 +24,22 @@ pub fn writer_for(tx: Tx) -> Viewer {
 
 pub fn Viewer.collector(self) -> Str { @reader.owner }
 
-pub fn Viewer.key(self, id: Str) -> (Text, Text) { (@collector(), id) }
+pub fn Viewer.key(self, cellar: Str) -> CellarKey { (@collector(), cellar) }
+
+pub fn Viewer.bottle_key(self, cellar: Str, id: Str) -> BottleKey { (@collector(), cellar, id) }
 
 // Looks inside a row that was found under the viewer's own key.
 pub fn Viewer.open<T>(self, stored: Private<T>) -> read T {
   claim stored.owner == @reader.owner
 
   stored.read(@reader) else panic("a row under a collector's key is theirs")
+}
+
+// Someone else's cellar or bottle is none, as if it didn't exist.
+pub fn Viewer.cellar(self, state: State, id: Str) -> Cellar? {
+  @open(try state.cellars.get(@key(id)))
+}
+
+pub fn Viewer.bottle(self, state: State, cellar: Str, id: Str) -> Bottle? {
+  @open(try state.bottles.get(@bottle_key(cellar, id)))
 }

@@ -19,6 +19,7 @@ import server/private_rows
 import server/saved_state
 import ./access
 import ./accounts
+import ./bottles
 import ./cellars
 import ./state { database }
 
@@ -29,6 +30,7 @@ claim never uses private_rows.read_as except [access.viewer_for, access.writer_f
 fn add_routes(edit router: http.Router<Text>) {
   accounts.add_routes(edit router)
   cellars.add_routes(edit router)
+  bottles.add_routes(edit router)
   router.health("/healthz", () => true)
 }
 
@@ -37,14 +39,11 @@ fn sign_in(request: http.SignInRequest) -> auth.SignIn<Text> {
 }
 
 // README.md lists the settings.
-fn main() {
+pub fn main() {
   system.private_file_modes()  // so that this machine's other users can't read what it saves
   host = settings.host("HOST") else "127.0.0.1"
   port = settings.port("PORT") else 8080
-  http_config = http.Config {
-    max_body: 65_536,
-    logged_params: ["id"],  // The log shows each write's :id, so it mustn't be a secret.
-  }
+  http_config = http.Config { max_body: 65_536, logged_params: ["cellar", "id"] }
 
   // Check the settings first, since opening the data may upgrade it, and that can't be undone.
   http_config.validate(host)

@@ -4,19 +4,9 @@ import server/access_test { Customer }
 import server/request_search
 import server/scenarios { Reply, TestClient, anonymous, as_user, day, wait }
 import server/two_worlds
+import ./helpers { add_bottle, add_cellar, log_in, post_bottle, sign_up, with_server }
 
 with scenarios
-
-fn with_server(scene: fn()) { scenarios.run(main, scene) }
-
-fn sign_up(name: Str) -> TestClient {
-  as_user(name).with_login(anonymous().post("/join", "name={name}&password={name}+password", :form))
-}
-
-fn log_in(name: Str) -> TestClient {
-  as_user(name)
-    .with_login(anonymous().post("/login", "name={name}&password={name}+password", :form))
-}
 
 fn post_cellar(client: TestClient, key: Int) -> Reply {
   client.with_header("idempotency-key", "key-{key}").post("/cellars", `{"name":"Home"}`)
@@ -49,6 +39,7 @@ test "an old session needs the password to delete the account" {
 // send that route one here.
 fn set_up_customer(name: Str) -> Customer {
   (owner, spare) = (sign_up(name), log_in(name))
+  _ = add_bottle(owner, add_cellar(owner), "2024-12-01")
   Customer { people: [owner], leavers: [(spare, spare.new_request("POST", "/logout", ""))] }
 }
 
@@ -62,9 +53,13 @@ test "no sequence of requests breaks a rule" (seed: request_search.Seed) {
   request_search.run(with_server, seed, set_up_customer)
 }
 
-test "nobody else can tell that Ann has a cellar" {
+test "nobody else can tell that Ann has a cellar with a bottle" {
   two_worlds.run(with_server, worlds => {
-    (ann, bo) = (set_up_customer("ann").people[0], set_up_customer("bo").people[0])
-    _ = worlds.secretly(owner: ann, outsiders: [bo, anonymous()], () => post_cellar(ann, 0))
+    (ann, bo) = (sign_up("ann"), sign_up("bo"))
+    _ = worlds.secretly(
+      owner: ann,
+      outsiders: [bo, anonymous()],
+      () => post_bottle(ann, add_cellar(ann), 2024, "rose", "2025-03-01"),
+    )
   })
 }

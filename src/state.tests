@@ -1,11 +1,14 @@
 // These tests break each rule in `State.rules` on purpose. The routes never do, so nothing else
 // would notice if a rule were weakened or removed.
 
+import time
+
 // Returns whether the rules let `user_id` make this edit, starting from a State in which Ann has
-// one cellar.
+// an empty cellar 0, and a cellar 1 with one bottle.
 fn is_allowed(user_id: Str, make_edit: fn(edit State)) -> Bool {
   var before = State {}
-  add_cellar(edit before, "ann", 0)
+  for number in 0..2 { add_cellar(edit before, "ann", number) }
+  add_bottle(edit before, "ann", 0)
   var after = copy before, tx = saved_state.fake_tx(user_id, Moment.epoch())
   make_edit(edit after)
   saved_state.run_rules(before, after, edit tx)
@@ -16,13 +19,39 @@ fn add_cellar(edit state: State, owner: Str, number: Int) {
   state.cellars.put((owner, "{number}"), Private(owner, Cellar { name: "Home" }))
 }
 
+const wine = Wine {
+  vintage: 2020,
+  style: :rose,
+  bottled_on: time.Date { year: 2021, month: 1, day: 1 },
+}
+
+fn add_bottle(edit state: State, owner: Str, number: Int) {
+  state.bottles.put((owner, "1", "{number}"), Private(owner, Bottle { producer: "Tempier", wine }))
+}
+
 test "a collector can change only their own cellars" {
   expect is_allowed("ann", state => state.cellars.remove(("ann", "0")))
   expect not is_allowed("bo", state => state.cellars.remove(("ann", "0")))
-  expect not is_allowed("bo", state => add_cellar(edit state, "ann", 1))
+  expect not is_allowed("bo", state => add_cellar(edit state, "ann", 2))
 
   planted = Private("ann", Cellar { name: "Home" })
   expect not is_allowed("bo", state => state.cellars.insert(("bo", "1"), planted))
+}
+
+test "a collector can change only their own bottles" {
+  expect is_allowed("ann", state => add_bottle(edit state, "ann", 1))
+  expect not is_allowed("bo", state => add_bottle(edit state, "ann", 1))
+  expect not is_allowed("bo", state => state.bottles.remove(("ann", "1", "0")))
+}
+
+test "every bottle is in a cellar" {
+  expect not is_allowed("bo", state => add_bottle(edit state, "bo", 0))
+  expect not is_allowed("ann", state => state.cellars.remove(("ann", "1")))
+}
+
+test "a collector has at most 50,000 bottles" {
+  expect is_allowed("ann", state => for i in 1..50_000 { add_bottle(edit state, "ann", i) })
+  expect not is_allowed("ann", state => for i in 1..50_001 { add_bottle(edit state, "ann", i) })
 }
 
 test "a collector has at most 100 cellars" {
@@ -32,7 +61,12 @@ test "a collector has at most 100 cellars" {
 
 test "a removed collector's rows are deleted, and nobody else's are" {
   var state = State {}, tx = saved_state.fake_tx("ann", Moment.epoch())
-  for owner in ["ann", "bo"] { add_cellar(edit state, owner, 0) }
-  state.remove_collector(edit tx, "ann")
-  expect state.cellars.all().keys() == [("bo", "0")]
+  for owner in ["ann", "bo"] {
+    add_cellar(edit state, owner, 1)
+    for number in 0..1_500 { add_bottle(edit state, owner, number) }
+  }
+
+  while state.remove_collector(edit tx, "ann") {}
+  expect state.cellars.all().keys() == [("bo", "1")]
+  expect state.bottles.size() == 1_500 and state.bottles.count_under("bo") == 1_500
 }

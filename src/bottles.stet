@@ -1,0 +1,93 @@
+// The routes for the bottles in a cellar.
+import error
+import json { Json }
+import time
+import server/http { Created, Reply, Request, Response, SignedIn }
+import server/private_rows { Private }
+import server/verbs { Verbs }
+import ./access
+import ./state { Bottle, Name, database }
+import ./window { BottlingDate, Style, Vintage, Wine }
+
+pub fn add_routes(edit router: http.Router<Text>) {
+  router.read("GET /styles", list_styles)
+  router.read("GET /cellars/:cellar/bottles", list)
+  router.write("POST /cellars/:cellar/bottles", create)
+  router.read("GET /cellars/:cellar/bottles/:id", show)
+  router.write("DELETE /cellars/:cellar/bottles/:id", delete)
+}
+
+data StyleView is Json { name: Style, min_age_days: Int, span_days: Int }
+data StyleList is Json { styles: List<StyleView> }
+
+fn list_styles(_: http.Anyone) -> StyleList {
+  StyleList {
+    styles: Style.all.map(name => StyleView {
+      name,
+      min_age_days: name.min_age,
+      span_days: name.span,
+    }),
+  }
+}
+
+data BottleView { id: Text, producer: Text, vintage: Int, style: Style, bottled_on: time.Date }
+BottleView is Json { writes_null = true }
+
+fn view(id: Str, bottle: Bottle) -> BottleView {
+  Wine { vintage, style, bottled_on } = bottle.wine
+  BottleView { id, producer: bottle.producer, vintage, style, bottled_on }
+}
+
+type PageSize = Int where 1 <= it <= 1_000
+data Wanted is http.Query { from: Text = "", limit: PageSize = 100 }
+
+data BottlePage { bottles: List<BottleView>, next: Text? }
+BottlePage is Json { writes_null = true }
+
+fn list(caller: SignedIn<Text>, request: Request, cellar: Str, wanted: Wanted) -> BottlePage {
+  database.read(request, state => {
+    viewer = access.viewer_for(caller)
+    _ = error.found(viewer.cellar(state, cellar))
+    page = state.bottles.all()
+      .under(viewer.key(cellar))
+      .page(wanted.from, wanted.limit, ((_, _, id), stored) => { view(id, viewer.open(stored)) })
+
+    BottlePage { bottles: page.items, next: page.next }
+  })
+}
+
+fn show(caller: SignedIn<Text>, request: Request, cellar: Str, id: Str) -> BottleView {
+  database.read(request, state => {
+    view(id, error.found(access.viewer_for(caller).bottle(state, cellar, id)))
+  })
+}
+
+data NewBottle is Json { producer: Name, vintage: Vintage, style: Style, bottled_on: BottlingDate }
+
+fn NewBottle.wine(self, now: Moment) -> Wine {
+  error.check(@vintage <= @bottled_on.year, "a wine can't be bottled before its vintage")
+
+  // It's already tomorrow in some time zones.
+  error.check(@bottled_on <= time.date(now + 24h), "the bottling date is in the future")
+  Wine { vintage: @vintage, style: @style, bottled_on: @bottled_on }
+}
+
+fn create(caller: SignedIn<Text>, request: Request, cellar: Str, new: NewBottle) -> Response {
+  database.write(request, caller, (state, tx) => {
+    viewer = access.writer_for(tx)
+    _ = error.found(viewer.cellar(state, cellar))
+    id = tx.new_id()
+    bottle = Bottle { producer: new.producer, wine: new.wine(tx.now) }
+    state.bottles.insert(viewer.bottle_key(cellar, id), Private(tx.user_id, bottle))
+    Created(view(id, bottle)).respond()
+  })
+}
+
+fn delete(caller: SignedIn<Text>, request: Request, cellar: Str, id: Str) -> Response {
+  database.write(request, caller, (state, tx) => {
+    viewer = access.writer_for(tx)
+    _ = error.found(viewer.bottle(state, cellar, id))
+    state.bottles.remove(viewer.bottle_key(cellar, id))
+    http.empty(204)
+  })
+}

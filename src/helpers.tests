@@ -1,0 +1,44 @@
+// What the scenario tests share.
+import json
+import server/scenarios { Reply, TestClient, anonymous, as_user }
+import ./main
+
+// The scene begins on 2027-03-01, just after 09:00 UTC.
+pub fn with_server(scene: fn()) { scenarios.run(main.main, scene) }
+
+pub fn sign_up(name: Str) -> TestClient {
+  as_user(name).with_login(anonymous().post("/join", "name={name}&password={name}+password", :form))
+}
+
+pub fn log_in(name: Str) -> TestClient {
+  as_user(name)
+    .with_login(anonymous().post("/login", "name={name}&password={name}+password", :form))
+}
+
+// Returns the cellar's path.
+pub fn add_cellar(client: TestClient) -> Text {
+  added = client.post("/cellars", json.object().put("name", "{client.name}'s cellar").finish())
+  "/cellars/{added.text_at("id")}"
+}
+
+pub fn post_bottle(
+  client: TestClient,
+  cellar: Str,
+  vintage: Int,
+  style: Str,
+  bottled_on: Str,
+) -> Reply {
+  body = json.object()
+    .put("producer", "Domaine {client.name}")
+    .put("vintage", vintage)
+    .put("style", style)
+    .put("bottled_on", bottled_on)
+  client.post("{cellar}/bottles", body.finish())
+}
+
+// Adds a light red that's bottled in its vintage year, and returns its path. At the reference, it
+// opens after 365 days and closes after 2,555.
+pub fn add_bottle(client: TestClient, cellar: Str, bottled_on: Str) -> Text {
+  vintage = bottled_on[..4].to_int() else panic("a date begins with its year")
+  "{cellar}/bottles/{post_bottle(client, cellar, vintage, "light_red", bottled_on).text_at("id")}"
+}
