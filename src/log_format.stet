@@ -1,0 +1,61 @@
+// The line format of a sensor's log. Each line has an RFC 3339 time and, after spaces or tabs, the
+// temperature in tenths of a degree Celsius:
+//
+//     2026-07-01T06:00:00Z 128
+//
+// Blank lines are skipped, and so are those that begin with #.
+import time
+import ./aging { Reading, Second, Tenths }
+
+pub table Problem | reason: Literal {
+  bad_shape       | "it must have a time and a temperature, and nothing else"
+  bad_time        | "the time must be like 2026-07-01T06:00:00Z"
+  too_early       | "the time is before 1970"
+  in_the_future   | "the time is in the future"
+  bad_temperature | "the temperature must be a whole number of tenths, from -400 to 850"
+}
+
+pub data BadLine { number: Int, problem: Problem }
+
+// A sensor that's set to the wrong time zone is less than this far ahead.
+const clock_allowance = 24h
+
+// Returns the readings in the order of their lines.
+pub fn parse(log: [u8], now: Moment) -> List<Reading> {
+  var readings = List<Reading>(), number = 0
+  for raw in (log.strip_prefix("\u{feff}") else log).split('\n') {
+    number += 1
+    line = raw.trim()
+    if line.is_empty() or line.starts_with("#") { continue }
+    readings.push(parse_line(line, now) catch problem { fail BadLine { number, problem } })
+  }
+
+  readings
+}
+
+fn parse_line(line: [u8], now: Moment) -> Reading {
+  var words = line.words()
+  (some(stamp), some(degrees), none) =
+    (words.next(), words.next(), words.next()) else fail Problem.bad_shape
+  taken_at = time.parse(stamp) else fail Problem.bad_time
+  if taken_at < Moment.epoch() { fail Problem.too_early }
+  if taken_at > now + clock_allowance { fail Problem.in_the_future }
+  number = degrees.to_int() else fail Problem.bad_temperature
+  Reading {
+    at: Second.of(taken_at.seconds()) else panic("the server's clock is before the year 2500"),
+    tenths: Tenths.of(number) else fail Problem.bad_temperature,
+  }
+}
+
+// Sorts readings by time. Of several for the same second, the last one stands, so that a log can be
+// sent again or corrected.
+pub fn in_order(take readings: List<Reading>) -> List<Reading> {
+  readings.sort_by_int(reading => reading.at)
+  var kept = List<Reading>()
+  for reading in readings {
+    if kept.last()?.at == reading.at { _ = kept.pop() }
+    kept.push(reading)
+  }
+
+  kept
+}
