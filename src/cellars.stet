@@ -1,4 +1,5 @@
 // The routes for a collector's cellars.
+import error
 import json { Json }
 import server/http { Created, Reply, Request, Response, SignedIn }
 import server/private_rows { Private }
@@ -9,11 +10,15 @@ import ./state { Cellar, Name, database }
 pub fn add_routes(edit router: http.Router<Text>) {
   router.read("GET /cellars", list)
   router.write("POST /cellars", create)
+  router.read("GET /cellars/:cellar", show)
+  router.write("DELETE /cellars/:cellar", delete)
 }
 
-data CellarView is Json { id: Text, name: Text }
+data CellarView is Json { id: Text, name: Text, readings: Int }
 
-fn view(id: Str, cellar: Cellar) -> CellarView { CellarView { id, name: cellar.name } }
+fn view(id: Str, cellar: Cellar) -> CellarView {
+  CellarView { id, name: cellar.name, readings: cellar.reading_count }
+}
 
 data CellarList is Json { cellars: List<CellarView> }
 
@@ -22,6 +27,12 @@ fn list(caller: SignedIn<Text>, request: Request) -> CellarList {
     viewer = access.viewer_for(caller)
     rows = state.cellars.all().under(viewer.collector()).to_list()
     CellarList { cellars: rows.map((((_, id), stored)) => view(id, viewer.open(stored))) }
+  })
+}
+
+fn show(caller: SignedIn<Text>, request: Request, cellar: Str) -> CellarView {
+  database.read(request, state => {
+    view(cellar, error.found(access.viewer_for(caller).cellar(state, cellar)))
   })
 }
 
@@ -34,5 +45,17 @@ fn create(caller: SignedIn<Text>, request: Request, new: NewCellar) -> Response 
     cellar = Cellar { name: new.name }
     state.cellars.insert(viewer.key(id), Private(tx.user_id, cellar))
     Created(view(id, cellar)).respond()
+  })
+}
+
+fn delete(caller: SignedIn<Text>, request: Request, cellar: Str) -> Response {
+  database.write(request, caller, (state, tx) => {
+    viewer = access.writer_for(tx)
+    _ = error.found(viewer.cellar(state, cellar))
+    key = viewer.key(cellar)
+    if state.bottles.count_under(key) > 0 { fail error.conflict("the cellar still has bottles") }
+    _ = state.days.remove_range(:under(key))
+    state.cellars.remove(key)
+    http.empty(204)
   })
 }

@@ -1,5 +1,6 @@
 // What the scenario tests share.
 import json
+import multipart
 import server/scenarios { Reply, TestClient, anonymous, as_user }
 import ./main
 
@@ -41,4 +42,12 @@ pub fn post_bottle(
 pub fn add_bottle(client: TestClient, cellar: Str, bottled_on: Str) -> Text {
   vintage = bottled_on[..4].to_int() else panic("a date begins with its year")
   "{cellar}/bottles/{post_bottle(client, cellar, vintage, "light_red", bottled_on).text_at("id")}"
+}
+
+// Uploads each text as a file of one form.
+pub fn post_logs(client: TestClient, cellar: Str, logs: [Str]) -> Reply {
+  parts = logs.map(log => multipart.Part.file("log", "sensor.log", "text/plain", log.bytes))
+  form = multipart.encode(parts) catch _ { panic("these names are plain") }
+  client.with_header("content-type", form.content_type)
+    .call_with_bytes("POST", "{cellar}/logs", form.body)
 }

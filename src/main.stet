@@ -21,6 +21,7 @@ import ./access
 import ./accounts
 import ./bottles
 import ./cellars
+import ./logs
 import ./state { database }
 
 // A saved row can only be read for its owner. That takes this claim and those in access.stet. It
@@ -31,6 +32,7 @@ fn add_routes(edit router: http.Router<Text>) {
   accounts.add_routes(edit router)
   cellars.add_routes(edit router)
   bottles.add_routes(edit router)
+  logs.add_routes(edit router)
   router.health("/healthz", () => true)
 }
 

@@ -4,7 +4,7 @@ import server/access_test { Customer }
 import server/request_search
 import server/scenarios { Reply, TestClient, anonymous, as_user, day, wait }
 import server/two_worlds
-import ./helpers { add_bottle, add_cellar, log_in, post_bottle, sign_up, with_server }
+import ./helpers { add_bottle, add_cellar, log_in, post_bottle, post_logs, sign_up, with_server }
 
 with scenarios
 
@@ -39,7 +39,10 @@ test "an old session needs the password to delete the account" {
 // send that route one here.
 fn set_up_customer(name: Str) -> Customer {
   (owner, spare) = (sign_up(name), log_in(name))
-  _ = add_bottle(owner, add_cellar(owner), "2024-12-01")
+  cellar = add_cellar(owner)
+  _ = add_bottle(owner, cellar, "2024-12-01")
+  _ = post_logs(owner, cellar, ["2026-01-01T00:00:00Z 150"])
+  _ = add_cellar(owner)  // Only an empty one can be removed.
   Customer { people: [owner], leavers: [(spare, spare.new_request("POST", "/logout", ""))] }
 }
 

@@ -2,24 +2,32 @@
 import server/private_rows { Private }
 import server/saved_state { Tx }
 import server/store
+import ./aging { Reading }
 import ./window { Wine }
 
 // The most that one collector may have.
 pub const max_cellars = 100
 pub const max_bottles = 50_000
+pub const max_readings = 5_000_000
+const max_logged_days = 200_000
 
 pub type Name = Text where 1 <= it.size <= 200 and not it.is_blank()
 
-pub data Cellar { name: Name }
+pub data Cellar { name: Name, reading_count: Int = 0 }
+
+// One day of a cellar's log, in order of time. So an upload rewrites only the days that it touches.
+pub data DayLog { readings: List<Reading> }
 
 pub data Bottle { producer: Name, wine: Wine }
 
 pub type CellarKey = (Text, Text)        // the collector and the cellar
 pub type BottleKey = (Text, Text, Text)  // the same, and the bottle
+pub type DayKey = (Text, Text, Int)      // the same, and the day
 
 pub type State {
   pub cellars: store.Table<CellarKey, Private<Cellar>> = store.Table(),
   pub bottles: store.Table<BottleKey, Private<Bottle>> = store.Table(),
+  pub days: store.Table<DayKey, Private<DayLog>> = store.Table(),
 }
 
 pub State is store.Tables
@@ -29,8 +37,10 @@ pub const database = saved_state.Database<State>.new()
 // Deletes a batch of the rows of a collector who has left, and returns whether there may be more.
 // The library calls it as that collector.
 pub fn State.remove_collector(edit self, edit tx: Tx, _id: Str) -> Bool {
-  State { cellars: _, bottles: _ } = self  // A new table won't compile until it's listed here.
+  // A new table won't compile until it's listed here.
+  State { cellars: _, bottles: _, days: _ } = self
   if not @bottles.remove_range(:under(tx.user_id), limit: 1_000).is_empty() { return true }
+  if not @days.remove_range(:under(tx.user_id), limit: 1_000).is_empty() { return true }
   _ = @cellars.remove_range(:under(tx.user_id))
   false
 }
@@ -41,28 +51,23 @@ pub State is saved_state.Stored {
   // This runs after every change, whichever route or job made it. If a rule is broken, nothing is
   // saved.
   fn rules(before: State, after: State, edit tx: Tx) {
-    State { cellars, bottles } = after  // A new table won't compile until it's listed here.
+    State { cellars, bottles, days } = after  // A new table won't compile until it's listed here.
 
-    own_cellars = cellars.all_changes(before.cellars, ((owner, _), _, row) => {
-      owner == tx.user_id and (row?.owner else owner) == owner
-    })
+    own_rows = cellars.all_changes(before.cellars, (key, _, row) => is_own(tx, key.0, row?.owner))
+      and bottles.all_changes(before.bottles, (key, _, row) => is_own(tx, key.0, row?.owner))
+      and days.all_changes(before.days, (key, _, row) => is_own(tx, key.0, row?.owner))
+    tx.guard_rule("a collector can change only their own rows", own_rows)
 
-    tx.guard_rule("a collector can change only their own cellars", own_cellars)
-
-    own_bottles = bottles.all_changes(before.bottles, ((owner, _, _), _, row) => {
-      owner == tx.user_id and (row?.owner else owner) == owner
-    })
-
-    tx.guard_rule("a collector can change only their own bottles", own_bottles)
-
-    in_a_cellar = bottles.all_changes(before.bottles, ((owner, cellar, _), _, row) => {
-      row is none or cellars.has((owner, cellar))
-    })
+    in_a_cellar = bottles.all_changes(
+      before.bottles,
+      (key, _, row) => row is none or cellars.has((key.0, key.1)),
+    )
+      and days.all_changes(before.days, (key, _, row) => row is none or cellars.has((key.0, key.1)))
       and cellars.all_changes(before.cellars, (key, _, row) => {
-        row is not none or bottles.count_under(key) == 0
+        row is not none or (bottles.count_under(key) == 0 and days.count_under(key) == 0)
       })
 
-    tx.guard_rule("every bottle is in a cellar", in_a_cellar)
+    tx.guard_rule("every bottle and log is in a cellar", in_a_cellar)
 
     tx.guard_rule(
       "a collector has at most 100 cellars",
@@ -75,5 +80,16 @@ pub State is saved_state.Stored {
       bottles.count_under(tx.user_id) <= max_bottles,
       message: "You can't have more than 50,000 bottles.",
     )
+
+    tx.guard_rule(
+      "a collector has at most 200,000 days of logs",
+      days.count_under(tx.user_id) <= max_logged_days,
+      message: "Your cellars' logs can't cover more than 200,000 days between them.",
+    )
   }
+}
+
+// Whether a row that's saved or removed is under the key of the change's collector, and is theirs.
+fn is_own(tx: Tx, key_owner: Str, row_owner: Str?) -> Bool {
+  key_owner == tx.user_id and (row_owner else key_owner) == key_owner
 }

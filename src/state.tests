@@ -29,6 +29,10 @@ fn add_bottle(edit state: State, owner: Str, number: Int) {
   state.bottles.put((owner, "1", "{number}"), Private(owner, Bottle { producer: "Tempier", wine }))
 }
 
+fn add_day(edit state: State, owner: Str, cellar: Str, day: Int) {
+  state.days.put((owner, cellar, day), Private(owner, DayLog { readings: [] }))
+}
+
 test "a collector can change only their own cellars" {
   expect is_allowed("ann", state => state.cellars.remove(("ann", "0")))
   expect not is_allowed("bo", state => state.cellars.remove(("ann", "0")))
@@ -44,7 +48,18 @@ test "a collector can change only their own bottles" {
   expect not is_allowed("bo", state => state.bottles.remove(("ann", "1", "0")))
 }
 
-test "every bottle is in a cellar" {
+test "a collector can change only their own logs" {
+  expect is_allowed("ann", state => add_day(edit state, "ann", "0", 0))
+  expect not is_allowed("bo", state => add_day(edit state, "ann", "0", 0))
+}
+
+test "a collector has at most 200,000 days of logs" {
+  expect is_allowed("ann", state => for i in 0..200_000 { add_day(edit state, "ann", "0", i) })
+  expect not is_allowed("ann", state => for i in 0..200_001 { add_day(edit state, "ann", "0", i) })
+}
+
+test "every bottle and log is in a cellar" {
+  expect not is_allowed("ann", state => add_day(edit state, "ann", "2", 0))
   expect not is_allowed("bo", state => add_bottle(edit state, "bo", 0))
   expect not is_allowed("ann", state => state.cellars.remove(("ann", "1")))
 }
@@ -63,10 +78,14 @@ test "a removed collector's rows are deleted, and nobody else's are" {
   var state = State {}, tx = saved_state.fake_tx("ann", Moment.epoch())
   for owner in ["ann", "bo"] {
     add_cellar(edit state, owner, 1)
-    for number in 0..1_500 { add_bottle(edit state, owner, number) }
+    for number in 0..1_500 {
+      add_bottle(edit state, owner, number)
+      add_day(edit state, owner, "1", number)
+    }
   }
 
   while state.remove_collector(edit tx, "ann") {}
   expect state.cellars.all().keys() == [("bo", "1")]
   expect state.bottles.size() == 1_500 and state.bottles.count_under("bo") == 1_500
+  expect state.days.size() == 1_500 and state.days.count_under("bo") == 1_500
 }
