@@ -3,7 +3,7 @@
 
 import server/http
 import server/private_rows { Private, Reader }
-import server/saved_state { Tx }
+import server/saved_state { Operator, Tx }
 import ./state { Bottle, BottleKey, Cellar, CellarKey, State }
 
 // Who is asking. The field is private, so that handlers can't read a row themselves.
@@ -20,6 +20,13 @@ pub fn writer_for(tx: Tx) -> Viewer {
   claim result.reader.owner == tx.user_id
 
   Viewer { reader: private_rows.read_as(tx.user_id) }
+}
+
+// Who a job is for. Only background work has an Operator, so no route can call this.
+pub fn viewer_for_job(_operator: Operator, collector: Str) -> Viewer {
+  claim result.reader.owner == collector
+
+  Viewer { reader: private_rows.read_as(collector) }
 }
 
 pub fn Viewer.collector(self) -> Str { @reader.owner }

@@ -6,7 +6,8 @@ import server/http { Created, Reply, Request, Response, SignedIn }
 import server/private_rows { Private }
 import server/verbs { Verbs }
 import ./access
-import ./state { Bottle, Name, database }
+import ./forecasts
+import ./state { Bottle, Forecast, Name, database }
 import ./window { BottlingDate, Style, Vintage, Wine }
 
 pub fn add_routes(edit router: http.Router<Text>) {
@@ -30,12 +31,39 @@ fn list_styles(_: http.Anyone) -> StyleList {
   }
 }
 
-data BottleView { id: Text, producer: Text, vintage: Int, style: Style, bottled_on: time.Date }
+data ForecastView {
+  opens_on: time.Date,
+  closes_on: time.Date,
+  as_of: time.Date,
+  age_days: Int,
+  effective_age_days: Int,
+}
+
+fn forecast_view(wine: Wine, forecast: Forecast) -> ForecastView {
+  ForecastView {
+    opens_on: forecast.window.opens_on,
+    closes_on: forecast.window.closes_on,
+    as_of: forecast.as_of,
+    age_days: forecast.as_of.day_number() - wine.born(),
+    effective_age_days: forecast.effective_age,
+  }
+}
+
+data BottleView {
+  id: Text,
+  producer: Text,
+  vintage: Int,
+  style: Style,
+  bottled_on: time.Date,
+  forecast: ForecastView?,
+}
+
 BottleView is Json { writes_null = true }
 
 fn view(id: Str, bottle: Bottle) -> BottleView {
   Wine { vintage, style, bottled_on } = bottle.wine
-  BottleView { id, producer: bottle.producer, vintage, style, bottled_on }
+  forecast = bottle.forecast.map(it => forecast_view(bottle.wine, it))
+  BottleView { id, producer: bottle.producer, vintage, style, bottled_on, forecast }
 }
 
 type PageSize = Int where 1 <= it <= 1_000
@@ -79,6 +107,7 @@ fn create(caller: SignedIn<Text>, request: Request, cellar: Str, new: NewBottle)
     id = tx.new_id()
     bottle = Bottle { producer: new.producer, wine: new.wine(tx.now) }
     state.bottles.insert(viewer.bottle_key(cellar, id), Private(tx.user_id, bottle))
+    forecasts.request(edit state, edit tx, cellar)
     Created(view(id, bottle)).respond()
   })
 }

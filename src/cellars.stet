@@ -14,10 +14,15 @@ pub fn add_routes(edit router: http.Router<Text>) {
   router.write("DELETE /cellars/:cellar", delete)
 }
 
-data CellarView is Json { id: Text, name: Text, readings: Int }
+data CellarView is Json { id: Text, name: Text, readings: Int, up_to_date: Bool }
 
 fn view(id: Str, cellar: Cellar) -> CellarView {
-  CellarView { id, name: cellar.name, readings: cellar.reading_count }
+  CellarView {
+    id,
+    name: cellar.name,
+    readings: cellar.reading_count,
+    up_to_date: cellar.is_up_to_date(),
+  }
 }
 
 data CellarList is Json { cellars: List<CellarView> }

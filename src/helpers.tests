@@ -1,7 +1,7 @@
 // What the scenario tests share.
 import json
 import multipart
-import server/scenarios { Reply, TestClient, anonymous, as_user }
+import server/scenarios { Reply, TestClient, anonymous, as_user, becomes_true }
 import ./main
 
 // The scene begins on 2027-03-01, just after 09:00 UTC.
@@ -50,4 +50,9 @@ pub fn post_logs(client: TestClient, cellar: Str, logs: [Str]) -> Reply {
   form = multipart.encode(parts) catch _ { panic("these names are plain") }
   client.with_header("content-type", form.content_type)
     .call_with_bytes("POST", "{cellar}/logs", form.body)
+}
+
+// Waits until the cellar's forecasts cover all that it has been sent.
+pub fn settle(client: TestClient, cellar: Str) {
+  expect becomes_true(15m, () => client.get(cellar).json_at("up_to_date") == "true")
 }

@@ -7,6 +7,7 @@ import server/private_rows { Private }
 import server/verbs { Verbs }
 import ./access { Viewer }
 import ./aging { Reading, seconds_per_day }
+import ./forecasts
 import ./log_format
 import ./state { DayLog, State, database, max_readings }
 
@@ -26,6 +27,7 @@ fn upload(caller: SignedIn<Text>, request: Request, cellar: Str, form: multipart
   readings = request.compute(() => Frozen.of(read_files(form.files, now)))
   database.write(request, caller, (state, tx) => {
     added = add_readings(edit state, access.writer_for(tx), cellar, readings)
+    forecasts.request(edit state, edit tx, cellar)
     http.json_of(202, Receipt { received: readings.size, added })
   })
 }

@@ -17,22 +17,29 @@ import server/http
 import server/members
 import server/private_rows
 import server/saved_state
+import server/work_queue
 import ./access
 import ./accounts
 import ./bottles
 import ./cellars
+import ./forecasts
 import ./logs
 import ./state { database }
 
 // A saved row can only be read for its owner. That takes this claim and those in access.stet. It
 // trusts sign-in, and doesn't hide keys, counts or what's in an index.
-claim never uses private_rows.read_as except [access.viewer_for, access.writer_for]
+claim never uses private_rows.read_as except [
+  access.viewer_for,
+  access.writer_for,
+  access.viewer_for_job,
+]
 
 fn add_routes(edit router: http.Router<Text>) {
   accounts.add_routes(edit router)
   cellars.add_routes(edit router)
   bottles.add_routes(edit router)
   logs.add_routes(edit router)
+  forecasts.add_background_work(edit router)
   router.health("/healthz", () => true)
 }
 
@@ -49,7 +56,8 @@ pub fn main() {
 
   // Check the settings first, since opening the data may upgrade it, and that can't be undone.
   http_config.validate(host)
-  with saved_state.Store = database.open() {
+  with saved_state.Store = database.open(),
+      forecasts.Turns = work_queue.new(forecasts.max_jobs, reserve: 0) {
     cores.each(config.core_count(port), _ => {
       http.serve(
         host,

@@ -1,9 +1,11 @@
 // The stored data, and the rules that it follows.
+import time
 import server/private_rows { Private }
 import server/saved_state { Tx }
 import server/store
+import ./access
 import ./aging { Reading }
-import ./window { Wine }
+import ./window { Window, Wine }
 
 // The most that one collector may have.
 pub const max_cellars = 100
@@ -13,12 +15,27 @@ const max_logged_days = 200_000
 
 pub type Name = Text where 1 <= it.size <= 200 and not it.is_blank()
 
-pub data Cellar { name: Name, reading_count: Int = 0 }
+pub data Cellar {
+  name: Name,
+  reading_count: Int = 0,
+  revision: Int = 0,           // This goes up with each new bottle or log.
+  forecast_revision: Int = 0,  // The latest revision that all of the forecasts cover.
+}
+
+pub fn Cellar.is_up_to_date(self) -> Bool { @forecast_revision == @revision }
 
 // One day of a cellar's log, in order of time. So an upload rewrites only the days that it touches.
 pub data DayLog { readings: List<Reading> }
 
-pub data Bottle { producer: Name, wine: Wine }
+// `effective_age` is in days, at the start of the day `as_of`.
+pub data Forecast { window: Window, as_of: time.Date, effective_age: Int }
+
+pub data Bottle { producer: Name, wine: Wine, forecast: Forecast? = none }
+
+fn Bottle.has_sound_window(self) -> Bool {
+  Window { opens_on, closes_on } = @forecast?.window else return true
+  time.days_between(@wine.bottled_on, opens_on) >= @wine.style.min_age and opens_on < closes_on
+}
 
 pub type CellarKey = (Text, Text)        // the collector and the cellar
 pub type BottleKey = (Text, Text, Text)  // the same, and the bottle
@@ -47,6 +64,7 @@ pub fn State.remove_collector(edit self, edit tx: Tx, _id: Str) -> Bool {
 
 pub State is saved_state.Stored {
   keeps_members = true
+  keeps_jobs = true
 
   // This runs after every change, whichever route or job made it. If a rule is broken, nothing is
   // saved.
@@ -68,6 +86,14 @@ pub State is saved_state.Stored {
       })
 
     tx.guard_rule("every bottle and log is in a cellar", in_a_cellar)
+
+    // This is proved of `Wine.window`. Here it's checked that a window went to the right bottle.
+    viewer = access.writer_for(tx)
+    sound_windows = own_rows and bottles.all_changes(before.bottles, (_, _, row) => {
+      viewer.open(row else return true).has_sound_window()
+    })
+
+    tx.guard_rule("a window opens after the minimum age, and closes later", sound_windows)
 
     tx.guard_rule(
       "a collector has at most 100 cellars",

@@ -64,6 +64,24 @@ test "every bottle and log is in a cellar" {
   expect not is_allowed("ann", state => state.cellars.remove(("ann", "1")))
 }
 
+test "a window opens after the minimum age, and closes later" {
+  expect may_save_window("2021-04-01", "2021-04-02")
+  expect not may_save_window("2021-03-31", "2021-04-02")
+  expect not may_save_window("2021-04-02", "2021-04-02")
+}
+
+fn may_save_window(opens_on: Str, closes_on: Str) -> Bool {
+  dates = [opens_on, closes_on].filter_map(text => time.Date.parse(text))
+  window = Window { opens_on: dates[0], closes_on: dates[1] }
+  bottle = Bottle {
+    producer: "Tempier",
+    wine,
+    forecast: Forecast { window, as_of: dates[0], effective_age: 0 },
+  }
+
+  is_allowed("ann", state => state.bottles.put(("ann", "1", "0"), Private("ann", bottle)))
+}
+
 test "a collector has at most 50,000 bottles" {
   expect is_allowed("ann", state => for i in 1..50_000 { add_bottle(edit state, "ann", i) })
   expect not is_allowed("ann", state => for i in 1..50_001 { add_bottle(edit state, "ann", i) })

@@ -1,0 +1,163 @@
+// Works out the windows of a cellar's bottles in the background.
+//
+// A change that calls for new forecasts saves a job, so the work outlasts a crash. The job goes
+// through the cellar a batch at a time, and queues for a worker before each batch. A collector has
+// one job running at most, so a hobbyist waits for one batch from each busy collector, and never
+// for a whole cellar.
+import cores
+import error
+import json { Json }
+import tasks
+import time { Date }
+import server/http
+import server/jobs
+import server/private_rows { Private }
+import server/rules
+import server/saved_state { Operator, Tx }
+import server/work_queue
+import ./access { Viewer }
+import ./aging { Day, History, Reading }
+import ./state { Forecast, State, database }
+import ./window { Wine }
+
+const worker_count = 2
+const batch_size = 500
+
+// Each job has one turn in the work queue at most, so the queue is never full.
+pub const max_jobs = 256
+
+data CellarId { collector: Text, cellar: Text }
+CellarId is Json { is_saved = true }
+
+type Recomputations {}
+
+Recomputations is jobs.Queue {
+  name = "recomputations"
+  Value = CellarId
+}
+
+// The bottles that follow the id `after`. A job's first turn has no history, and reads the log.
+pub type Turn { id: CellarId, after: Text = "", history: Frozen<History>? = none }
+
+// The forecasts that differ from the saved ones, by the bottle's id.
+pub type Batch { changed: List<(Text, Forecast)>, next: Turn? }
+
+pub locked port Turns = work_queue.Queue<Turn, Batch>
+
+pub fn add_background_work(edit router: http.Router<Text>) {
+  database.background(edit router, operator => {
+    tasks.each_index(worker_count, _ => work_queue.worker(Turns, turn => take_turn(operator, turn)))
+  })
+
+  database.background(edit router, operator => {
+    Recomputations {}.run(
+      database,
+      :exact,
+      job => recompute(operator, job.value),
+      (state, tx, id, revision) => finish(edit state, edit tx, operator, id, revision),
+      jobs.Options {
+        max_concurrent: max_jobs,
+        max_concurrent_per_owner: 1,
+        give_up: :not_ever,
+        try_timeout: 1h,
+        limits: tasks.Limits { cpu: :total(60s) },
+      },
+    )
+  })
+}
+
+// Call this in each change that adds a bottle or a reading. A cellar has a job just when its
+// forecasts are out of date, so a burst of uploads leads to few recomputations.
+pub fn request(edit state: State, edit tx: Tx, id: Str) {
+  viewer = access.writer_for(tx)
+  var cellar = error.found(viewer.cellar(state, id))
+  if cellar.is_up_to_date() { add_job(edit tx, id) }
+  cellar.revision += 1
+  state.cellars.put(viewer.key(id), Private(tx.user_id, cellar))
+}
+
+fn add_job(edit tx: Tx, cellar: Str) {
+  Recomputations {}.add(edit tx, tx.user_id, CellarId { collector: tx.user_id, cellar })
+}
+
+// Returns the revision that the forecasts now cover, or none if the cellar has been removed.
+fn recompute(operator: Operator, id: CellarId) -> Int? {
+  viewer = access.viewer_for_job(operator, id.collector)
+  revision = (try viewer.cellar(database.state(), id.cellar)).revision
+  var turn = Turn { id }
+  loop {
+    batch = work_queue.call(Turns, turn)
+    if not batch.changed.is_empty() {
+      database.change(rules.no_caller(), (state, tx) => {
+        tx.act_for(operator, id.collector)
+        save_batch(edit state, access.writer_for(tx), id.cellar, batch.changed)
+      })
+    }
+
+    turn = batch.next else return revision
+  }
+}
+
+fn take_turn(operator: Operator, turn: Turn) -> Batch {
+  viewer = access.viewer_for_job(operator, turn.id.collector)
+  state = database.state()
+  today = time.date(Clock.now())
+  cores.compute(() => forecast_batch(state, viewer, turn, today))
+    else fail error.unavailable("the server is stopping")
+}
+
+fn forecast_batch(state: State, viewer: Viewer, turn: Turn, today: Date) -> Batch {
+  history = turn.history else Frozen.of(read_history(state, viewer, turn.id.cellar))
+  rows = state.bottles.all()
+    .under(viewer.key(turn.id.cellar))
+    .after(viewer.bottle_key(turn.id.cellar, turn.after))
+    .limit(batch_size)
+    .to_list()
+
+  var changed = List<(Text, Forecast)>()
+  for ((_, _, id), stored) in rows {
+    bottle = viewer.open(stored)
+    latest = forecast(bottle.wine, history, today)
+    if bottle.forecast != latest { changed.push((id, latest)) }
+  }
+
+  if rows.size < batch_size { return Batch { changed, next: none } }
+  ((_, _, last_id), _) = rows[batch_size - 1]
+  Batch { changed, next: Turn { id: turn.id, after: last_id, history } }
+}
+
+fn read_history(state: State, viewer: Viewer, cellar: Str) -> History {
+  var readings = List<Reading>()
+  for row in state.days.all().under(viewer.key(cellar)) {
+    readings.extend(viewer.open(row.value()).readings)
+  }
+
+  History(readings)
+}
+
+fn forecast(wine: Wine, history: History, today: Date) -> Forecast {
+  as_of = max(today, wine.bottled_on)  // The bottling date may be tomorrow's in UTC.
+  Forecast {
+    window: wine.window(history),
+    as_of,
+    effective_age: wine.effective_age(history, as_of.day_number()),
+  }
+}
+
+// Each bottle is read again, since it may have been changed or removed since the batch was made.
+fn save_batch(edit state: State, viewer: Viewer, cellar: Str, changed: [(Text, Forecast)]) {
+  for (id, latest) in changed {
+    var bottle = viewer.bottle(state, cellar, id) else continue
+    bottle.forecast = latest
+    state.bottles.put(viewer.bottle_key(cellar, id), Private(viewer.collector(), bottle))
+  }
+}
+
+fn finish(edit state: State, edit tx: Tx, operator: Operator, id: CellarId, revision: Int?) {
+  tx.act_for(operator, id.collector)
+  viewer = access.writer_for(tx)
+  var cellar = viewer.cellar(state, id.cellar) else return
+  cellar.forecast_revision = revision else panic("a cellar that was removed doesn't come back")
+  if not cellar.is_up_to_date() { add_job(edit tx, id.cellar) }
+  state.cellars.put(viewer.key(id.cellar), Private(tx.user_id, cellar))
+}

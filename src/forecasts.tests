@@ -1,0 +1,133 @@
+import tasks
+import server/scenarios { TestClient, kill, start, set_disk_fault, wait }
+import ./helpers { add_bottle, add_cellar, post_bottle, post_logs, settle, sign_up, with_server }
+
+with scenarios
+
+const warm: Str = "2020-01-01T00:00:00Z 230"
+const cold: Str = "2020-01-01T00:00:00Z 30"
+
+// These are for a bottle of 2020-12-01.
+const reference_window: Str = "2021-12-01 to 2027-11-30"
+const warm_window: Str = "2021-12-01 to 2024-06-01"
+const cold_window: Str = "2022-12-01 to 2034-11-28"
+
+fn window_of(client: TestClient, bottle: Str) -> Text {
+  shown = client.get(bottle)
+  "{shown.text_at("forecast.opens_on")} to {shown.text_at("forecast.closes_on")}"
+}
+
+test "a new bottle gets a forecast, in which its age is its calendar age" {
+  with_server(() => {
+    ann = sign_up("ann")
+    cellar = add_cellar(ann)
+    _ = post_logs(ann, cellar, ["2019-01-01T00:00:00Z 130\n2024-05-05T05:05:05Z 130"])
+    bottle = add_bottle(ann, cellar, "2020-12-01")
+    settle(ann, cellar)
+    expect window_of(ann, bottle) == reference_window
+
+    shown = ann.get(bottle)
+    expect shown.text_at("forecast.as_of") == "2027-03-01"
+    expect shown.int_at("forecast.age_days") == 2_281
+      and shown.int_at("forecast.effective_age_days") == 2_281
+  })
+}
+
+test "a log moves the windows in its own cellar only, and can be corrected" {
+  with_server(() => {
+    ann = sign_up("ann")
+    (kitchen, cave) = (add_cellar(ann), add_cellar(ann))
+    (moved, unmoved) = (add_bottle(ann, kitchen, "2020-12-01"), add_bottle(ann, cave, "2020-12-01"))
+    _ = post_logs(ann, kitchen, [warm])
+    for cellar in [kitchen, cave] { settle(ann, cellar) }
+    expect window_of(ann, moved) == warm_window and window_of(ann, unmoved) == reference_window
+    expect ann.get(moved).int_at("forecast.effective_age_days") == 2 * 2_281
+
+    _ = post_logs(ann, kitchen, [cold])
+    settle(ann, kitchen)
+    expect window_of(ann, moved) == cold_window
+  })
+}
+
+test "readings that come late fill a gap" {
+  with_server(() => {
+    ann = sign_up("ann")
+    cellar = add_cellar(ann)
+    bottle = add_bottle(ann, cellar, "2020-12-01")
+    _ = post_logs(ann, cellar, ["2023-01-01T00:00:00Z 230\n2023-01-31T00:00:00Z 130"])
+    settle(ann, cellar)
+    expect window_of(ann, bottle) == "2021-12-01 to 2027-10-31"
+
+    _ = post_logs(ann, cellar, ["2023-01-11T00:00:00Z 130"])
+    settle(ann, cellar)
+    expect window_of(ann, bottle) == "2021-12-01 to 2027-11-20"
+  })
+}
+
+test "a log or a bottle that comes during a recomputation isn't missed" {
+  with_server(() => {
+    ann = sign_up("ann")
+    cellar = add_cellar(ann)
+    (first, gone) = (add_bottle(ann, cellar, "2020-12-01"), add_bottle(ann, cellar, "2020-12-01"))
+    (_, second, _) = simulate(
+      only: [],
+      () => tasks.all(
+        () => for log in [warm, cold] { _ = post_logs(ann, cellar, [log]) },
+        () => add_bottle(ann, cellar, "2020-12-01"),
+        () => ann.delete(gone),
+      ),
+    )
+
+    settle(ann, cellar)
+    expect window_of(ann, first) == cold_window and window_of(ann, second) == cold_window
+    expect ann.get(gone).status() == 404
+  })
+}
+
+test "whatever fails, a log that's kept reaches the cellar's bottles" {
+  with_server(() => {
+    ann = sign_up("ann")
+    cellar = add_cellar(ann)
+    bottle = add_bottle(ann, cellar, "2020-12-01")
+    reply = simulate(() => {
+      sent = post_logs(ann, cellar, [warm])
+      wait(1s)
+      sent
+    })
+
+    settle(ann, cellar)
+    is_kept = ann.get(cellar).int_at("readings") == 1
+    if reply.end is :status(202) { expect is_kept }
+    expect window_of(ann, bottle) == if is_kept { warm_window } else { reference_window }
+  })
+}
+
+// Work takes no time in a scene, so a slow disk stands in for it.
+test "a hobbyist's forecast is made while restaurants' are still under way" {
+  set_time_limit(120s)
+  with_server(() => {
+    restaurants = ["bistro", "grill", "tavern"].map(name => sign_up(name))
+    cellars = restaurants.map(client => add_cellar(client))
+    for i, client in restaurants {
+      _ = tasks.map_index(
+        8 * batch_size + 1,
+        max_tasks: 50,
+        _ => add_bottle(client, cellars[i], "2020-12-01"),
+      )
+    }
+
+    ann = sign_up("ann")
+    rack = add_cellar(ann)
+    bottle = add_bottle(ann, rack, "2020-12-01")
+    for i, client in restaurants { settle(client, cellars[i]) }
+
+    set_disk_fault(:slow(1s))
+    _ = tasks.map_index(3, i => post_logs(restaurants[i], cellars[i], [warm]))
+    _ = post_logs(ann, rack, [warm])
+    settle(ann, rack)
+    expect window_of(ann, bottle) == warm_window
+    for i, client in restaurants {
+      expect client.get(cellars[i]).json_at("up_to_date") == "false"
+    }
+  })
+}
