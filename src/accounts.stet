@@ -1,11 +1,20 @@
-// Signing up, logging in and leaving.
+// Signing up, logging in and leaving. A collector is named by their email address, and has to show
+// that it's theirs, so that nobody can have the service mail a stranger about bottles.
+import error
+import json { Json }
 import server/account
+import server/email_codes
 import server/http { Anyone, NoLimit, Request, Response, SignedIn }
 import server/members
+import server/saved_state { Draft }
 import server/verbs { Verbs }
+import ./mailer { Mailer }
 import ./state { database, State }
 
-pub fn add_routes(edit router: http.Router<Text>) {
+pub fn add_routes(edit router: http.Router<Text>, mailer: Mailer) {
+  from mailer
+
+  router.write("POST /codes", request_code)
   router.write("POST /logout", log_out)
 
   // These hash a password, so they get a longer time limit.
@@ -15,18 +24,47 @@ pub fn add_routes(edit router: http.Router<Text>) {
     group.write("DELETE /me", leave)
   })
 
+  router.background(() => {
+    email_codes.send_codes(database, (address, code) => {
+      mailer.send(address, "Your sign-up code", "Use this code within an hour to sign up: {code}")
+    })
+  })
+
   database.background(edit router, operator => {
     members.clean_up_removed(operator, database, State.remove_collector)
   })
 }
 
-// server/members limits the rate of these two itself.
-fn join(_: Anyone<NoLimit>, request: Request) -> Response {
-  members.sign_up_by_name(request, database)
+data CodeRequest is Json { email: Text }
+
+// The library limits the rate of this route and the next two.
+fn request_code(_: Anyone<NoLimit>, request: Request, form: CodeRequest) -> Response {
+  email_codes.request(request, form.email, database)
+  http.empty(202)
 }
 
-fn log_in(_: Anyone<NoLimit>, request: Request) -> Response {
-  members.log_in_by_name(request, database)
+data Join is Json { email: Text, password: account.Password, code: Text }
+
+fn join(_: Anyone<NoLimit>, request: Request, form: Join) -> Response {
+  // This comes first, so that only the address's owner can learn whether it has an account.
+  if not email_codes.is_valid(form.email, form.code, database) {
+    fail error.forbidden("that code is wrong or has expired", code: "bad_code")
+  }
+
+  login = members.Login(form.email, form.password)
+  members.sign_up_and_log_in(request, login, database, (Draft { state: _, tx }, member) => {
+    email_codes.confirm(edit tx, member.owner(), form.code, database)
+    http.json_of(201, Account { id: member.id, email: member.name })
+  })
+}
+
+data Account is Json { id: Text, email: Text }
+data Credentials is Json { email: Text, password: account.Password }
+
+fn log_in(_: Anyone<NoLimit>, request: Request, form: Credentials) -> Response {
+  members.log_in(request, members.Login(form.email, form.password), database, (_, member) => {
+    http.json_of(200, Account { id: member.id, email: member.name })
+  })
 }
 
 fn log_out(caller: SignedIn<Text>, request: Request) -> Response {

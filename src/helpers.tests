@@ -1,19 +1,39 @@
 // What the scenario tests share.
 import json
 import multipart
-import server/scenarios { Reply, TestClient, anonymous, as_user, becomes_true }
+import server/scenarios {
+  Reply, TestClient, anonymous, as_user, becomes_true, checkpoint, last_as_reply,
+  mail_relay_address,
+}
 import ./main
 
 // The scene begins on 2027-03-01, just after 09:00 UTC.
-pub fn with_server(scene: fn()) { scenarios.run(main.main, scene) }
+pub fn with_server(scene: fn()) {
+  settings = ["SMTP={mail_relay_address("smtp")}", "MAIL_FROM=cellar@example.com"]
+  scenarios.run(main.main, settings: settings, scene)
+}
+
+// Asks for a sign-up code, and reads it from the mail.
+pub fn mailed_code(name: Str) -> Text {
+  since = checkpoint()
+  _ = anonymous().post("/codes", json.object().put("email", "{name}@example.com").finish())
+  expect becomes_true(20s, () => not since.outgoing_calls("MAIL {name}@example.com").is_empty())
+  mail = last_as_reply(since.outgoing_calls("MAIL {name}@example.com"))
+  mail.body.words().last() else panic("the mail ends with the code")
+}
+
+pub fn post_join(name: Str, code: Str) -> Reply {
+  form = json.object().put("email", "{name}@example.com").put("password", "{name} password")
+  anonymous().post("/join", form.put("code", code).finish())
+}
 
 pub fn sign_up(name: Str) -> TestClient {
-  as_user(name).with_login(anonymous().post("/join", "name={name}&password={name}+password", :form))
+  as_user(name).with_login(post_join(name, mailed_code(name)))
 }
 
 pub fn log_in(name: Str) -> TestClient {
-  as_user(name)
-    .with_login(anonymous().post("/login", "name={name}&password={name}+password", :form))
+  form = json.object().put("email", "{name}@example.com").put("password", "{name} password")
+  as_user(name).with_login(anonymous().post("/login", form.finish()))
 }
 
 // Returns the cellar's path.

@@ -24,6 +24,7 @@ import ./bottles
 import ./cellars
 import ./forecasts
 import ./logs
+import ./mailer { Mailer }
 import ./state { database }
 
 // A saved row can only be read for its owner. That takes this claim and those in access.stet. It
@@ -34,8 +35,10 @@ claim never uses private_rows.read_as except [
   access.viewer_for_job,
 ]
 
-fn add_routes(edit router: http.Router<Text>) {
-  accounts.add_routes(edit router)
+fn add_routes(edit router: http.Router<Text>, sender: Mailer) {
+  from sender
+
+  accounts.add_routes(edit router, sender)
   cellars.add_routes(edit router)
   bottles.add_routes(edit router)
   logs.add_routes(edit router)
@@ -56,16 +59,19 @@ pub fn main() {
 
   // Check the settings first, since opening the data may upgrade it, and that can't be undone.
   http_config.validate(host)
-  with saved_state.Store = database.open(),
+  _ = mailer.from_settings()  // Each core makes its own below.
+  options = saved_state.Options { members: members.Options { names: :confirmed_emails } }
+  with saved_state.Store = database.open(options),
       forecasts.Turns = work_queue.new(forecasts.max_jobs, reserve: 0) {
     cores.each(config.core_count(port), _ => {
+      sender = mailer.from_settings()
       http.serve(
         host,
         port,
         http_config,
         sign_in,
         http.coded_errors,
-        add_routes,
+        router => add_routes(edit router, sender),
         store: database.upkeep(),
       )
     })

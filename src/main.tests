@@ -4,7 +4,10 @@ import server/access_test { Customer }
 import server/request_search
 import server/scenarios { Reply, TestClient, anonymous, as_user, day, wait }
 import server/two_worlds
-import ./helpers { add_bottle, add_cellar, log_in, post_bottle, post_logs, sign_up, with_server }
+import ./helpers {
+  add_bottle, add_cellar, log_in, mailed_code, post_bottle, post_join, post_logs, sign_up,
+  with_server,
+}
 
 with scenarios
 
@@ -23,6 +26,16 @@ test "whatever fails, an acknowledged cellar is kept and a retry doesn't save it
     }
 
     expect ann.get("/cellars").int_at("cellars.size") == 2
+  })
+}
+
+test "signing up takes a code that was mailed to that address" {
+  with_server(() => {
+    code = mailed_code("ann")
+    expect post_join("bo", code).status() == 403
+    expect post_join("ann", "k7qm-2x9d-ht4b").status() == 403
+    expect post_join("ann", code).status() == 201
+    expect log_in("ann").get("/cellars").status() == 200
   })
 }
 
@@ -56,13 +69,20 @@ test "no sequence of requests breaks a rule" (seed: request_search.Seed) {
   request_search.run(with_server, seed, set_up_customer)
 }
 
-test "nobody else can tell that Ann has a cellar with a bottle" {
+test "nobody else can tell that Ann has a cellar, a bottle or a log" {
   two_worlds.run(with_server, worlds => {
-    (ann, bo) = (sign_up("ann"), sign_up("bo"))
-    _ = worlds.secretly(
-      owner: ann,
-      outsiders: [bo, anonymous()],
-      () => post_bottle(ann, add_cellar(ann), 2024, "rose", "2025-03-01"),
-    )
+    (ann, bo) = (set_up_customer("ann").people[0], set_up_customer("bo").people[0])
+    cellar = add_cellar(ann)
+    log = "2026-01-01T00:00:00Z 150"
+    _ = worlds.secretly(owner: ann, outsiders: [bo, anonymous()], () => {
+      _ = post_logs(ann, add_cellar(ann), [log])
+      _ = post_logs(ann, cellar, [log])
+      post_bottle(ann, cellar, 2024, "rose", "2025-03-01")
+    })
+
+    for outsider in [bo, anonymous()] {
+      _ = post_logs(outsider, cellar, [log])
+      _ = outsider.delete(cellar)
+    }
   })
 }
