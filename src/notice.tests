@@ -1,0 +1,48 @@
+fn day(number: Int) -> Date { Date.from_day_number(number) }
+
+fn open_between(opens: Int, closes: Int) -> Window {
+  Window { opens_on: day(opens), closes_on: day(closes) }
+}
+
+// Lists the mail that 400 days bring, if `window_on` gives each day's forecast.
+fn mails(window_on: fn(Int) -> Window) -> List<(Int, Notice)> {
+  var sent = List<(Int, Notice)>(), told: Told? = none
+  for today in 0..400 {
+    window = window_on(today)
+    if next_due(window, told) is some(due) and due <= day(today) {
+      notice = notice_on(window, day(today)) else panic("mail is due, so the window has opened")
+      sent.push((today, notice))
+      told = Told { notice, on: day(today) }
+    }
+  }
+
+  sent
+}
+
+test "an owner hears when a window opens, and 30 days before it closes" {
+  expect mails(_ => open_between(10, 200)) == [(10, :ready), (170, :closing)]
+}
+
+test "a short window, or one that's already over, gets one mail" {
+  expect mails(_ => open_between(10, 11)) == [(10, :closing)]
+  expect mails(_ => open_between(-100, 0)) == [(0, :past)]
+}
+
+test "a close that wobbles from day to day is warned of once" {
+  expect mails(today => open_between(10, 200 + today % 2 * 25)) == [(10, :ready), (170, :closing)]
+}
+
+test "a false alarm doesn't use up the real warning" {
+  expect mails(today => open_between(10, if today == 50 { 60 } else { 300 }))
+    == [(10, :ready), (50, :closing), (270, :closing)]
+}
+
+test "an owner hears if a late log shuts a window, and if a correction reopens it" {
+  expect mails(today => open_between(10, if 50 <= today < 55 { 40 } else { 300 }))
+    == [(10, :ready), (50, :past), (55, :ready), (270, :closing)]
+}
+
+test "an opening that's put off is announced again when it comes" {
+  expect mails(today => open_between(if today < 20 { 10 } else { 100 }, 900))
+    == [(10, :ready), (100, :ready)]
+}
