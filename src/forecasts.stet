@@ -17,6 +17,7 @@ import server/saved_state { Operator, Tx }
 import server/work_queue
 import ./access { Viewer }
 import ./aging { Day, History, Reading }
+import ./reminders
 import ./state { Forecast, State, database }
 import ./window { Wine }
 
@@ -91,6 +92,7 @@ fn recompute(operator: Operator, id: CellarId) -> Int? {
       database.change(rules.no_caller(), (state, tx) => {
         tx.act_for(operator, id.collector)
         save_batch(edit state, access.writer_for(tx), id.cellar, batch.changed)
+        reminders.schedule(edit state, tx)
       })
     }
 

@@ -25,6 +25,7 @@ import ./cellars
 import ./forecasts
 import ./logs
 import ./mailer { Mailer }
+import ./reminders
 import ./state { database }
 
 // A saved row can only be read for its owner. That takes this claim and those in access.stet. It
@@ -43,6 +44,7 @@ fn add_routes(edit router: http.Router<Text>, sender: Mailer) {
   bottles.add_routes(edit router)
   logs.add_routes(edit router)
   forecasts.add_background_work(edit router)
+  reminders.add_background_work(edit router, sender)
   router.health("/healthz", () => true)
 }
 

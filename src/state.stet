@@ -5,6 +5,7 @@ import server/saved_state { Tx }
 import server/store
 import ./access
 import ./aging { Reading }
+import ./notice { Told }
 import ./window { Window, Wine }
 
 // The most that one collector may have.
@@ -30,7 +31,9 @@ pub data DayLog { readings: List<Reading> }
 // `effective_age` is in days, at the start of the day `as_of`.
 pub data Forecast { window: Window, as_of: time.Date, effective_age: Int }
 
-pub data Bottle { producer: Name, wine: Wine, forecast: Forecast? = none }
+pub data Bottle { producer: Name, wine: Wine, forecast: Forecast? = none, told: Told? = none }
+
+pub fn Bottle.mail_due(self) -> time.Date? { notice.next_due(try @forecast?.window, @told) }
 
 fn Bottle.has_sound_window(self) -> Bool {
   Window { opens_on, closes_on } = @forecast?.window else return true
@@ -41,10 +44,28 @@ pub type CellarKey = (Text, Text)        // the collector and the cellar
 pub type BottleKey = (Text, Text, Text)  // the same, and the bottle
 pub type DayKey = (Text, Text, Int)      // the same, and the day
 
+pub data BottleIndexes { mail_due: store.Index<(Text, time.Date)> }
+
+pub BottleIndexes is store.Indexes<BottleKey, Private<Bottle>> {
+  fn add_keys(edit self, key: BottleKey, stored: Private<Bottle>) {
+    if stored.read_for_index(@mail_due).mail_due() is some(date) { @mail_due.add((key.0, date)) }
+  }
+}
+
+pub data MailTimeIndexes { due: store.Due }
+
+pub MailTimeIndexes is store.Indexes<Text, Moment> {
+  fn add_keys(edit self, _collector: Text, at: Moment) { @due.add(at) }
+}
+
 pub type State {
   pub cellars: store.Table<CellarKey, Private<Cellar>> = store.Table(),
-  pub bottles: store.Table<BottleKey, Private<Bottle>> = store.Table(),
+  pub bottles: store.Table<BottleKey, Private<Bottle>, store.InMemory, BottleIndexes> =
+    store.Table(),
   pub days: store.Table<DayKey, Private<DayLog>> = store.Table(),
+
+  // When to look for mail to send to each collector.
+  pub mail_times: store.Table<Text, Moment, store.InMemory, MailTimeIndexes> = store.Table(),
 }
 
 pub State is store.Tables
@@ -55,10 +76,11 @@ pub const database = saved_state.Database<State>.new()
 // The library calls it as that collector.
 pub fn State.remove_collector(edit self, edit tx: Tx, _id: Str) -> Bool {
   // A new table won't compile until it's listed here.
-  State { cellars: _, bottles: _, days: _ } = self
+  State { cellars: _, bottles: _, days: _, mail_times: _ } = self
   if not @bottles.remove_range(:under(tx.user_id), limit: 1_000).is_empty() { return true }
   if not @days.remove_range(:under(tx.user_id), limit: 1_000).is_empty() { return true }
   _ = @cellars.remove_range(:under(tx.user_id))
+  @mail_times.remove(tx.user_id)
   false
 }
 
@@ -69,11 +91,13 @@ pub State is saved_state.Stored {
   // This runs after every change, whichever route or job made it. If a rule is broken, nothing is
   // saved.
   fn rules(before: State, after: State, edit tx: Tx) {
-    State { cellars, bottles, days } = after  // A new table won't compile until it's listed here.
+    // A new table won't compile until it's listed here.
+    State { cellars, bottles, days, mail_times } = after
 
     own_rows = cellars.all_changes(before.cellars, (key, _, row) => is_own(tx, key.0, row?.owner))
       and bottles.all_changes(before.bottles, (key, _, row) => is_own(tx, key.0, row?.owner))
       and days.all_changes(before.days, (key, _, row) => is_own(tx, key.0, row?.owner))
+      and mail_times.all_changes(before.mail_times, (collector, _, _) => collector == tx.user_id)
     tx.guard_rule("a collector can change only their own rows", own_rows)
 
     in_a_cellar = bottles.all_changes(

@@ -53,6 +53,11 @@ test "a collector can change only their own logs" {
   expect not is_allowed("bo", state => add_day(edit state, "ann", "0", 0))
 }
 
+test "a collector can change only their own mail time" {
+  expect is_allowed("ann", state => state.mail_times.put("ann", Moment.epoch()))
+  expect not is_allowed("bo", state => state.mail_times.put("ann", Moment.epoch()))
+}
+
 test "a collector has at most 200,000 days of logs" {
   expect is_allowed("ann", state => for i in 0..200_000 { add_day(edit state, "ann", "0", i) })
   expect not is_allowed("ann", state => for i in 0..200_001 { add_day(edit state, "ann", "0", i) })
@@ -96,6 +101,7 @@ test "a removed collector's rows are deleted, and nobody else's are" {
   var state = State {}, tx = saved_state.fake_tx("ann", Moment.epoch())
   for owner in ["ann", "bo"] {
     add_cellar(edit state, owner, 1)
+    state.mail_times.put(owner, Moment.epoch())
     for number in 0..1_500 {
       add_bottle(edit state, owner, number)
       add_day(edit state, owner, "1", number)
@@ -103,7 +109,7 @@ test "a removed collector's rows are deleted, and nobody else's are" {
   }
 
   while state.remove_collector(edit tx, "ann") {}
-  expect state.cellars.all().keys() == [("bo", "1")]
+  expect state.cellars.all().keys() == [("bo", "1")] and state.mail_times.all().keys() == ["bo"]
   expect state.bottles.size() == 1_500 and state.bottles.count_under("bo") == 1_500
   expect state.days.size() == 1_500 and state.days.count_under("bo") == 1_500
 }

@@ -1,0 +1,144 @@
+// Mails owners about their bottles.
+//
+// Each collector has one time for their next mail. When it comes, a job sends a digest of the
+// bottles that are due, so a case of wine is one mail and not twelve.
+import smtp
+import time { Date }
+import server/http
+import server/jobs
+import server/private_rows { Private }
+import server/saved_state { Operator, Tx }
+import ./access { Viewer }
+import ./mailer { Mailer }
+import ./notice { Notice, Told }
+import ./state { Bottle, BottleKey, State, database }
+import ./window { Window }
+
+// A mail waits this long, so that it covers a whole recomputation or a batch of new bottles.
+const gathering_time = 5m
+const max_bottles_per_mail = 2_000
+
+// A job holds the collector's id, and reads their bottles afresh on each try.
+type Digests {}
+Digests is jobs.Queue { name = "digests" }
+
+pub fn add_background_work(edit router: http.Router<Text>, mailer: Mailer) {
+  from mailer
+
+  database.background(edit router, operator => {
+    jobs.when_due(
+      database,
+      state => state.mail_times.times(it => it.due),
+      (state, tx, collector) => {
+        tx.act_for(operator, collector)
+        queue_digest(edit state, edit tx)
+      },
+    )
+  })
+
+  database.background(edit router, operator => {
+    Digests {}.run(
+      database,
+      :one_peer,
+      job => send_digest(access.viewer_for_job(operator, job.value), mailer),
+      (state, tx, collector, sent) => {
+        tx.act_for(operator, collector)
+        record_digest(edit state, tx, sent)
+      },
+      jobs.Options { max_concurrent_per_owner: 1 },
+    )
+  })
+}
+
+// Sets the time of the next mail. Call it in each change that may make a bottle due sooner.
+pub fn schedule(edit state: State, tx: Tx) {
+  viewer = access.writer_for(tx)
+  rows = state.bottles.all_by(it => it.mail_due).under(tx.user_id).limit(1).values()
+  first = viewer.open(rows.first() else return)
+  due = first.mail_due() else panic("only a bottle with mail to come is in the index")
+  at = max(due.start_of_day(), tx.now + gathering_time)
+  state.mail_times.put(tx.user_id, min(at, state.mail_times.get(tx.user_id) else at))
+}
+
+fn queue_digest(edit state: State, edit tx: Tx) {
+  if Digests {}.count_for(tx, tx.user_id) == 0 { Digests {}.add(edit tx, tx.user_id, tx.user_id) }
+
+  // The job replaces this time when it's done. If it's given up, there's another try tomorrow.
+  state.mail_times.put(tx.user_id, tx.now + 24h)
+}
+
+// One bottle in a digest.
+data Item { key: BottleKey, told: Told, line: Text }
+
+fn send_digest(viewer: Viewer, mailer: Mailer) -> List<Item> {
+  member = database.members().get(viewer.collector()) else return []
+  items = due_items(database.state(), viewer, time.date(Clock.now()))
+  if items.is_empty() { return items }
+  address =
+    smtp.Address.parse_international(member.name) else panic("a code was mailed to this address")
+  mailer.send(address, subject(items), body(items))
+  items
+}
+
+fn due_items(state: State, viewer: Viewer, today: Date) -> List<Item> {
+  collector = viewer.collector()
+  due = state.bottles.all_by(it => it.mail_due).under(collector).through((collector, today))
+  due.limit(max_bottles_per_mail).to_list().map(((key, stored)) => {
+    bottle = viewer.open(stored)
+    window = bottle.forecast?.window else panic("a bottle that's due has a forecast")
+    news = notice.notice_on(window, today) else panic("no mail is due before a window opens")
+    cellar = viewer.cellar(state, key.1) else panic("every bottle is in a cellar")
+    Item {
+      key,
+      told: Told { notice: news, on: today },
+      line: describe(bottle, window, cellar.name),
+    }
+  })
+}
+
+fn describe(bottle: Bottle, window: Window, cellar: Str) -> Text {
+  wine = "{bottle.producer} {bottle.wine.vintage} ({bottle.wine.style.name.replace("_", " ")})"
+  "{wine} in {cellar}: opens {window.opens_on}, closes {window.closes_on}"
+}
+
+table phrase(news: Notice) -> Str {
+  :ready   => "ready to drink"
+  :closing => "to drink soon"
+  :past    => "past the window"
+}
+
+// As in "12 bottles ready to drink", or none if there aren't any.
+fn heading(items: [Item], news: Notice) -> Text? {
+  count = items.count(item => item.told.notice == news)
+  if count == 0 { none } else { "{count.with_noun("bottle", "bottles")} {phrase(news)}" }
+}
+
+fn subject(items: [Item]) -> Text {
+  Notice.all.filter_map(news => heading(items, news)).join(", ")
+}
+
+fn body(items: [Item]) -> Text {
+  sections = Notice.all.filter_map(news => {
+    var section = "{try heading(items, news)}:\n", counts = Map<Text, Int>()
+    for item in items {
+      if item.told.notice == news { counts.increment(item.line) }
+    }
+
+    for line, count in counts { section.add("  {count} x {line}\n") }
+    section
+  })
+
+  sections.join("\n")
+}
+
+fn record_digest(edit state: State, tx: Tx, sent: [Item]) {
+  viewer = access.writer_for(tx)
+  for item in sent {
+    var bottle = viewer.bottle(state, item.key.1, item.key.2) else continue  // It's been removed.
+    bottle.told = item.told
+    state.bottles.put(item.key, Private(tx.user_id, bottle))
+  }
+
+  state.mail_times.remove(tx.user_id)
+  schedule(edit state, tx)
+}

@@ -1,0 +1,129 @@
+import tasks
+import server/scenarios {
+  Checkpoint, becomes_true, checkpoint, day, last_as_reply, move_clock, set_peer, wait,
+}
+import ./helpers { add_bottle, add_cellar, post_logs, settle, sign_up, with_server }
+
+with scenarios
+
+fn subjects(since: Checkpoint, name: Str) -> List<Text> {
+  since.outgoing_calls("MAIL {name}@example.com").map(call => Text(call.header("subject")))
+}
+
+// Moves the date on, and leaves time for any mail that's then due.
+fn skip_days(count: Int) {
+  move_clock(day * count)
+  wait(11m, jumps: 10)
+}
+
+test "an owner is mailed on the day that a window opens, and 30 days before it closes" {
+  with_server(() => {
+    (ann, _) = (sign_up("ann"), sign_up("bo"))
+    cellar = add_cellar(ann)
+    since = checkpoint()
+    for _ in 0..3 { _ = add_bottle(ann, cellar, "2026-03-11") }
+    skip_days(9)
+    expect subjects(since, "ann") == []
+
+    skip_days(1)
+    expect last_as_reply(since.outgoing_calls("MAIL")).body.lines() == [
+      "3 bottles ready to drink:",
+      "  3 x Domaine ann 2026 (light red) in ann's cellar: opens 2027-03-11, closes 2033-03-09",
+    ]
+
+    skip_days(6 * 365 - 31)
+    expect subjects(since, "ann") == ["3 bottles ready to drink"]
+    skip_days(1)
+    expect subjects(since, "ann") == ["3 bottles ready to drink", "3 bottles to drink soon"]
+    skip_days(100)
+    expect since.outgoing_calls("MAIL").size == 2
+  })
+}
+
+test "bottles that are added together share one mail" {
+  with_server(() => {
+    ann = sign_up("ann")
+    since = checkpoint()
+    for bottled_on in ["2025-01-01", "2020-03-15", "2010-01-01", "2027-01-01"] {
+      _ = add_bottle(ann, add_cellar(ann), bottled_on)
+      wait(10s)
+    }
+
+    skip_days(0)
+    expect subjects(since, "ann")
+      == ["1 bottle ready to drink, 1 bottle to drink soon, 1 bottle past the window"]
+  })
+}
+
+test "a log causes mail only if there's news" {
+  with_server(() => {
+    ann = sign_up("ann")
+    cellar = add_cellar(ann)
+    since = checkpoint()
+    _ = add_bottle(ann, cellar, "2020-12-01")
+    skip_days(0)
+    _ = post_logs(ann, cellar, ["2027-01-01T00:00:00Z 140"])
+    skip_days(0)
+    expect subjects(since, "ann") == ["1 bottle ready to drink"]
+
+    _ = post_logs(ann, cellar, ["2020-01-01T00:00:00Z 230"])
+    skip_days(0)
+    expect subjects(since, "ann") == ["1 bottle ready to drink", "1 bottle past the window"]
+  })
+}
+
+test "there's no mail about a bottle that's been drunk, or to a collector who has left" {
+  with_server(() => {
+    clients = ["ann", "bo", "cy"].map(name => sign_up(name))
+    bottles = clients.map(client => add_bottle(client, add_cellar(client), "2026-03-11"))
+    since = checkpoint()
+    wait(1s)
+    expect clients[0].delete(bottles[0]).status() == 204
+      and clients[1].delete("/me").status() == 204
+    skip_days(10)
+    expect subjects(since, "cy").size == 1 and since.outgoing_calls("MAIL").size == 1
+  })
+}
+
+test "mail outlasts an outage of the relay that's longer than a job's tries" {
+  with_server(() => {
+    ann = sign_up("ann")
+    since = checkpoint()
+    set_peer("smtp", :down)
+    _ = add_bottle(ann, add_cellar(ann), "2025-01-01")
+    for _ in 0..3 { skip_days(2) }
+    set_peer("smtp", :ok)
+    skip_days(1)
+    expect subjects(since, "ann") == ["1 bottle ready to drink"]
+  })
+}
+
+test "bottles that don't fit in one mail go in the next" {
+  with_server(() => {
+    ann = sign_up("ann")
+    cellar = add_cellar(ann)
+    since = checkpoint()
+    _ = tasks.map_index(2_001, max_tasks: 50, _ => add_bottle(ann, cellar, "2026-03-02"))
+    settle(ann, cellar)
+    skip_days(1)
+    expect subjects(since, "ann") == ["2,000 bottles ready to drink", "1 bottle ready to drink"]
+  })
+}
+
+// A crash just after the relay has taken a mail can repeat it, but can't lose it.
+test "whatever fails, the owner is mailed" {
+  with_server(() => {
+    ann = sign_up("ann")
+    cellar = add_cellar(ann)
+    _ = add_bottle(ann, cellar, "2026-03-02")
+    settle(ann, cellar)
+    since = checkpoint()
+    simulate(() => {
+      move_clock(day)
+      wait(5s)
+    })
+
+    expect becomes_true(30m, () => not subjects(since, "ann").is_empty())
+    expect subjects(since, "ann").all(it => it == "1 bottle ready to drink")
+  })
+}
