@@ -1,0 +1,201 @@
+#!/usr/bin/env python3
+"""Runs the built server with a restaurant at its limits, and a hobbyist beside it.
+
+It checks the windows against a model of its own, and kills the server during a recomputation.
+PROGRAM is the server's path and PORT is a free port.
+"""
+import http.client
+import json
+import os
+import re
+import subprocess
+import time
+from concurrent.futures import ThreadPoolExecutor
+from datetime import date, timedelta
+
+MAX_BOTTLES, MAX_READINGS, MAX_UPLOAD = 50_000, 5_000_000, 16 << 20
+EPOCH = date(1970, 1, 1)
+
+
+class Client:
+    def __init__(self, token=""):
+        self.token = token
+        self.connection = http.client.HTTPConnection("127.0.0.1", int(os.environ["PORT"]))
+
+    def call(self, method, path, body=None, status=200, content_type="application/json"):
+        headers = {"Content-Type": content_type} if body else {}
+        if self.token:
+            headers["Authorization"] = f"Bearer {self.token}"
+        body = json.dumps(body) if isinstance(body, dict) else body
+        self.connection.request(method, path, body, headers)
+        reply = self.connection.getresponse()
+        text = reply.read()
+        assert reply.status == status, (method, path, reply.status, text)
+        return json.loads(text) if text else None
+
+    def add_cellar(self):
+        return "/cellars/" + self.call("POST", "/cellars", {"name": "Cave"}, 201)["id"]
+
+    def add_bottle(self, cellar, number, status=201):
+        bottled = date(2005, 1, 1) + timedelta(number % 7_000)
+        bottle = {
+            "producer": f"Domaine {number}".ljust(200, "."),
+            "vintage": bottled.year - number % 3,
+            "style": list(STYLES)[number % len(STYLES)],
+            "bottled_on": str(bottled),
+        }
+        return self.call("POST", f"{cellar}/bottles", bottle, status)
+
+    def upload(self, cellar, log, status=202):
+        head = '--cut\r\nContent-Disposition: form-data; name="log"; filename="a.log"\r\n\r\n'
+        form = f"{head}{log}\r\n--cut--\r\n".encode()
+        return self.call("POST", f"{cellar}/logs", form, status, "multipart/form-data; boundary=cut")
+
+    def settle(self, cellar):
+        wait_for(lambda: self.call("GET", cellar)["up_to_date"])
+
+    def bottles(self, cellar):
+        found, cursor = [], ""
+        while cursor is not None:
+            page = self.call("GET", f"{cellar}/bottles?limit=1000&from={cursor}")
+            found, cursor = found + page["bottles"], page["next"]
+        return found
+
+
+def wait_for(condition):
+    deadline = time.monotonic() + 120
+    while not (result := condition()):
+        assert time.monotonic() < deadline, "timed out"
+        time.sleep(0.005)
+    return result
+
+
+def timed(what, action):
+    began = time.monotonic()
+    result = action()
+    print(f"{what}: {time.monotonic() - began:.2f} s", flush=True)
+    return result
+
+
+def start():
+    settings = {**os.environ, "SMTP": "log", "MAIL_FROM": "cellar@example.com"}
+    with open("server.log", "a") as log:
+        started = subprocess.Popen([os.environ["PROGRAM"]], env=settings, stdout=subprocess.PIPE, stderr=log)
+    assert started.stdout.readline(), "the server didn't start"
+    return started
+
+
+def sign_up(email):
+    def codes():
+        with open("server.log") as log:
+            return re.findall(r"to sign up: ([\w-]{14})", log.read())
+
+    earlier = len(codes())
+    Client().call("POST", "/codes", {"email": email}, 202)
+    code = wait_for(lambda: codes()[earlier:])[0]
+    form = {"email": email, "password": "a long password", "code": code}
+    return Client(Client().call("POST", "/join", form, 201)["token"])
+
+
+def model(bottle, temperatures):
+    """Ages a bottle a day at a time, as README.md describes. A day has one temperature."""
+    style = STYLES[bottle["style"]]
+    day = bottled = date.fromisoformat(bottle["bottled_on"])
+    age = max((bottled - date(bottle["vintage"] + 1, 1, 1)).days, 0) * 6_400
+    tenths, opens = 130, None
+    for logged in sorted(temperatures):
+        if logged <= bottled:
+            tenths = temperatures[logged]
+    while True:
+        if opens and age >= (style["min_age_days"] + style["span_days"]) * 6_400:
+            return str(opens), str(day)
+        if not opens and min(age // 6_400, (day - bottled).days) >= style["min_age_days"]:
+            opens = day
+        tenths = temperatures.get(day, tenths)
+        doublings, rest = divmod(tenths - 130, 100)
+        age += int(64 * 2.0**doublings) * (100 + rest)
+        day += timedelta(1)
+
+
+def check_windows(bottles, temperatures):
+    for bottle in bottles:
+        forecast = bottle["forecast"]
+        assert (forecast["opens_on"], forecast["closes_on"]) == model(bottle, temperatures), bottle
+
+
+def full_uploads(temperatures, times_of_day):
+    """Yields logs that are as large as an upload may be."""
+    days, size = [], 0
+    for day, tenths in temperatures.items():
+        lines = f"{day}T" + f"Z {tenths}\n{day}T".join(times_of_day) + f"Z {tenths}\n"
+        if size + len(lines) > MAX_UPLOAD - 200:
+            yield "".join(days)
+            days, size = [], 0
+        days.append(lines)
+        size += len(lines)
+    yield "".join(days)
+
+
+def times_of_day(count, step):
+    return [time.strftime("%H:%M:%S", time.gmtime(i * step)) for i in range(count)]
+
+
+def fill_with_bottles(client, cellar):
+    def add_share(first):
+        own = Client(client.token)
+        for number in range(first, MAX_BOTTLES, 16):
+            own.add_bottle(cellar, number)
+
+    with ThreadPoolExecutor(16) as pool:
+        list(pool.map(add_share, range(16)))
+
+
+server = start()
+try:
+    STYLES = {style["name"]: style for style in Client().call("GET", "/styles")["styles"]}
+    bistro, ann = sign_up("bistro@example.com"), sign_up("ann@example.com")
+    cave, rack = bistro.add_cellar(), ann.add_cellar()
+    ann.add_bottle(rack, 0)
+
+    timed("adding 50,000 bottles", lambda: fill_with_bottles(bistro, cave))
+    bistro.add_bottle(cave, 0, status=409)
+
+    # There's a reading every two minutes or so, for 8,000 days.
+    logged = {date(2004, 1, 1) + timedelta(i): 90 + i * 37 % 130 for i in range(8_000)}
+    for log in full_uploads(logged, times_of_day(MAX_READINGS // 8_000, 138)):
+        timed("a full upload", lambda: bistro.upload(cave, log))
+    assert bistro.call("GET", cave)["readings"] == MAX_READINGS
+    bistro.upload(cave, "2003-01-01T00:00:00Z 130", status=409)
+    bistro.settle(cave)
+
+    # Correcting the last day moves most of the restaurant's windows.
+    last_day = max(logged)
+    logged[last_day] = 200
+    bistro.upload(cave, next(full_uploads({last_day: 200}, times_of_day(625, 138))))
+    timed("the hobbyist's forecast", lambda: (ann.upload(rack, "2010-01-01T00:00:00Z 180"), ann.settle(rack)))
+    assert not bistro.call("GET", cave)["up_to_date"], "the hobbyist waited for the restaurant"
+    check_windows(ann.bottles(rack), {date(2010, 1, 1): 180})
+
+    server.kill()
+    server.wait()
+    server = timed("starting again", start)
+    bistro, ann = Client(bistro.token), Client(ann.token)
+    timed("the restaurant's forecasts", lambda: bistro.settle(cave))
+    bottles = timed("listing them", lambda: bistro.bottles(cave))
+    assert len(bottles) == MAX_BOTTLES and all(bottle["forecast"] for bottle in bottles)
+    check_windows(bottles[::499] + bottles[-1:], logged)
+
+    # One small upload can touch every day that has a reading.
+    midnights = "".join(f"{day}T00:00:00Z {tenths}\n" for day, tenths in logged.items())
+    assert timed("touching every day", lambda: bistro.upload(cave, midnights))["added"] == 0
+
+    attic = ann.add_cellar()
+    sparse = "".join(f"{EPOCH + timedelta(i)}T12:00:00Z 150\n" for i in range((date.today() - EPOCH).days))
+    timed("a reading for each day since 1970", lambda: ann.upload(attic, sparse))
+    timed("removing that cellar", lambda: ann.call("DELETE", attic, status=204))
+
+    bistro.call("DELETE", "/me", {"password": "a long password"}, 204)
+    server.terminate()
+    assert server.wait(30) == 0
+finally:
+    server.kill()
