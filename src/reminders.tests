@@ -55,6 +55,21 @@ test "bottles that are added together share one mail" {
   })
 }
 
+test "a name can't break a mail" {
+  with_server(() => {
+    ann = sign_up("ann")
+    for name in [`a\u0000b`, `a\nb`, " "] {
+      expect ann.post("/cellars", "\{\"name\":\"{name}\"}").status() == 400
+    }
+
+    since = checkpoint()
+    cellar = ann.post("/cellars", `{"name":"Cave à vin 🍷"}`).text_at("id")
+    _ = add_bottle(ann, "/cellars/{cellar}", "2025-01-01")
+    skip_days(0)
+    expect last_as_reply(since.outgoing_calls("MAIL")).body.contains("in Cave à vin 🍷: opens")
+  })
+}
+
 test "a log causes mail only if there's news" {
   with_server(() => {
     ann = sign_up("ann")

@@ -14,7 +14,10 @@ pub const max_bottles = 50_000
 pub const max_readings = 5_000_000
 const max_logged_days = 200_000
 
-pub type Name = Text where 1 <= it.size <= 200 and not it.is_blank()
+// A name goes on one line of a mail.
+pub type Name = Text where 1 <= it.size <= 200 and not it.is_blank() and is_one_line(it)
+
+fn is_one_line(text: Str) -> Bool { text.bytes.all(byte => byte >= ' ' and byte != 0x7f) }
 
 pub data Cellar {
   name: Name,
