@@ -27,3 +27,28 @@
    restaurant's cellar doesn't hold up a hobbyist's.
 6. I'm mailed when my bottle enters its window and before it leaves, and not over and over.
 7. Nobody else can see or change my cellars, or is mailed about them.
+
+## Other rules
+
+- A cellar's log applies to each of its bottles from the bottling date, whenever it was bought.
+- A vintage is from 1800 on. A bottling date can't be before its vintage year, or after tomorrow.
+- A cellar's or a producer's name is one line of up to 200 bytes, and isn't blank.
+- A bottle can't be edited or moved. Remove it and add it again.
+- A cellar can be removed only once it has no bottles, and its log goes with it.
+- One bad line refuses a whole upload, and so does an upload with no readings.
+- A reading can't be from before 1970, or more than a day ahead. Fractions of a second are dropped.
+- A cellar has one log, which all of its sensors share. Lines and uploads may come in any order. Of
+  two readings for the same second, the one sent later stands, which is how to correct one.
+- A forecast's `age_days` and `effective_age_days` are for its `as_of` day, when it was last made.
+- Busy collectors take turns of 500 bottles. With over 256 busy at once, the rest wait for a place.
+- Mail is a digest of up to 2,000 bottles. It goes from midnight UTC, or five minutes after a new
+  bottle or log makes one due.
+- A bottle that's already in or past its window when it's added is in the next mail. So is one that
+  a late log puts past its window, unless its owner has had the warning.
+- A mail about a bottle is repeated only if it has become wrong: the opening has moved to after that
+  mail, the close to more than 60 days after the warning, or a window that was past has reopened.
+- A mail that the relay refuses is tried again the next day, or sooner if a forecast changes. A
+  crash just as a mail is sent can send it twice.
+- A collector may have 100 cellars, 50,000 bottles and 5,000,000 readings, on 200,000 days between
+  their cellars. Past that, a write gets 409.
+- A forgotten password can't be reset.

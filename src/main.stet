@@ -1,10 +1,14 @@
-// Forecasts when each bottle in a cellar will be ready to drink. state.stet has the data, and
-// access.stet says who may see it. NOTES.md has the rules that must always hold.
+// Forecasts when each bottle in a cellar will be ready to drink. aging.stet, window.stet and
+// notice.stet have the rules, state.stet has the data, and access.stet says who may see it.
+// forecasts.stet and reminders.stet work in the background.
 //
-// What must never happen, and what stops it:
-// - Someone reads another collector's cellar. access.stet's claims refuse that, whichever route
-//   tries.
-// - Someone changes another collector's cellar. `State.rules` refuses that, whichever route tries.
+// What must never happen (see NOTES.md), and what stops it:
+// - A window opens too soon, closes before it opens, or is put off by warmth. window.stet's claims
+//   rule those out, and `State.rules` checks the first two again.
+// - A log is saved and never reaches the bottles. `forecasts.request` saves a job in that change.
+// - An owner is mailed over and over. notice.stet's claims rule that out while a window stays put.
+// - Someone reads or changes another collector's rows. access.stet's claims and `State.rules`
+//   refuse that, whichever route tries.
 // - A collector's rows are kept after they leave. `State.remove_collector` won't compile until it
 //   lists every table.
 
