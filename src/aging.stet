@@ -79,22 +79,12 @@ pub proof fn warmer_ages_more(warm: [Reading], cool: [Reading], from: Int, to: I
   }
 }
 
-proof fn constant_temperature(readings: [Reading], second: Int) {
-  require every reading in readings { reading.tenths == reference }
-  claim temperature_at(readings, second) == reference
-
-  if readings.size > 0 { constant_temperature(readings[..readings.size - 1], second) }
-}
-
 pub proof fn reference_keeps_time(readings: [Reading], from: Int, to: Int) {
   require from <= to, every reading in readings { reading.tenths == reference }
   decreases to - from
   claim aged(readings, from, to) == reference_pace * (to - from)
 
-  if from < to {
-    reference_keeps_time(readings, from, to - 1)
-    constant_temperature(readings, to - 1)
-  }
+  if from < to { reference_keeps_time(readings, from, to - 1) }
 }
 
 spec fn in_order(readings: [Reading]) -> Bool {
@@ -165,7 +155,6 @@ pub fn History.new(readings: [Reading]) -> History {
 
     while totals.size * seconds_per_day <= reading.at {
       invariant are_totals(totals, readings)
-      invariant last.at < totals.size * seconds_per_day <= reading.at + seconds_per_day
 
       midnight = totals.size * seconds_per_day
       proof total_after_gap(readings, done, last.at, midnight)
@@ -190,7 +179,6 @@ proof fn total_after_gap(readings: [Reading], count: Int, from: Int, to: Int) {
   claim aged(readings, 0, to)
     == aged(readings, 0, from) + pace(temperature_after(readings, count)) * (to - from)
 
-  aging_adds_up(readings, 0, from, to)
   gap_counts_at_last_reading(readings, count, from, to)
 }
 
@@ -198,18 +186,6 @@ proof fn total_after_gap(readings: [Reading], count: Int, from: Int, to: Int) {
 pub fn History.aging(self, from: Day, to: Day) -> Int {
   require from <= to
   claim result == aged(@readings, from * seconds_per_day, to * seconds_per_day)
-
-  spec start = from * seconds_per_day
-  spec end = to * seconds_per_day
-  prove total_to(@readings, end) - total_to(@readings, start) == aged(@readings, start, end) by {
-    if start >= 0 {
-      aging_adds_up(@readings, 0, start, end)
-    } else if end >= 0 {
-      aging_adds_up(@readings, start, 0, end)
-    } else {
-      aging_adds_up(@readings, start, end, 0)
-    }
-  }
 
   @total_at(to) - @total_at(from)
 }

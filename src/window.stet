@@ -147,6 +147,8 @@ proof fn warmer_is_older(
   if wine.bottled() <= earlier <= day {
     start = wine.bottled() * seconds_per_day
     aging.warmer_ages_more(warm.readings, cool.readings, start, earlier * seconds_per_day)
+
+    // The days since then can only have added to its age.
     aging.aging_adds_up(warm.readings, start, earlier * seconds_per_day, day * seconds_per_day)
   }
 }
