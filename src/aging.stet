@@ -87,8 +87,13 @@ pub proof fn reference_keeps_time(readings: [Reading], from: Int, to: Int) {
   if from < to { reference_keeps_time(readings, from, to - 1) }
 }
 
-spec fn in_order(readings: [Reading]) -> Bool {
+pub spec fn is_in_order(readings: [Reading]) -> Bool {
   every i in 1..readings.size { readings[i - 1].at < readings[i].at }
+}
+
+// The reading that stands for a second, which is the last in the list that was taken then.
+pub spec fn reading_at(readings: [Reading], second: Int) -> Reading? {
+  readings.filter(reading => reading.at == second).last()
 }
 
 // Whether just the first `count` readings have been taken, at every second from `from` until `to`.
@@ -103,7 +108,7 @@ spec fn temperature_after(readings: [Reading], count: Int) -> Tenths {
 }
 
 proof fn gap_keeps_temperature(readings: [Reading], count: Int, second: Int) {
-  require in_order(readings), is_gap(readings, count, second, second + 1)
+  require is_in_order(readings), is_gap(readings, count, second, second + 1)
   claim temperature_at(readings, second) == temperature_after(readings, count)
   claim count == readings.size or second < readings[readings.size - 1].at
 
@@ -113,7 +118,7 @@ proof fn gap_keeps_temperature(readings: [Reading], count: Int, second: Int) {
 }
 
 pub proof fn gap_counts_at_last_reading(readings: [Reading], count: Int, from: Int, to: Int) {
-  require in_order(readings), from <= to, is_gap(readings, count, from, to)
+  require is_in_order(readings), from <= to, is_gap(readings, count, from, to)
   decreases to - from
   claim aged(readings, from, to) == pace(temperature_after(readings, count)) * (to - from)
 
@@ -131,7 +136,7 @@ pub type History {
   totals: List<Int>,
   last_pace: Pace,
 }
-  claim in_order(@readings) and 1 <= @totals.size <= 200_001
+  claim is_in_order(@readings) and 1 <= @totals.size <= 200_001
   claim are_totals(@totals, @readings)
   claim @last_pace == pace(temperature_after(@readings, @readings.size))
   claim @readings.size == 0
@@ -175,7 +180,7 @@ pub fn History.new(readings: [Reading]) -> History {
 fn Reading.aging_until(self, second: Int) -> Int { pace(@tenths) * (second - @at) }
 
 proof fn total_after_gap(readings: [Reading], count: Int, from: Int, to: Int) {
-  require in_order(readings), 0 <= from <= to, is_gap(readings, count, from, to)
+  require is_in_order(readings), 0 <= from <= to, is_gap(readings, count, from, to)
   claim aged(readings, 0, to)
     == aged(readings, 0, from) + pace(temperature_after(readings, count)) * (to - from)
 

@@ -5,7 +5,7 @@
 //
 // Blank lines are skipped, and so are those that begin with #.
 import time
-import ./aging { Reading, Second, Tenths }
+import ./aging { Reading, Second, Tenths, is_in_order, reading_at }
 
 pub table Problem | reason: Literal {
   bad_shape       | "it must have a time and a temperature, and nothing else"
@@ -50,9 +50,21 @@ fn parse_line(line: [u8], now: Moment) -> Reading {
 // Sorts readings by time. Of several for the same second, the last one stands, so that a log can be
 // sent again or corrected.
 pub fn in_order(take readings: List<Reading>) -> List<Reading> {
+  claim is_in_order(result)
+  claim every second: Int {
+    reading_at(result, second) == reading_at(old readings, second)
+  }
+
+  claim every reading in result { (old readings).has(reading) }
+
   readings.sort_by_int(reading => reading.at)
   var kept = List<Reading>()
-  for reading in readings {
+  for done, reading in readings {
+    invariant is_in_order(kept) and kept.last() == readings[..done].last()
+    invariant every second: Int {
+      reading_at(kept, second) == reading_at(readings[..done], second)
+    }
+
     if kept.last()?.at == reading.at { _ = kept.pop() }
     kept.push(reading)
   }

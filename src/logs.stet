@@ -6,10 +6,10 @@ import server/http { Reply, Request, Response, SignedIn }
 import server/private_rows { Private }
 import server/verbs { Verbs }
 import ./access { Viewer }
-import ./aging { Reading, seconds_per_day }
+import ./aging { Reading, Second, reading_at, seconds_per_day }
 import ./forecasts
 import ./log_format
-import ./state { DayLog, State, database, max_readings }
+import ./state { DayKey, DayLog, State, database, max_readings }
 
 const max_upload_bytes = 16 << 20
 
@@ -50,16 +50,29 @@ fn read_files(files: [multipart.UploadedFile], now: Moment) -> List<Reading> {
 
 // Merges readings, which are in order, into a cellar's log. Returns how many were new.
 fn add_readings(edit state: State, viewer: Viewer, id: Str, readings: [Reading]) -> Int {
+  // Each second has the reading that was sent for it, or else the one that it had.
+  claim if succeeds {
+    every second: Second {
+      viewer.logged_at(state, id, second)
+        == (reading_at(readings, second) else viewer.logged_at(old state, id, second))
+    }
+  }
+
+  // No other cellar's log changes.
+  claim every key: DayKey {
+    (key.0, key.1) == viewer.key(id) or identical(state.days.row(key), (old state).days.row(key))
+  }
+
   var cellar = error.found(viewer.cellar(state, id)), added = 0
-  for sent in readings.chunks_by(reading => reading.at / seconds_per_day) {
-    key = (viewer.collector(), id, sent[0].at / seconds_per_day)
-    var merged = List<Reading>()
-    if state.days.get(key) is some(stored) { merged.extend(viewer.open(stored).readings) }
-    had = merged.size
-    merged.extend(sent)
-    day = DayLog { readings: log_format.in_order(merged) }
-    added += day.readings.size - had
-    state.days.put(key, Private(viewer.collector(), day))
+  runs = readings.chunks_by(reading => reading.at / seconds_per_day)
+  for done, sent in runs {
+    invariant every second: Second {
+      viewer.logged_at(state, id, second)
+        == (reading_at(runs[..done].flat_map(run => run), second)
+          else viewer.logged_at(old state, id, second))
+    }
+
+    added += add_to_day(edit state, viewer, id, sent[0].at / seconds_per_day, sent)
   }
 
   cellar.reading_count += added
@@ -70,5 +83,24 @@ fn add_readings(edit state: State, viewer: Viewer, id: Str, readings: [Reading])
     fail error.conflict("You can't have more than {max_readings} readings.")
   }
 
+  added
+}
+
+// Does the same for the readings of one day.
+fn add_to_day(edit state: State, viewer: Viewer, id: Str, day: Int, sent: [Reading]) -> Int {
+  proved require every reading in sent { reading.at / seconds_per_day == day }
+  claim every second: Second {
+    viewer.logged_at(state, id, second)
+      == (reading_at(sent, second) else viewer.logged_at(old state, id, second))
+  }
+
+  key = (viewer.collector(), id, day)
+  var merged = List<Reading>()
+  if state.days.get(key) is some(stored) { merged.extend(viewer.open(stored).readings) }
+  had = merged.size
+  merged.extend(sent)
+  log = DayLog { readings: log_format.in_order(merged) }
+  added = log.readings.size - had
+  state.days.put(key, Private(viewer.collector(), log))
   added
 }
