@@ -4,7 +4,6 @@
 import server/http
 import server/private_rows { Private, Reader }
 import server/saved_state { Operator, Tx }
-import ./aging { Reading, reading_at, seconds_per_day }
 import ./state { Bottle, BottleKey, Cellar, CellarKey, State }
 
 // Who is asking. The field is private, so that handlers can't read a row themselves.
@@ -41,16 +40,6 @@ pub fn Viewer.open<T>(self, stored: Private<T>) -> read T {
   claim stored.owner == @reader.owner
 
   stored.read(@reader) else panic("a row under a collector's key is theirs")
-}
-
-// These two are how claims see a cellar's saved log.
-pub spec fn Viewer.day_log(self, state: State, cellar: Str, day: Int) -> [Reading] {
-  stored = state.days.row((@collector(), cellar, day)) else return []
-  stored.read(@reader)?.readings else []
-}
-
-pub spec fn Viewer.logged_at(self, state: State, cellar: Str, second: Int) -> Reading? {
-  reading_at(@day_log(state, cellar, second / seconds_per_day), second)
 }
 
 // Someone else's cellar or bottle is none, as if it didn't exist.

@@ -53,10 +53,12 @@ fn add_readings(edit state: State, viewer: Viewer, id: Str, readings: [Reading])
   // Each second has the reading that was sent for it, or else the one that it had.
   claim if succeeds {
     every second: Second {
-      viewer.logged_at(state, id, second)
-        == (reading_at(readings, second) else viewer.logged_at(old state, id, second))
+      state.logged_at(viewer.key(id), second)
+        == (reading_at(readings, second) else (old state).logged_at(viewer.key(id), second))
     }
   }
+
+  claim if (old state).has_sound_logs() { state.has_sound_logs() }
 
   // No other cellar's log changes.
   claim every key: DayKey {
@@ -67,9 +69,9 @@ fn add_readings(edit state: State, viewer: Viewer, id: Str, readings: [Reading])
   runs = readings.chunks_by(reading => reading.at / seconds_per_day)
   for done, sent in runs {
     invariant every second: Second {
-      viewer.logged_at(state, id, second)
+      state.logged_at(viewer.key(id), second)
         == (reading_at(runs[..done].flat_map(run => run), second)
-          else viewer.logged_at(old state, id, second))
+          else (old state).logged_at(viewer.key(id), second))
     }
 
     added += add_to_day(edit state, viewer, id, sent[0].at / seconds_per_day, sent)
@@ -89,9 +91,10 @@ fn add_readings(edit state: State, viewer: Viewer, id: Str, readings: [Reading])
 // Does the same for the readings of one day.
 fn add_to_day(edit state: State, viewer: Viewer, id: Str, day: Int, sent: [Reading]) -> Int {
   proved require every reading in sent { reading.at / seconds_per_day == day }
+  claim if (old state).has_sound_logs() { state.has_sound_logs() }
   claim every second: Second {
-    viewer.logged_at(state, id, second)
-      == (reading_at(sent, second) else viewer.logged_at(old state, id, second))
+    state.logged_at(viewer.key(id), second)
+      == (reading_at(sent, second) else (old state).logged_at(viewer.key(id), second))
   }
 
   key = (viewer.collector(), id, day)

@@ -4,7 +4,7 @@ import server/private_rows { Private }
 import server/saved_state { Tx }
 import server/store
 import ./access
-import ./aging { Reading }
+import ./aging { Reading, is_in_order, reading_at, seconds_per_day }
 import ./notice { Told }
 import ./window { Window, Wine }
 
@@ -30,6 +30,17 @@ pub fn Cellar.is_up_to_date(self) -> Bool { @forecast_revision == @revision }
 
 // One day of a cellar's log, in order of time. So an upload rewrites only the days that it touches.
 pub data DayLog { readings: List<Reading> }
+
+fn DayLog.is_log_of(self, day: Int) -> Bool {
+  claim result == is_log_of(@readings, day)
+
+  @readings.all(reading => reading.at / seconds_per_day == day)
+    and every i in 1..@readings.size { @readings[i - 1].at < @readings[i].at }
+}
+
+pub spec fn is_log_of(readings: [Reading], day: Int) -> Bool {
+  is_in_order(readings) and every reading in readings { reading.at / seconds_per_day == day }
+}
 
 // `effective_age` is in days, at the start of the day `as_of`.
 pub data Forecast { window: Window, as_of: time.Date, effective_age: Int }
@@ -72,6 +83,27 @@ pub type State {
 }
 
 pub State is store.Tables
+
+// The reading that a cellar's saved log has for a second.
+pub spec fn State.logged_at(self, cellar: CellarKey, second: Int) -> Reading? {
+  day = try contents(@days.row((cellar.0, cellar.1, second / seconds_per_day)))
+  reading_at(day.readings, second)
+}
+
+// Whether every day's log has only that day's readings, in order.
+pub spec fn State.has_sound_logs(self) -> Bool {
+  every key: DayKey {
+    if contents(@days.row(key)) is some(day) { is_log_of(day.readings, key.2) }
+  }
+}
+
+// What's in a row. Only a claim can look without a Viewer.
+pub spec fn contents<T: Copy>(row: Private<T>?) -> T? {
+  stored = try row
+  stored.read(private_rows.read_as(stored.owner))
+}
+
+pub proof fn new_state_has_sound_logs() { claim State {}.has_sound_logs() }
 
 pub const database = saved_state.Database<State>.new()
 
@@ -121,6 +153,15 @@ pub State is saved_state.Stored {
     })
 
     tx.guard_rule("a window opens after the minimum age, and closes later", sound_windows)
+
+    sound_logs = own_rows and days.all_changes(before.days, (key, _, row) => {
+      viewer.open(row else return true).is_log_of(key.2)
+    })
+
+    tx.guard_rule("a day's log has only that day's readings, in order", sound_logs)
+    if not tx.skips_proof {
+      proved require if before.has_sound_logs() { after.has_sound_logs() }
+    }
 
     tx.guard_rule(
       "a collector has at most 100 cellars",

@@ -69,6 +69,17 @@ test "every bottle and log is in a cellar" {
   expect not is_allowed("ann", state => state.cellars.remove(("ann", "1")))
 }
 
+test "a day's log has only that day's readings, in order" {
+  expect may_save_day(1, [86_400, 86_401, 172_799])
+  expect not may_save_day(1, each([86_399, 86_400], [86_400, 172_800]))
+  expect not may_save_day(1, each([86_401, 86_400], [86_400, 86_400]))
+}
+
+fn may_save_day(day: Int, seconds: [aging.Second]) -> Bool {
+  log = DayLog { readings: seconds.map(at => Reading { at, tenths: 130 }) }
+  is_allowed("ann", state => state.days.put(("ann", "0", day), Private("ann", log)))
+}
+
 test "a window opens after the minimum age, and closes later" {
   expect may_save_window("2021-04-01", "2021-04-02")
   expect not may_save_window("2021-03-31", "2021-04-02")
