@@ -4,6 +4,8 @@
 // through the cellar a batch at a time, and queues for a worker before each batch. A collector has
 // one job running at most, so a hobbyist waits for one batch from each busy collector, and never
 // for a whole cellar.
+part forecast_proofs
+
 import cores
 import error
 import json { Json }
@@ -16,9 +18,9 @@ import server/rules
 import server/saved_state { Operator, Tx }
 import server/work_queue
 import ./access { Viewer }
-import ./aging { Day, History, Reading }
+import ./aging { History, Reading, Second, is_in_order, reading_at, seconds_per_day }
 import ./reminders
-import ./state { Forecast, State, database }
+import ./state { CellarKey, DayKey, Forecast, State, contents, database, is_log_of }
 import ./window { Wine }
 
 const worker_count = 2
@@ -109,7 +111,7 @@ fn take_turn(operator: Operator, turn: Turn) -> Batch {
 }
 
 fn forecast_batch(state: State, viewer: Viewer, turn: Turn, today: Date) -> Batch {
-  history = turn.history else Frozen.of(read_history(state, viewer, turn.id.cellar))
+  history = turn.history else Frozen.of(History(read_log(state, viewer, turn.id.cellar)))
   rows = state.bottles.all()
     .under(viewer.key(turn.id.cellar))
     .after(viewer.bottle_key(turn.id.cellar, turn.after))
@@ -128,13 +130,23 @@ fn forecast_batch(state: State, viewer: Viewer, turn: Turn, today: Date) -> Batc
   Batch { changed, next: Turn { id: turn.id, after: last_id, history } }
 }
 
-fn read_history(state: State, viewer: Viewer, cellar: Str) -> History {
+fn read_log(state: State, viewer: Viewer, cellar: Str) -> List<Reading> {
+  claim if state.has_sound_logs() { state.has_log(viewer.key(cellar), result) }
+
   var readings = List<Reading>()
-  for row in state.days.all().under(viewer.key(cellar)) {
-    readings.extend(viewer.open(row.value()).readings)
+  keys = state.days.keys_in(:under(viewer.key(cellar)))
+  for done, key in keys {
+    invariant if state.has_sound_logs() {
+      is_log_of_days(readings, state, viewer.key(cellar), keys[..done])
+    }
+
+    stored = state.days.get(key) else panic("its key was just found")
+    more = viewer.open(stored).readings
+    proof next_day_extends_log(readings, more, state, viewer.key(cellar), keys, done)
+    readings.extend(more)
   }
 
-  History(readings)
+  readings
 }
 
 fn forecast(wine: Wine, history: History, today: Date) -> Forecast {

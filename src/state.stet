@@ -4,7 +4,7 @@ import server/private_rows { Private }
 import server/saved_state { Tx }
 import server/store
 import ./access
-import ./aging { Reading, is_in_order, reading_at, seconds_per_day }
+import ./aging { Reading, Second, is_in_order, reading_at, seconds_per_day }
 import ./notice { Told }
 import ./window { Window, Wine }
 
@@ -88,6 +88,12 @@ pub State is store.Tables
 pub spec fn State.logged_at(self, cellar: CellarKey, second: Int) -> Reading? {
   day = try contents(@days.row((cellar.0, cellar.1, second / seconds_per_day)))
   reading_at(day.readings, second)
+}
+
+// Whether `readings` is a cellar's whole saved log, in order.
+pub spec fn State.has_log(self, cellar: CellarKey, readings: [Reading]) -> Bool {
+  is_in_order(readings)
+    and every second: Second { reading_at(readings, second) == @logged_at(cellar, second) }
 }
 
 // Whether every day's log has only that day's readings, in order.
