@@ -11,7 +11,7 @@ import server/saved_state { Operator, Tx }
 import ./access { Viewer }
 import ./mailer { Mailer }
 import ./notice { Notice, Told }
-import ./state { Bottle, BottleKey, State, database }
+import ./state { Bottle, State, database }
 import ./window { Window }
 
 // A mail waits this long, so that it covers a whole recomputation or a batch of new bottles.
@@ -68,7 +68,7 @@ fn queue_digest(edit state: State, edit tx: Tx) {
 }
 
 // One bottle in a digest.
-data Item { key: BottleKey, told: Told, line: Text }
+data Item { cellar: Text, id: Text, told: Told, line: Text }
 
 fn send_digest(viewer: Viewer, mailer: Mailer) -> List<Item> {
   member = database.members().get(viewer.collector()) else return []
@@ -89,7 +89,8 @@ fn due_items(state: State, viewer: Viewer, today: Date) -> List<Item> {
     news = notice.notice_on(window, today) else panic("no mail is due before a window opens")
     cellar = viewer.cellar(state, key.1) else panic("every bottle is in a cellar")
     Item {
-      key,
+      cellar: key.1,
+      id: key.2,
       told: Told { notice: news, on: today },
       line: describe(bottle, window, cellar.name),
     }
@@ -134,9 +135,9 @@ fn body(items: [Item]) -> Text {
 fn record_digest(edit state: State, tx: Tx, sent: [Item]) {
   viewer = access.writer_for(tx)
   for item in sent {
-    var bottle = viewer.bottle(state, item.key.1, item.key.2) else continue  // It's been removed.
+    var bottle = viewer.bottle(state, item.cellar, item.id) else continue  // It's been removed.
     bottle.told = item.told
-    state.bottles.put(item.key, Private(tx.user_id, bottle))
+    state.bottles.put(viewer.bottle_key(item.cellar, item.id), Private(tx.user_id, bottle))
   }
 
   state.mail_times.remove(tx.user_id)

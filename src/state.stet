@@ -139,18 +139,20 @@ pub State is saved_state.Stored {
       and bottles.all_changes(before.bottles, (key, _, row) => is_own(tx, key.0, row?.owner))
       and days.all_changes(before.days, (key, _, row) => is_own(tx, key.0, row?.owner))
       and mail_times.all_changes(before.mail_times, (collector, _, _) => collector == tx.user_id)
-    tx.guard_rule("a collector can change only their own rows", own_rows)
+    kept_own_rows = tx.keeps_rule("a collector can change only their own rows", own_rows)
+    proved require kept_own_rows
 
     in_a_cellar = bottles.all_changes(
       before.bottles,
-      (key, _, row) => row is none or cellars.has((key.0, key.1)),
+      (key, was, _) => was is not none or cellars.has((key.0, key.1)),
     )
       and days.all_changes(before.days, (key, _, row) => row is none or cellars.has((key.0, key.1)))
       and cellars.all_changes(before.cellars, (key, _, row) => {
         row is not none or (bottles.count_under(key) == 0 and days.count_under(key) == 0)
       })
 
-    tx.guard_rule("every bottle and log is in a cellar", in_a_cellar)
+    kept_in_a_cellar = tx.keeps_rule("every bottle and log is in a cellar", in_a_cellar)
+    proved require kept_in_a_cellar
 
     // This is proved of `Wine.window`. Here it's checked that a window went to the right bottle.
     viewer = access.writer_for(tx)
