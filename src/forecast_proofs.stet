@@ -31,3 +31,10 @@ proof fn next_day_extends_log(
     state.days.row((cellar.0, cellar.1, day)) is none
   }
 }
+
+spec fn keeps_wines(before: State, after: State) -> Bool {
+  every key: BottleKey {
+    after.bottle(key)?.wine == before.bottle(key)?.wine
+      and after.bottle(key)?.told == before.bottle(key)?.told
+  }
+}

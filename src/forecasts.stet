@@ -20,7 +20,9 @@ import server/work_queue
 import ./access { Viewer }
 import ./aging { History, Reading, Second, is_in_order, reading_at, seconds_per_day }
 import ./reminders
-import ./state { CellarKey, DayKey, Forecast, State, contents, database, is_log_of }
+import ./state {
+  BottleKey, Cellar, CellarKey, DayKey, Forecast, State, contents, database, is_log_of,
+}
 import ./window { Wine }
 
 const worker_count = 2
@@ -72,8 +74,24 @@ pub fn add_background_work(edit router: http.Router<Text>) {
 // Call this in each change that adds a bottle or a reading. A cellar has a job just when its
 // forecasts are out of date, so a burst of uploads leads to few recomputations.
 pub fn request(edit state: State, edit tx: Tx, id: Str) {
+  claim if succeeds {
+    (old state).cellar((tx.user_id, id)) is some(was)
+      and state.cellar((tx.user_id, id)) is some(cellar)
+      and cellar.revision == was.revision + 1
+      and not cellar.is_up_to_date()
+      and state.cellars.differs_only_at((old state).cellars, (tx.user_id, id))
+  }
+
+  claim if succeeds {
+    add_job.calls.size
+      == if (old state).cellar((tx.user_id, id))?.is_up_to_date() == true { 1 } else { 0 }
+  }
+
+  claim before add_job(_, cellar) { cellar == id }
+
   viewer = access.writer_for(tx)
   var cellar = error.found(viewer.cellar(state, id))
+  if cellar.forecast_revision > cellar.revision { panic("no forecast covers a revision to come") }
   if cellar.is_up_to_date() { add_job(edit tx, id) }
   cellar.revision += 1
   state.cellars.put(viewer.key(id), Private(tx.user_id, cellar))
@@ -82,6 +100,9 @@ pub fn request(edit state: State, edit tx: Tx, id: Str) {
 fn add_job(edit tx: Tx, cellar: Str) {
   Recomputations {}.add(edit tx, tx.user_id, CellarId { collector: tx.user_id, cellar })
 }
+
+// How many recomputations the change's collector has waiting or under way.
+pub fn job_count(tx: Tx) -> Int { Recomputations {}.count_for(tx, tx.user_id) }
 
 // Returns the revision that the forecasts now cover, or none if the cellar has been removed.
 fn recompute(operator: Operator, id: CellarId) -> Int? {
@@ -160,7 +181,11 @@ fn forecast(wine: Wine, history: History, today: Date) -> Forecast {
 
 // Each bottle is read again, since it may have been changed or removed since the batch was made.
 fn save_batch(edit state: State, viewer: Viewer, cellar: Str, changed: [(Text, Forecast)]) {
+  claim keeps_wines(old state, state)
+
   for (id, latest) in changed {
+    invariant keeps_wines(old state, state)
+
     var bottle = viewer.bottle(state, cellar, id) else continue
     bottle.forecast = latest
     state.bottles.put(viewer.bottle_key(cellar, id), Private(viewer.collector(), bottle))
@@ -168,10 +193,23 @@ fn save_batch(edit state: State, viewer: Viewer, cellar: Str, changed: [(Text, F
 }
 
 fn finish(edit state: State, edit tx: Tx, operator: Operator, id: CellarId, revision: Int?) {
+  // A cellar becomes up to date just if nothing has come since the job began. Otherwise it gets
+  // another job.
+  claim if succeeds and (old state).cellar((id.collector, id.cellar)) is some(was) {
+    cellar = state.cellar((id.collector, id.cellar))
+    if revision == was.revision {
+      cellar == Cellar { ..was, forecast_revision: was.revision } and add_job never called
+    } else {
+      cellar == was and add_job.calls.size == 1
+    }
+  }
+
+  claim before add_job(_, cellar) { cellar == id.cellar }
+
   tx.act_for(operator, id.collector)
   viewer = access.writer_for(tx)
   var cellar = viewer.cellar(state, id.cellar) else return
-  cellar.forecast_revision = revision else panic("a cellar that was removed doesn't come back")
-  if not cellar.is_up_to_date() { add_job(edit tx, id.cellar) }
+  if revision != cellar.revision { return add_job(edit tx, id.cellar) }
+  cellar.forecast_revision = cellar.revision
   state.cellars.put(viewer.key(id.cellar), Private(tx.user_id, cellar))
 }

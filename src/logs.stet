@@ -9,7 +9,7 @@ import ./access { Viewer }
 import ./aging { Reading, Second, reading_at, seconds_per_day }
 import ./forecasts
 import ./log_format
-import ./state { DayKey, DayLog, State, database, max_readings }
+import ./state { Cellar, DayKey, DayLog, State, database, max_readings }
 
 const max_upload_bytes = 16 << 20
 
@@ -60,7 +60,14 @@ fn add_readings(edit state: State, viewer: Viewer, id: Str, readings: [Reading])
 
   claim if (old state).has_sound_logs() { state.has_sound_logs() }
 
-  // No other cellar's log changes.
+  // The cellar keeps all but its count, and no other cellar or log changes.
+  claim if succeeds {
+    (old state).cellar(viewer.key(id)) is some(was)
+      and state.cellar(viewer.key(id))
+        == Cellar { ..was, reading_count: was.reading_count + result }
+      and state.cellars.differs_only_at((old state).cellars, viewer.key(id))
+  }
+
   claim every key: DayKey {
     (key.0, key.1) == viewer.key(id) or identical(state.days.row(key), (old state).days.row(key))
   }

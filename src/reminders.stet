@@ -11,7 +11,7 @@ import server/saved_state { Operator, Tx }
 import ./access { Viewer }
 import ./mailer { Mailer }
 import ./notice { Notice, Told }
-import ./state { Bottle, State, database }
+import ./state { Bottle, BottleKey, State, database }
 import ./window { Window }
 
 // A mail waits this long, so that it covers a whole recomputation or a batch of new bottles.
@@ -133,8 +133,13 @@ fn body(items: [Item]) -> Text {
 }
 
 fn record_digest(edit state: State, tx: Tx, sent: [Item]) {
+  // A forecast that was saved while the mail was on its way isn't undone.
+  claim keeps_bottles(old state, state)
+
   viewer = access.writer_for(tx)
   for item in sent {
+    invariant keeps_bottles(old state, state)
+
     var bottle = viewer.bottle(state, item.cellar, item.id) else continue  // It's been removed.
     bottle.told = item.told
     state.bottles.put(viewer.bottle_key(item.cellar, item.id), Private(tx.user_id, bottle))
@@ -142,4 +147,11 @@ fn record_digest(edit state: State, tx: Tx, sent: [Item]) {
 
   state.mail_times.remove(tx.user_id)
   schedule(edit state, tx)
+}
+
+spec fn keeps_bottles(before: State, after: State) -> Bool {
+  every key: BottleKey {
+    after.bottle(key)?.wine == before.bottle(key)?.wine
+      and after.bottle(key)?.forecast == before.bottle(key)?.forecast
+  }
 }

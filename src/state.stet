@@ -3,8 +3,9 @@ import time
 import server/private_rows { Private }
 import server/saved_state { Tx }
 import server/store
-import ./access
+import ./access { Viewer }
 import ./aging { Reading, Second, is_in_order, reading_at, seconds_per_day }
+import ./forecasts
 import ./notice { Told }
 import ./window { Window, Wine }
 
@@ -84,6 +85,9 @@ pub type State {
 
 pub State is store.Tables
 
+pub spec fn State.cellar(self, key: CellarKey) -> Cellar? { contents(@cellars.row(key)) }
+pub spec fn State.bottle(self, key: BottleKey) -> Bottle? { contents(@bottles.row(key)) }
+
 // The reading that a cellar's saved log has for a second.
 pub spec fn State.logged_at(self, cellar: CellarKey, second: Int) -> Reading? {
   day = try contents(@days.row((cellar.0, cellar.1, second / seconds_per_day)))
@@ -141,6 +145,7 @@ pub State is saved_state.Stored {
       and mail_times.all_changes(before.mail_times, (collector, _, _) => collector == tx.user_id)
     kept_own_rows = tx.keeps_rule("a collector can change only their own rows", own_rows)
     proved require kept_own_rows
+    if not own_rows { return }  // The rules below look inside rows, which only their owner can.
 
     in_a_cellar = bottles.all_changes(
       before.bottles,
@@ -156,13 +161,13 @@ pub State is saved_state.Stored {
 
     // This is proved of `Wine.window`. Here it's checked that a window went to the right bottle.
     viewer = access.writer_for(tx)
-    sound_windows = own_rows and bottles.all_changes(before.bottles, (_, _, row) => {
+    sound_windows = bottles.all_changes(before.bottles, (_, _, row) => {
       viewer.open(row else return true).has_sound_window()
     })
 
     tx.guard_rule("a window opens after the minimum age, and closes later", sound_windows)
 
-    sound_logs = own_rows and days.all_changes(before.days, (key, _, row) => {
+    sound_logs = days.all_changes(before.days, (key, _, row) => {
       viewer.open(row else return true).is_log_of(key.2)
     })
 
@@ -170,6 +175,53 @@ pub State is saved_state.Stored {
     if not tx.skips_proof {
       proved require if before.has_sound_logs() { after.has_sound_logs() }
     }
+
+    bottles_revise = bottles.all_changes(before.bottles, (key, was, row) => {
+      wine = viewer.open(row else return true).wine
+      (was is some(stored) and viewer.open(stored).wine == wine)
+        or revision_of(cellars, viewer, key.1) > revision_of(before.cellars, viewer, key.1)
+    })
+
+    kept_bottles_revise =
+      tx.keeps_rule("a new bottle gives its cellar a new revision", bottles_revise)
+    proved require kept_bottles_revise
+
+    logs_revise = days.all_changes(before.days, (key, _, _) => {
+      revision_of(cellars, viewer, key.1) > revision_of(before.cellars, viewer, key.1)
+        or bottles.count_under((key.0, key.1)) == 0
+    })
+
+    kept_logs_revise = tx.keeps_rule(
+      "a change to the log of any bottle gives its cellar a new revision",
+      logs_revise,
+    )
+    proved require kept_logs_revise
+
+    revisions_rise = cellars.all_changes(before.cellars, (key, _, row) => {
+      cellar = viewer.open(row else return true)
+      earlier = revision_of(before.cellars, viewer, key.1)
+      cellar.revision == earlier or (cellar.revision > earlier and not cellar.is_up_to_date())
+    })
+
+    kept_revisions_rise = tx.keeps_rule(
+      "a new revision is a higher one, and puts its cellar out of date",
+      revisions_rise,
+    )
+    proved require kept_revisions_rise
+
+    settled_forecasts = bottles.all_changes(before.bottles, (key, was, row) => {
+      forecast = viewer.open(row else return true).forecast
+      forecast == was.map(it => viewer.open(it))?.forecast
+        or viewer.cellar(before, key.1)?.is_up_to_date() == false
+    })
+
+    tx.guard_rule("a forecast changes only while its cellar is out of date", settled_forecasts)
+
+    // Jobs can only be counted, and only by collector.
+    own_cellars = cellars.all().under(tx.user_id).values()
+    has_jobs =
+      own_cellars.count(it => not viewer.open(it).is_up_to_date()) <= forecasts.job_count(tx)
+    tx.guard_rule("a cellar that's out of date has a job", has_jobs)
 
     tx.guard_rule(
       "a collector has at most 100 cellars",
@@ -194,4 +246,8 @@ pub State is saved_state.Stored {
 // Whether a row that's saved or removed is under the key of the change's collector, and is theirs.
 fn is_own(tx: Tx, key_owner: Str, row_owner: Str?) -> Bool {
   key_owner == tx.user_id and (row_owner else key_owner) == key_owner
+}
+
+fn revision_of(cellars: store.Table<CellarKey, Private<Cellar>>, viewer: Viewer, id: Str) -> Int {
+  viewer.open(cellars.get(viewer.key(id)) else return 0).revision
 }

@@ -3,16 +3,33 @@
 
 import time
 
-// Returns whether the rules let `user_id` make this edit, starting from a State in which Ann has
-// an empty cellar 0, and a cellar 1 with one bottle.
-fn is_allowed(user_id: Str, make_edit: fn(edit State)) -> Bool {
-  var before = State {}
+// Returns the rule that `user_id` breaks by this edit, if any. It starts from a State in which Ann
+// has an empty cellar 0, and a cellar 1 that has one bottle and is being recomputed.
+fn broken_rule(user_id: Str, make_edit: fn(edit State, edit Tx)) -> Text? {
+  var before = State {}, tx = saved_state.fake_tx("ann", Moment.epoch())
   for number in 0..2 { add_cellar(edit before, "ann", number) }
   add_bottle(edit before, "ann", 0)
-  var after = copy before, tx = saved_state.fake_tx(user_id, Moment.epoch())
-  make_edit(edit after)
+  revise(edit before, edit tx, "1")
+  if user_id != "ann" { tx = saved_state.fake_tx(user_id, Moment.epoch()) }
+  var after = copy before
+  make_edit(edit after, edit tx)
   saved_state.run_rules(before, after, edit tx)
-  tx.broken_rule is none
+  tx.broken_rule.map(rule => "{rule.text()}")
+}
+
+// Follows the edit by asking for new forecasts, as a route does.
+fn is_allowed(user_id: Str, make_edit: fn(edit State)) -> Bool {
+  broken = broken_rule(user_id, (state, tx) => {
+    make_edit(edit state)
+    for cellar in ["0", "1"] { revise(edit state, edit tx, cellar) }
+  })
+
+  broken is none
+}
+
+fn revise(edit state: State, edit tx: Tx, cellar: Str) {
+  if state.cellars.get((tx.user_id, cellar))?.owner != tx.user_id { return }
+  forecasts.request(edit state, edit tx, cellar) catch _ { panic("the cellar is there") }
 }
 
 fn add_cellar(edit state: State, owner: Str, number: Int) {
@@ -87,15 +104,62 @@ test "a window opens after the minimum age, and closes later" {
 }
 
 fn may_save_window(opens_on: Str, closes_on: Str) -> Bool {
+  bottle = bottle_with_window(opens_on, closes_on)
+  is_allowed("ann", state => state.bottles.put(("ann", "1", "0"), Private("ann", bottle)))
+}
+
+fn bottle_with_window(opens_on: Str, closes_on: Str) -> Bottle {
   dates = [opens_on, closes_on].filter_map(text => time.Date.parse(text))
   window = Window { opens_on: dates[0], closes_on: dates[1] }
-  bottle = Bottle {
+  Bottle {
     producer: "Tempier",
     wine,
     forecast: Forecast { window, as_of: dates[0], effective_age: 0 },
   }
+}
 
-  is_allowed("ann", state => state.bottles.put(("ann", "1", "0"), Private("ann", bottle)))
+test "a new bottle or log gives its own cellar a new revision" {
+  another = Private("ann", Bottle { producer: "Tempier", wine: Wine { ..wine, style: :sweet } })
+  id = each("0", "new")
+  expect broken_rule("ann", (state, tx) => {
+    state.bottles.put(("ann", "1", id), another)
+    revise(edit state, edit tx, "0")
+  }) == "a new bottle gives its cellar a new revision"
+
+  expect broken_rule("ann", (state, tx) => {
+    add_day(edit state, "ann", "1", 0)
+    revise(edit state, edit tx, "0")
+  }) == "a change to the log of any bottle gives its cellar a new revision"
+}
+
+fn set_revisions(edit state: State, id: Str, revision: Int, forecast_revision: Int) {
+  state.cellars.put(("ann", id), Private("ann", Cellar {
+    name: "Home",
+    revision,
+    forecast_revision,
+  }))
+}
+
+test "a new revision is a higher one, and puts its cellar out of date" {
+  expect broken_rule("ann", (state, _) => set_revisions(edit state, "1", 2, 0)) is none
+  expect broken_rule("ann", (state, _) => set_revisions(edit state, "1", 1, 1)) is none
+  revision = each(0, 2)
+  expect broken_rule("ann", (state, _) => set_revisions(edit state, "1", revision, revision))
+    == "a new revision is a higher one, and puts its cellar out of date"
+}
+
+test "a cellar that's out of date has a job" {
+  expect broken_rule("ann", (state, _) => set_revisions(edit state, "0", 1, 0))
+    == "a cellar that's out of date has a job"
+}
+
+test "a forecast changes only while its cellar is out of date" {
+  bottle = Private("ann", bottle_with_window("2021-04-01", "2021-04-02"))
+  expect broken_rule("ann", (state, _) => state.bottles.put(("ann", "1", "0"), bottle)) is none
+  expect broken_rule("ann", (state, tx) => {
+    state.bottles.put(("ann", "0", "0"), bottle)
+    revise(edit state, edit tx, "0")
+  }) == "a forecast changes only while its cellar is out of date"
 }
 
 test "a collector has at most 50,000 bottles" {
