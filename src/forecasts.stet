@@ -26,7 +26,8 @@ import ./state {
 import ./window { Wine }
 
 const worker_count = 2
-const batch_size = 500
+
+pub type BatchSize = Int where 1 <= it <= 500
 
 // Each job has one turn in the work queue at most, so the queue is never full.
 pub const max_jobs = 256
@@ -41,15 +42,21 @@ Recomputations is jobs.Queue {
   Value = CellarId
 }
 
-// The bottles that follow the id `after`. A job's first turn has no history, and reads the log.
-pub type Turn { id: CellarId, after: Text = "", history: Frozen<History>? = none }
+// Up to `size` bottles, from the id `from` on. A job's first turn has no history, and reads the
+// log.
+pub type Turn { id: CellarId, size: BatchSize, from: Text = "", history: Frozen<History>? = none }
 
-// The forecasts that differ from the saved ones, by the bottle's id.
-pub type Batch { changed: List<(Text, Forecast)>, next: Turn? }
+// `changed` has the forecasts that differ from the saved ones, by the bottle's id. `next` is the id
+// of the first bottle that's left.
+pub type Batch { changed: List<(Text, Forecast)>, history: Frozen<History>, next: Text? }
+
+fn Turn.after(self, batch: Batch) -> Turn? {
+  Turn { ..self, from: try batch.next, history: batch.history }
+}
 
 pub locked port Turns = work_queue.Queue<Turn, Batch>
 
-pub fn add_background_work(edit router: http.Router<Text>) {
+pub fn add_background_work(edit router: http.Router<Text>, batch_size: BatchSize) {
   database.background(edit router, operator => {
     tasks.each_index(worker_count, _ => work_queue.worker(Turns, turn => take_turn(operator, turn)))
   })
@@ -58,7 +65,7 @@ pub fn add_background_work(edit router: http.Router<Text>) {
     Recomputations {}.run(
       database,
       :exact,
-      job => recompute(operator, job.value),
+      job => recompute(operator, job.value, batch_size),
       (state, tx, id, revision) => finish(edit state, edit tx, operator, id, revision),
       jobs.Options {
         max_concurrent: max_jobs,
@@ -105,10 +112,10 @@ fn add_job(edit tx: Tx, cellar: Str) {
 pub fn job_count(tx: Tx) -> Int { Recomputations {}.count_for(tx, tx.user_id) }
 
 // Returns the revision that the forecasts now cover, or none if the cellar has been removed.
-fn recompute(operator: Operator, id: CellarId) -> Int? {
+fn recompute(operator: Operator, id: CellarId, size: BatchSize) -> Int? {
   viewer = access.viewer_for_job(operator, id.collector)
   revision = (try viewer.cellar(database.state(), id.cellar)).revision
-  var turn = Turn { id }
+  var turn = Turn { id, size }
   loop {
     batch = work_queue.call(Turns, turn)
     if not batch.changed.is_empty() {
@@ -119,7 +126,7 @@ fn recompute(operator: Operator, id: CellarId) -> Int? {
       })
     }
 
-    turn = batch.next else return revision
+    turn = turn.after(batch) else return revision
   }
 }
 
@@ -135,20 +142,18 @@ fn forecast_batch(state: State, viewer: Viewer, turn: Turn, today: Date) -> Batc
   history = turn.history else Frozen.of(History(read_log(state, viewer, turn.id.cellar)))
   rows = state.bottles.all()
     .under(viewer.key(turn.id.cellar))
-    .after(viewer.bottle_key(turn.id.cellar, turn.after))
-    .limit(batch_size)
+    .from(viewer.bottle_key(turn.id.cellar, turn.from))
+    .limit(turn.size + 1)
     .to_list()
 
   var changed = List<(Text, Forecast)>()
-  for ((_, _, id), stored) in rows {
+  for ((_, _, id), stored) in rows.first_items(turn.size) {
     bottle = viewer.open(stored)
     latest = forecast(bottle.wine, history, today)
     if bottle.forecast != latest { changed.push((id, latest)) }
   }
 
-  if rows.size < batch_size { return Batch { changed, next: none } }
-  ((_, _, last_id), _) = rows[batch_size - 1]
-  Batch { changed, next: Turn { id: turn.id, after: last_id, history } }
+  Batch { changed, history, next: rows.get(turn.size).map(((key, _)) => key.2) }
 }
 
 fn read_log(state: State, viewer: Viewer, cellar: Str) -> List<Reading> {

@@ -1,6 +1,8 @@
 import tasks
 import server/scenarios { TestClient, kill, start, set_disk_fault, wait }
-import ./helpers { add_bottle, add_cellar, post_bottle, post_logs, settle, sign_up, with_server }
+import ./helpers {
+  add_bottle, add_cellar, post_bottle, post_logs, settle, sign_up, with_server, with_small_batches,
+}
 
 with scenarios
 
@@ -46,6 +48,18 @@ test "a log moves the windows in its own cellar only, and can be corrected" {
     _ = post_logs(ann, kitchen, [cold])
     settle(ann, kitchen)
     expect window_of(ann, moved) == cold_window
+  })
+}
+
+test "a log reaches every bottle, wherever the last batch ends" {
+  count = each(1..=5)
+  with_small_batches(() => {
+    ann = sign_up("ann")
+    cellar = add_cellar(ann)
+    bottles = List.filled_by(count, _ => add_bottle(ann, cellar, "2020-12-01"))
+    _ = post_logs(ann, cellar, [warm])
+    settle(ann, cellar)
+    for bottle in bottles { expect window_of(ann, bottle) == warm_window }
   })
 }
 
@@ -110,7 +124,7 @@ test "a hobbyist's forecast is made while restaurants' are still under way" {
     cellars = restaurants.map(client => add_cellar(client))
     for i, client in restaurants {
       _ = tasks.map_index(
-        8 * batch_size + 1,
+        8 * 500 + 1,
         max_tasks: 50,
         _ => add_bottle(client, cellars[i], "2020-12-01"),
       )

@@ -5,12 +5,21 @@ import server/scenarios {
   Reply, TestClient, anonymous, as_user, becomes_true, checkpoint, last_as_reply,
   mail_relay_address,
 }
-import ./main
+import ./main as service
 
 // The scene begins on 2027-03-01, just after 09:00 UTC.
 pub fn with_server(scene: fn()) {
-  settings = ["SMTP={mail_relay_address("smtp")}", "MAIL_FROM=cellar@example.com"]
-  scenarios.run(main.main, settings: settings, scene)
+  scenarios.run(service.main, settings: mail_settings(), scene)
+}
+
+// The same server, but a recomputation takes a turn for every two bottles.
+pub fn with_small_batches(scene: fn()) { scenarios.run(main, settings: mail_settings(), scene) }
+
+// Only a function of this name gets fresh providers at each restart.
+fn main() { service.serve(batch_size: 2) }
+
+fn mail_settings() -> List<Text> {
+  ["SMTP={mail_relay_address("smtp")}", "MAIL_FROM=cellar@example.com"]
 }
 
 // Asks for a sign-up code, and reads it from the mail.

@@ -26,7 +26,7 @@ import ./access
 import ./accounts
 import ./bottles
 import ./cellars
-import ./forecasts
+import ./forecasts { BatchSize }
 import ./logs
 import ./mailer { Mailer }
 import ./reminders
@@ -40,14 +40,14 @@ claim never uses private_rows.read_as except [
   access.viewer_for_job,
 ]
 
-fn add_routes(edit router: http.Router<Text>, sender: Mailer) {
+fn add_routes(edit router: http.Router<Text>, sender: Mailer, batch_size: BatchSize) {
   from sender
 
   accounts.add_routes(edit router, sender)
   cellars.add_routes(edit router)
   bottles.add_routes(edit router)
   logs.add_routes(edit router)
-  forecasts.add_background_work(edit router)
+  forecasts.add_background_work(edit router, batch_size)
   reminders.add_background_work(edit router, sender)
   router.health("/healthz", () => true)
 }
@@ -57,7 +57,10 @@ fn sign_in(request: http.SignInRequest) -> auth.SignIn<Text> {
 }
 
 // README.md lists the settings.
-pub fn main() {
+pub fn main() { serve(batch_size: 500) }
+
+// Tests pass a smaller batch, so that a few bottles take several turns.
+pub fn serve(batch_size: BatchSize) {
   system.private_file_modes()  // so that this machine's other users can't read what it saves
   host = settings.host("HOST") else "127.0.0.1"
   port = settings.port("PORT") else 8080
@@ -77,7 +80,7 @@ pub fn main() {
         http_config,
         sign_in,
         http.coded_errors,
-        router => add_routes(edit router, sender),
+        router => add_routes(edit router, sender, batch_size),
         store: database.upkeep(),
       )
     })
