@@ -1,6 +1,90 @@
 // Why a recomputation gives each bottle the window of its cellar's saved log.
 part of forecasts
 
+// What one turn of a job meets: the State that it reads, the one that it saves to, and the date.
+pub data Meanwhile { seen: State, saved_to: State, today: Date }
+
+// Takes the steps of `recompute`, with other changes before each read and each save. Nothing calls
+// this. If those changes leave the cellar undisturbed, then after the last turn, each of its
+// bottles has the window that its saved log gives.
+//
+// A new bottle or log disturbs it, but then `State.rules` gives it a new revision, and `finish`
+// doesn't call it up to date.
+pub fn a_job_reaches_every_bottle(
+  take start: State,
+  viewer: Viewer,
+  id: Str,
+  size: BatchSize,
+  turns: [Meanwhile],
+) -> ProofOnly<Bool> {
+  claim result
+
+  spec cellar = viewer.key(id)
+  spec var is_quiet = true
+  var state = start
+  var turn = Turn { id: CellarId { collector: viewer.collector(), cellar: id }, size }
+  for Meanwhile { seen, saved_to, today } in turns {
+    invariant turn.id.cellar == id and (turn.survey is not none or turn.done == 0)
+    invariant if is_quiet and turn.survey is some(survey) {
+      is_done_up_to(turn.done, survey, state, cellar)
+    }
+
+    spec is_quiet = is_quiet
+      and seen.has_sound_logs()
+      and is_undisturbed(state, seen, cellar)
+      and is_undisturbed(seen, saved_to, cellar)
+    batch = forecast_batch(seen, viewer, turn, today)
+    prove if is_quiet { is_done_up_to(turn.done, batch.survey, seen, cellar) }
+    state = copy saved_to
+
+    // allow(lost-edit): Only the claim looks at this State.
+    save_batch(edit state, viewer, id, batch.changed)
+    spec log = batch.survey.history.readings
+    prove if is_quiet { is_survey_of(batch.survey, state, cellar) }
+    prove if is_quiet {
+      every bottle: Text {
+        if is_covered(bottle, batch.changed, seen, cellar, log) {
+          has_window(bottle, state, cellar, log)
+        }
+      }
+    }
+
+    prove if is_quiet {
+      is_done_up_to(turn.done + turn.size, batch.survey, state, cellar)
+    }
+
+    turn =
+      turn.next(batch) else return proof_only(not is_quiet or has_all_windows(state, cellar, log))
+  }
+
+  proof_only(true)  // The job hasn't finished.
+}
+
+spec fn has_all_windows(state: State, cellar: CellarKey, log: [Reading]) -> Bool {
+  state.has_log(cellar, log) and every id: Text { has_window(id, state, cellar, log) }
+}
+
+// Whether the cellar has the same log, and no bottle has been added or given another wine or
+// forecast. Bottles may have been removed or mailed about, and other cellars may have changed.
+spec fn is_undisturbed(before: State, after: State, cellar: CellarKey) -> Bool {
+  (every second: Second {
+    after.logged_at(cellar, second) == before.logged_at(cellar, second)
+  })
+    and every id: Text {
+      if after.bottle((cellar.0, cellar.1, id)) is some(bottle) {
+        before.bottle((cellar.0, cellar.1, id)) is some(was)
+          and bottle.wine == was.wine
+          and bottle.forecast == was.forecast
+      }
+    }
+}
+
+spec fn is_done_up_to(done: Int, survey: Survey, state: State, cellar: CellarKey) -> Bool {
+  is_survey_of(survey, state, cellar) and every i in 0..min(done, survey.ids.size) {
+    has_window(survey.ids[i], state, cellar, survey.history.readings)
+  }
+}
+
 spec fn last_day(keys: [DayKey]) -> Int { keys.last()?.2 else -1 }
 
 // Whether `log` is the cellar's log up to the end of the last of these days.
@@ -36,5 +120,59 @@ spec fn keeps_wines(before: State, after: State) -> Bool {
   every key: BottleKey {
     after.bottle(key)?.wine == before.bottle(key)?.wine
       and after.bottle(key)?.told == before.bottle(key)?.told
+  }
+}
+
+// Whether the bottle with this id, if there is one, has the window that `log` gives.
+spec fn has_window(id: Str, state: State, cellar: CellarKey, log: [Reading]) -> Bool {
+  bottle = state.bottle((cellar.0, cellar.1, id)) else return true
+  bottle.forecast is some(saved) and is_window(saved.window, bottle.wine, log)
+}
+
+// Whether it has that window or is about to get a new one.
+spec fn is_covered(
+  id: Str,
+  changed: [(Text, Forecast)],
+  state: State,
+  cellar: CellarKey,
+  log: [Reading],
+) -> Bool {
+  has_window(id, state, cellar, log) or any change in changed { change.0 == id }
+}
+
+spec fn are_right(
+  changed: [(Text, Forecast)],
+  state: State,
+  cellar: CellarKey,
+  log: [Reading],
+) -> Bool {
+  every (id, latest) in changed {
+    state.bottle((cellar.0, cellar.1, id)) is some(bottle)
+      and is_window(latest.window, bottle.wine, log)
+  }
+}
+
+// Whether a survey has the cellar's saved log, and all of its bottles.
+spec fn is_survey_of(survey: Survey, state: State, cellar: CellarKey) -> Bool {
+  state.has_log(cellar, survey.history.readings) and every id: Text {
+    state.bottle((cellar.0, cellar.1, id)) is none or survey.ids.has(id)
+  }
+}
+
+// Whether each bottle that's listed has its new forecast, and every other has the one that it had.
+spec fn has_saved(
+  changed: [(Text, Forecast)],
+  before: State,
+  after: State,
+  cellar: CellarKey,
+) -> Bool {
+  every key: BottleKey {
+    if after.bottle(key) is some(bottle) {
+      if (key.0, key.1) == cellar and any change in changed { change.0 == key.2 } {
+        any change in changed { change.0 == key.2 and bottle.forecast == change.1 }
+      } else {
+        bottle.forecast == before.bottle(key)?.forecast
+      }
+    }
   }
 }

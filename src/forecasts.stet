@@ -21,9 +21,9 @@ import ./access { Viewer }
 import ./aging { History, Reading, Second, is_in_order, reading_at, seconds_per_day }
 import ./reminders
 import ./state {
-  BottleKey, Cellar, CellarKey, DayKey, Forecast, State, contents, database, is_log_of,
+  Bottle, BottleKey, Cellar, CellarKey, DayKey, Forecast, State, contents, database, is_log_of,
 }
-import ./window { Wine }
+import ./window { Wine, is_window }
 
 const worker_count = 2
 
@@ -42,16 +42,19 @@ Recomputations is jobs.Queue {
   Value = CellarId
 }
 
-// Up to `size` bottles, from the id `from` on. A job's first turn has no history, and reads the
-// log.
-pub type Turn { id: CellarId, size: BatchSize, from: Text = "", history: Frozen<History>? = none }
+// A cellar's log and its bottles' ids, which a job reads in its first turn.
+pub type Survey { history: History, ids: List<Text> }
 
-// `changed` has the forecasts that differ from the saved ones, by the bottle's id. `next` is the id
-// of the first bottle that's left.
-pub type Batch { changed: List<(Text, Forecast)>, history: Frozen<History>, next: Text? }
+// The next `size` bottles of a survey, after those that are `done`.
+pub type Turn { id: CellarId, size: BatchSize, done: Size = 0, survey: Frozen<Survey>? = none }
 
-fn Turn.after(self, batch: Batch) -> Turn? {
-  Turn { ..self, from: try batch.next, history: batch.history }
+// `changed` has the forecasts that differ from the saved ones, by the bottle's id.
+pub type Batch { changed: List<(Text, Forecast)>, survey: Frozen<Survey> }
+
+// Returns the turn that follows this one's batch, or none if that was the last.
+fn Turn.next(self, batch: Batch) -> Turn? {
+  if batch.survey.ids.size - @done <= @size { return none }
+  Turn { ..self, done: @done + @size, survey: batch.survey }
 }
 
 pub locked port Turns = work_queue.Queue<Turn, Batch>
@@ -126,7 +129,7 @@ fn recompute(operator: Operator, id: CellarId, size: BatchSize) -> Int? {
       })
     }
 
-    turn = turn.after(batch) else return revision
+    turn = turn.next(batch) else return revision
   }
 }
 
@@ -139,21 +142,43 @@ fn take_turn(operator: Operator, turn: Turn) -> Batch {
 }
 
 fn forecast_batch(state: State, viewer: Viewer, turn: Turn, today: Date) -> Batch {
-  history = turn.history else Frozen.of(History(read_log(state, viewer, turn.id.cellar)))
-  rows = state.bottles.all()
-    .under(viewer.key(turn.id.cellar))
-    .from(viewer.bottle_key(turn.id.cellar, turn.from))
-    .limit(turn.size + 1)
-    .to_list()
+  spec cellar = viewer.key(turn.id.cellar)
+  claim if turn.survey is some(earlier) {
+    result.survey.ids == earlier.ids and result.survey.history.readings == earlier.history.readings
+  } else if state.has_sound_logs() {
+    is_survey_of(result.survey, state, cellar)
+  }
 
+  // Each new window is right, and no bottle in the batch that needs one is left out.
+  claim are_right(result.changed, state, cellar, result.survey.history.readings)
+  claim every i in turn.done..min(turn.done + turn.size, result.survey.ids.size) {
+    is_covered(result.survey.ids[i], result.changed, state, cellar, result.survey.history.readings)
+  }
+
+  survey = turn.survey else Frozen.of(take_survey(state, viewer, turn.id.cellar))
   var changed = List<(Text, Forecast)>()
-  for ((_, _, id), stored) in rows.first_items(turn.size) {
-    bottle = viewer.open(stored)
-    latest = forecast(bottle.wine, history, today)
+  for at in turn.done..min(turn.done + turn.size, survey.ids.size) {
+    invariant are_right(changed, state, cellar, survey.history.readings)
+    invariant every i in turn.done..at {
+      is_covered(survey.ids[i], changed, state, cellar, survey.history.readings)
+    }
+
+    id = survey.ids[at]
+    bottle = viewer.bottle(state, turn.id.cellar, id) else continue  // It's been removed.
+    latest = forecast(bottle.wine, survey.history, today)
     if bottle.forecast != latest { changed.push((id, latest)) }
   }
 
-  Batch { changed, history, next: rows.get(turn.size).map(((key, _)) => key.2) }
+  Batch { changed, survey }
+}
+
+fn take_survey(state: State, viewer: Viewer, cellar: Str) -> Survey {
+  claim if state.has_sound_logs() { is_survey_of(result, state, viewer.key(cellar)) }
+
+  Survey {
+    history: History(read_log(state, viewer, cellar)),
+    ids: state.bottles.keys_in(:under(viewer.key(cellar))).map(key => key.2),
+  }
 }
 
 fn read_log(state: State, viewer: Viewer, cellar: Str) -> List<Reading> {
@@ -176,6 +201,8 @@ fn read_log(state: State, viewer: Viewer, cellar: Str) -> List<Reading> {
 }
 
 fn forecast(wine: Wine, history: History, today: Date) -> Forecast {
+  claim is_window(result.window, wine, history.readings)
+
   as_of = max(today, wine.bottled_on)  // The bottling date may be tomorrow's in UTC.
   Forecast {
     window: wine.window(history),
@@ -187,9 +214,11 @@ fn forecast(wine: Wine, history: History, today: Date) -> Forecast {
 // Each bottle is read again, since it may have been changed or removed since the batch was made.
 fn save_batch(edit state: State, viewer: Viewer, cellar: Str, changed: [(Text, Forecast)]) {
   claim keeps_wines(old state, state)
+  claim has_saved(changed, old state, state, viewer.key(cellar))
 
-  for (id, latest) in changed {
+  for done, (id, latest) in changed {
     invariant keeps_wines(old state, state)
+    invariant has_saved(changed[..done], old state, state, viewer.key(cellar))
 
     var bottle = viewer.bottle(state, cellar, id) else continue
     bottle.forecast = latest

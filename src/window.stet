@@ -103,7 +103,7 @@ pub fn Wine.window(self, history: History) -> Window {
   Window { opens_on: Date.from_day_number(opens), closes_on: Date.from_day_number(closes) }
 }
 
-spec fn is_window(window: Window, wine: Wine, readings: [Reading]) -> Bool {
+pub spec fn is_window(window: Window, wine: Wine, readings: [Reading]) -> Bool {
   (opens, closes) = (window.opens_on.day_number(), window.closes_on.day_number())
   is_first_at_age(opens, wine, readings, wine.bottled() + wine.style.min_age, wine.style.min_age)
     and is_first_at_age(closes, wine, readings, opens + 1, wine.style.min_age + wine.style.span)
