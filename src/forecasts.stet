@@ -60,25 +60,28 @@ fn Turn.next(self, batch: Batch) -> Turn? {
 pub locked port Turns = work_queue.Queue<Turn, Batch>
 
 pub fn add_background_work(edit router: http.Router<Text>, batch_size: BatchSize) {
-  database.background(edit router, operator => {
-    tasks.each_index(worker_count, _ => work_queue.worker(Turns, turn => take_turn(operator, turn)))
-  })
+  database.background(edit router, operator => run_workers(operator))
+  database.background(edit router, operator => run_jobs(operator, batch_size))
+}
 
-  database.background(edit router, operator => {
-    Recomputations {}.run(
-      database,
-      :exact,
-      job => recompute(operator, job.value, batch_size),
-      (state, tx, id, revision) => finish(edit state, edit tx, operator, id, revision),
-      jobs.Options {
-        max_concurrent: max_jobs,
-        max_concurrent_per_owner: 1,
-        give_up: :not_ever,
-        try_timeout: 1h,
-        limits: tasks.Limits { cpu: :total(60s) },
-      },
-    )
-  })
+pub fn run_workers(operator: Operator) {
+  tasks.each_index(worker_count, _ => work_queue.worker(Turns, turn => take_turn(operator, turn)))
+}
+
+pub fn run_jobs(operator: Operator, batch_size: BatchSize) {
+  Recomputations {}.run(
+    database,
+    :exact,
+    job => recompute(operator, job.value, batch_size),
+    (state, tx, id, revision) => finish(edit state, edit tx, operator, id, revision),
+    jobs.Options {
+      max_concurrent: max_jobs,
+      max_concurrent_per_owner: 1,
+      give_up: :not_ever,
+      try_timeout: 1h,
+      limits: tasks.Limits { cpu: :total(60s) },
+    },
+  )
 }
 
 // Call this in each change that adds a bottle or a reading. A cellar has a job just when its

@@ -49,7 +49,7 @@ fn read_files(files: [multipart.UploadedFile], now: Moment) -> List<Reading> {
 }
 
 // Merges readings, which are in order, into a cellar's log. Returns how many were new.
-fn add_readings(edit state: State, viewer: Viewer, id: Str, readings: [Reading]) -> Int {
+pub fn add_readings(edit state: State, viewer: Viewer, id: Str, readings: [Reading]) -> Int {
   // Each second has the reading that was sent for it, or else the one that it had.
   claim if succeeds {
     every second: Second {
