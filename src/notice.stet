@@ -11,13 +11,14 @@ const warning_lasts_days = 60
 
 pub type Notice = ready | closing | past
 
-// The last mail about a bottle.
+// The last mail about a bottle, and the last day that there was cause to send it.
 pub data Told { notice: Notice, on: Date }
 
 pub fn notice_on(window: Window, today: Date) -> Notice? {
   claim (result is none) == (today.day_number() < window.opens_on.day_number())
   claim if window.opens_on.day_number() <= today.day_number() {
     (result == some(:past)) == (window.closes_on.day_number() <= today.day_number())
+      and (result == some(:ready)) == (window.closes_on.day_number() - today.day_number() > 30)
   }
 
   days_left = time.days_between(today, window.closes_on)
@@ -54,6 +55,17 @@ fn warning_date(window: Window) -> Date {
   )
 }
 
+// Returns what an owner should be told today, if anything.
+pub fn mail_on(window: Window, told: Told?, today: Date) -> Notice? {
+  claim result is none or result == notice_on(window, today)
+
+  if time.days_between(try next_due(window, told), today) < 0 { return none }
+  notice = try notice_on(window, today)
+
+  // A late log can move a close that's over to another day that's over, which isn't news.
+  if notice is :past and told?.notice == :past { none } else { notice }
+}
+
 // While a window stays put, the only mail that can follow another is the one for its last 30 days.
 pub proof fn mail_is_not_repeated(window: Window, today: Date, notice: Notice) {
   require notice_on(window, today) == some(notice)
@@ -62,4 +74,53 @@ pub proof fn mail_is_not_repeated(window: Window, today: Date, notice: Notice) {
       and due.day_number() > today.day_number()
       and due.day_number() == window.closes_on.day_number() - 30
   }
+}
+
+// The rest hold for any window and any last mail, so however the window has moved since.
+
+// This is the rule in NOTES.md. A warning, or the news that it's too late for one, isn't a repeat.
+pub proof fn mail_is_repeated_only_if_wrong(window: Window, last: Told, today: Date) {
+  spec opens = window.opens_on.day_number()
+  spec closes = window.closes_on.day_number()
+  claim if mail_on(window, last, today) is some(notice) {
+    (last.notice is :ready and notice is not :ready)
+      or opens > last.on.day_number()
+      or (last.notice is :closing and closes > last.on.day_number() + 60)
+      or (last.notice is :past and opens <= today.day_number() < closes)
+  }
+}
+
+// Unless the opening has moved, the only thing that I'm told twice running is to drink it soon, and
+// that's over 30 days apart. I'm never told twice running that it's past.
+pub proof fn owner_is_not_nagged(window: Window, last: Told, today: Date) {
+  claim if mail_on(window, last, today) == some(last.notice) {
+    last.notice is not :past
+      and (window.opens_on.day_number() > last.on.day_number()
+        or (last.notice is :closing and today.day_number() > last.on.day_number() + 30))
+  }
+}
+
+// On any day that my bottle is in its window, I'm mailed, or I have been since it opened and wasn't
+// told that it's past. In its last 30 days, that's a warning, from no more than 60 days before it
+// closes.
+pub proof fn owner_is_not_left_unaware(window: Window, told: Told?, today: Date) {
+  require window.opens_on.day_number() <= today.day_number() < window.closes_on.day_number()
+  require told is not some(last) or last.on.day_number() <= today.day_number()
+  claim mail_on(window, told, today) is not none
+    or (told is some(last)
+      and last.notice is not :past
+      and last.on.day_number() >= window.opens_on.day_number())
+  claim if window.closes_on.day_number() - today.day_number() <= 30 {
+    mail_on(window, told, today) == some(:closing)
+      or (told is some(last)
+        and last.notice is :closing
+        and window.closes_on.day_number() - last.on.day_number() <= 60)
+  }
+}
+
+// If my bottle is past its window, I'm mailed, or the last that I heard was a warning or just that.
+pub proof fn owner_hears_of_a_missed_window(window: Window, told: Told?, today: Date) {
+  require window.opens_on.day_number() < window.closes_on.day_number() <= today.day_number()
+  claim mail_on(window, told, today) == some(:past)
+    or (told is some(last) and last.notice is not :ready)
 }

@@ -11,7 +11,7 @@ fn mails(window_on: fn(Int) -> Window) -> List<(Int, Notice)> {
     window = window_on(today)
     if next_due(window, told) is some(due) and due <= day(today) {
       notice = notice_on(window, day(today)) else panic("mail is due, so the window has opened")
-      sent.push((today, notice))
+      if mail_on(window, told, day(today)) is some(news) { sent.push((today, news)) }
       told = Told { notice, on: day(today) }
     }
   }
@@ -45,4 +45,8 @@ test "an owner hears if a late log shuts a window, and if a correction reopens i
 test "an opening that's put off is announced again when it comes" {
   expect mails(today => open_between(if today < 20 { 10 } else { 100 }, 900))
     == [(10, :ready), (100, :ready)]
+}
+
+test "a close that's put off, but is still over, isn't announced again" {
+  expect mails(today => open_between(-100, if today < 50 { -10 } else { 20 })) == [(0, :past)]
 }

@@ -67,16 +67,17 @@ fn queue_digest(edit state: State, edit tx: Tx) {
   state.mail_times.put(tx.user_id, tx.now + 24h)
 }
 
-// One bottle in a digest.
-data Item { cellar: Text, id: Text, told: Told, line: Text }
+// A bottle that's due. If it isn't news, it's left out of the digest but recorded with the rest.
+data Item { cellar: Text, id: Text, told: Told, is_news: Bool, line: Text }
 
 fn send_digest(viewer: Viewer, mailer: Mailer) -> List<Item> {
   member = database.members().get(viewer.collector()) else return []
   items = due_items(database.state(), viewer, time.date(Clock.now()))
-  if items.is_empty() { return items }
+  news = items.filter(item => item.is_news)
+  if news.is_empty() { return items }
   address =
     smtp.Address.parse_international(member.name) else panic("a code was mailed to this address")
-  mailer.send(address, subject(items), body(items))
+  mailer.send(address, subject(news), body(news))
   items
 }
 
@@ -92,6 +93,7 @@ fn due_items(state: State, viewer: Viewer, today: Date) -> List<Item> {
       cellar: key.1,
       id: key.2,
       told: Told { notice: news, on: today },
+      is_news: notice.mail_on(window, bottle.told, today) is not none,
       line: describe(bottle, window, cellar.name),
     }
   })

@@ -87,6 +87,27 @@ test "a log causes mail only if there's news" {
   })
 }
 
+test "an owner isn't told again that a bottle is past, unless it has reopened" {
+  with_server(() => {
+    ann = sign_up("ann")
+    cellar = add_cellar(ann)
+    since = checkpoint()
+    bottle = add_bottle(ann, cellar, "2020-02-25")
+    skip_days(0)
+    skip_days(10)
+
+    // Twenty days in the cold put the close after that mail, but it's still over.
+    _ = post_logs(ann, cellar, ["2026-01-01T00:00:00Z 30\n2026-01-21T00:00:00Z 130"])
+    skip_days(0)
+    expect ann.get(bottle).text_at("forecast.closes_on") == "2027-03-05"
+    expect subjects(since, "ann") == ["1 bottle past the window"]
+
+    _ = post_logs(ann, cellar, ["2026-01-21T00:00:00Z 30"])
+    skip_days(0)
+    expect subjects(since, "ann") == ["1 bottle past the window", "1 bottle ready to drink"]
+  })
+}
+
 test "there's no mail about a bottle that's been drunk, or to a collector who has left" {
   with_server(() => {
     clients = ["ann", "bo", "cy"].map(name => sign_up(name))
