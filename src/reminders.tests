@@ -1,6 +1,7 @@
 import tasks
 import server/scenarios {
-  Checkpoint, becomes_true, checkpoint, day, last_as_reply, move_clock, set_peer, wait,
+  Checkpoint, becomes_true, checkpoint, day, last_as_reply, move_clock, set_peer, stored_rows, wait,
+  TestClient,
 }
 import ./helpers { add_bottle, add_cellar, post_logs, settle, sign_up, with_server }
 
@@ -161,5 +162,130 @@ test "whatever fails, the owner is mailed" {
 
     expect becomes_true(30m, () => not subjects(since, "ann").is_empty())
     expect subjects(since, "ann").all(it => it == "1 bottle ready to drink")
+  })
+}
+
+fn bodies(since: Checkpoint, name: Str) -> List<Text> {
+  since.outgoing_calls("MAIL {name}@example.com")
+    .map(call => Text(call.body.trim().lines().join("|")))
+}
+
+test "collectors whose mail is due at once each hear only of their own bottles" {
+  with_server(() => {
+    names = ["ann", "bo", "cy"]
+    for i, name in names {
+      client = sign_up(name)
+      cellar = add_cellar(client)
+      for _ in 0..=i { _ = add_bottle(client, cellar, "2026-03-02") }
+      settle(client, cellar)
+    }
+
+    since = checkpoint()
+    set_peer("smtp", :slow(2s))
+    simulate(only: [], () => {
+      move_clock(day)
+      wait(10s)
+    })
+
+    for i, name in names {
+      expect bodies(since, name) == [
+        "{(i + 1).with_noun("bottle", "bottles")} ready to drink:|  {i + 1} x Domaine {name} 2026 (light red) in {name}'s cellar: opens 2027-03-02, closes 2033-02-28",
+      ]
+      expect since.places_reached("Domaine {name}") == [:mail("{name}@example.com")]
+    }
+  })
+}
+
+fn is_sending() -> Bool {
+  stored_rows("kit_jobs").any(job => job.key.contains("digests"))
+}
+
+// Ann has a bottle that opens on 2027-03-02. `meanwhile` runs while the relay is taking that day's
+// mail.
+fn during_digest(meanwhile: fn(TestClient, Str, Str), afterward: fn(TestClient, Str, Checkpoint)) {
+  with_server(() => {
+    ann = sign_up("ann")
+    cellar = add_cellar(ann)
+    bottle = add_bottle(ann, cellar, "2026-03-02")
+    settle(ann, cellar)
+    since = checkpoint()
+    set_peer("smtp", :slow(20s))
+    move_clock(day)
+    wait(5s)
+    expect is_sending()
+    meanwhile(ann, cellar, bottle)
+    wait(1s)
+    expect is_sending()
+    set_peer("smtp", :ok)
+    skip_days(0)
+    afterward(ann, bottle, since)
+  })
+}
+
+test "a window that shuts while its digest is being sent gets another" {
+  during_digest(
+    (ann, cellar, _) => _ = post_logs(ann, cellar, ["2026-01-01T00:00:00Z 500"]),
+    (ann, bottle, since) => {
+      expect ann.get(bottle).text_at("forecast.closes_on") == "2027-03-03"
+      expect subjects(since, "ann") == ["1 bottle ready to drink", "1 bottle to drink soon"]
+    },
+  )
+}
+
+test "an opening that's put off while its digest is being sent is announced again" {
+  during_digest(
+    (ann, cellar, _) => _ =
+      post_logs(ann, cellar, ["2026-06-01T00:00:00Z 30\n2026-06-21T00:00:00Z 130"]),
+    (ann, bottle, since) => {
+      expect ann.get(bottle).text_at("forecast.opens_on") == "2027-03-12"
+      skip_days(9)
+      expect subjects(since, "ann") == ["1 bottle ready to drink"]
+      skip_days(1)
+      expect subjects(since, "ann") == ["1 bottle ready to drink", "1 bottle ready to drink"]
+    },
+  )
+}
+
+test "a bottle that's added while a digest is being sent is alone in the next" {
+  during_digest(
+    (ann, cellar, _) => _ = add_bottle(ann, cellar, "2025-01-01"),
+    (_, _, since) => {
+      expect subjects(since, "ann") == ["1 bottle ready to drink", "1 bottle ready to drink"]
+      expect bodies(since, "ann").map(it => it.contains("Domaine ann 2025")) == [false, true]
+    },
+  )
+}
+
+test "a bottle or a collector that goes while a digest is being sent doesn't come back" {
+  is_leaving = each(false, true)
+  during_digest(
+    (ann, _, bottle) => {
+      gone = if is_leaving {
+        ann.call("DELETE", "/me", `{"password":"ann password"}`)
+      } else {
+        ann.delete(bottle)
+      }
+
+      expect gone.status() == 204
+    },
+    (_, _, since) => {
+      expect subjects(since, "ann") == ["1 bottle ready to drink"]
+      expect ["bottles", "mail_times", "kit_jobs"].all(table => stored_rows(table).is_empty())
+    },
+  )
+}
+
+test "a mail that the relay refuses is tried again the next day" {
+  with_server(() => {
+    ann = sign_up("ann")
+    set_peer("smtp", :status(550))
+    _ = add_bottle(ann, add_cellar(ann), "2025-01-01")
+    skip_days(0)
+    set_peer("smtp", :ok)
+    since = checkpoint()
+    skip_days(0)
+    expect subjects(since, "ann") == []
+    skip_days(1)
+    expect subjects(since, "ann") == ["1 bottle ready to drink"]
   })
 }
