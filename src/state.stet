@@ -223,6 +223,16 @@ pub State is saved_state.Stored {
       own_cellars.count(it => not viewer.open(it).is_up_to_date()) <= forecasts.job_count(tx)
     tx.guard_rule("a cellar that's out of date has a job", has_jobs)
 
+    mail_time = mail_times.get(tx.user_id)
+    first_due = bottles.all_by(it => it.mail_due).under(tx.user_id).limit(1).values()
+    is_mail_planned = bottles.all_changes(before.bottles, (_, _, row) => {
+      is_mailed_in_time(viewer.open(row else return true), mail_time, tx.now)
+    })
+      and (mail_time == before.mail_times.get(tx.user_id)
+        or first_due.all(stored => is_mailed_in_time(viewer.open(stored), mail_time, tx.now)))
+
+    tx.guard_rule("mail is looked for when it's due, or within a day", is_mail_planned)
+
     tx.guard_rule(
       "a collector has at most 100 cellars",
       cellars.count_under(tx.user_id) <= max_cellars,
@@ -250,4 +260,9 @@ fn is_own(tx: Tx, key_owner: Str, row_owner: Str?) -> Bool {
 
 fn revision_of(cellars: store.Table<CellarKey, Private<Cellar>>, viewer: Viewer, id: Str) -> Int {
   viewer.open(cellars.get(viewer.key(id)) else return 0).revision
+}
+
+fn is_mailed_in_time(bottle: Bottle, mail_time: Moment?, now: Moment) -> Bool {
+  due = bottle.mail_due() else return true
+  mail_time is some(at) and at <= max(due.start_of_day(), now + 24h)
 }

@@ -10,6 +10,7 @@ fn broken_rule(user_id: Str, make_edit: fn(edit State, edit Tx)) -> Text? {
   for number in 0..2 { add_cellar(edit before, "ann", number) }
   add_bottle(edit before, "ann", 0)
   revise(edit before, edit tx, "1")
+  before.mail_times.put("ann", Moment.epoch())
   if user_id != "ann" { tx = saved_state.fake_tx(user_id, Moment.epoch()) }
   var after = copy before
   make_edit(edit after, edit tx)
@@ -71,8 +72,8 @@ test "a collector can change only their own logs" {
 }
 
 test "a collector can change only their own mail time" {
-  expect is_allowed("ann", state => state.mail_times.put("ann", Moment.epoch()))
-  expect not is_allowed("bo", state => state.mail_times.put("ann", Moment.epoch()))
+  expect is_allowed("ann", state => state.mail_times.put("ann", Moment.epoch() + 1h))
+  expect not is_allowed("bo", state => state.mail_times.put("ann", Moment.epoch() + 1h))
 }
 
 test "a collector has at most 200,000 days of logs" {
@@ -160,6 +161,40 @@ test "a forecast changes only while its cellar is out of date" {
     state.bottles.put(("ann", "0", "0"), bottle)
     revise(edit state, edit tx, "0")
   }) == "a forecast changes only while its cellar is out of date"
+}
+
+test "mail is looked for when it's due, or within a day" {
+  opening = Moment.from_seconds(1_617_235_200)  // 2021-04-01
+  (now, due) = each((Moment.epoch(), opening), (opening + 100h, opening + 124h))
+  is_new = each(true, false)
+  expect may_plan_mail(now, is_new, due)
+  expect not may_plan_mail(now, is_new, due + 1s) and not may_plan_mail(now, is_new, none)
+}
+
+// The bottle gets its window in this change if `is_new`. Otherwise only the mail's time changes.
+fn may_plan_mail(now: Moment, is_new: Bool, at: Moment?) -> Bool {
+  var before = State {}, tx = saved_state.fake_tx("ann", now)
+  add_cellar(edit before, "ann", 1)
+  add_bottle(edit before, "ann", 0)
+  revise(edit before, edit tx, "1")
+  bottle = Private("ann", bottle_with_window("2021-04-01", "2022-04-01"))
+  if not is_new {
+    before.bottles.put(("ann", "1", "0"), bottle)
+    before.mail_times.put("ann", now)
+  } else if at is some(moment) {
+    before.mail_times.put("ann", moment)
+  }
+
+  var after = copy before
+  after.bottles.put(("ann", "1", "0"), bottle)
+  if at is some(moment) {
+    after.mail_times.put("ann", moment)
+  } else {
+    after.mail_times.remove("ann")
+  }
+
+  saved_state.run_rules(before, after, edit tx)
+  tx.broken_rule is none
 }
 
 test "a collector has at most 50,000 bottles" {
