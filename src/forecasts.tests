@@ -1,5 +1,5 @@
 import tasks
-import server/scenarios { TestClient, kill, start, set_disk_fault, wait }
+import server/scenarios { TestClient, kill, start, set_disk_fault, stored_rows, wait }
 import ./helpers {
   add_bottle, add_cellar, post_bottle, post_logs, settle, sign_up, with_server, with_small_batches,
 }
@@ -113,6 +113,41 @@ test "whatever fails, a log that's kept reaches the cellar's bottles" {
     is_kept = ann.get(cellar).int_at("readings") == 1
     if reply.end is :status(202) { expect is_kept }
     expect window_of(ann, bottle) == if is_kept { warm_window } else { reference_window }
+  })
+}
+
+test "a collector who leaves during a recomputation leaves no rows and no jobs" {
+  delay = 1s * each(0..4)
+  with_small_batches(() => {
+    ann = sign_up("ann")
+    cellar = add_cellar(ann)
+    for _ in 0..12 { _ = add_bottle(ann, cellar, "2020-12-01") }
+    set_disk_fault(:slow(1s))
+    _ = post_logs(ann, cellar, [warm])
+    wait(delay)
+    expect ann.delete("/me").status() == 204
+    wait(1m)
+    expect ["cellars", "bottles", "days", "mail_times", "kit_jobs"].all(
+      table => stored_rows(table).is_empty()
+    )
+  })
+}
+
+test "a cellar that's removed before its job has ended doesn't come back" {
+  with_small_batches(() => {
+    ann = sign_up("ann")
+    cellar = add_cellar(ann)
+    set_disk_fault(:slow(1s))
+    (uploaded, removed) = tasks.all(
+      () => post_logs(ann, cellar, [warm]),
+      () => {
+        wait(500ms)
+        ann.delete(cellar)
+      },
+    )
+    expect uploaded.status() == 202 and removed.status() == 204
+    wait(1m)
+    expect ["cellars", "days", "kit_jobs"].all(table => stored_rows(table).is_empty())
   })
 }
 
