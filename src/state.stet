@@ -147,26 +147,19 @@ pub State is saved_state.Stored {
     proved require kept_own_rows
     if not own_rows { return }  // The rules below look inside rows, which only their owner can.
 
-    in_a_cellar = bottles.all_changes(
-      before.bottles,
-      (key, was, _) => was is not none or cellars.has((key.0, key.1)),
+    in_a_cellar = days.all_changes(
+      before.days,
+      (key, _, row) => row is none or cellars.has((key.0, key.1)),
     )
-      and days.all_changes(before.days, (key, _, row) => row is none or cellars.has((key.0, key.1)))
       and cellars.all_changes(before.cellars, (key, _, row) => {
         row is not none or (bottles.count_under(key) == 0 and days.count_under(key) == 0)
       })
 
-    kept_in_a_cellar = tx.keeps_rule("every bottle and log is in a cellar", in_a_cellar)
+    kept_in_a_cellar =
+      tx.keeps_rule("a log is in a cellar, and only an empty cellar is removed", in_a_cellar)
     proved require kept_in_a_cellar
 
-    // This is proved of `Wine.window`. Here it's checked that a window went to the right bottle.
     viewer = access.writer_for(tx)
-    sound_windows = bottles.all_changes(before.bottles, (_, _, row) => {
-      viewer.open(row else return true).has_sound_window()
-    })
-
-    tx.guard_rule("a window opens after the minimum age, and closes later", sound_windows)
-
     sound_logs = days.all_changes(before.days, (key, _, row) => {
       viewer.open(row else return true).is_log_of(key.2)
     })
@@ -179,11 +172,12 @@ pub State is saved_state.Stored {
     bottles_revise = bottles.all_changes(before.bottles, (key, was, row) => {
       wine = viewer.open(row else return true).wine
       (was is some(stored) and viewer.open(stored).wine == wine)
-        or revision_of(cellars, viewer, key.1) > revision_of(before.cellars, viewer, key.1)
+        or (cellars.has((key.0, key.1))
+          and revision_of(cellars, viewer, key.1) > revision_of(before.cellars, viewer, key.1))
     })
 
     kept_bottles_revise =
-      tx.keeps_rule("a new bottle gives its cellar a new revision", bottles_revise)
+      tx.keeps_rule("a new bottle is in a cellar, and gives it a new revision", bottles_revise)
     proved require kept_bottles_revise
 
     logs_revise = days.all_changes(before.days, (key, _, _) => {
@@ -209,29 +203,13 @@ pub State is saved_state.Stored {
     )
     proved require kept_revisions_rise
 
-    settled_forecasts = bottles.all_changes(before.bottles, (key, was, row) => {
-      forecast = viewer.open(row else return true).forecast
-      forecast == was.map(it => viewer.open(it))?.forecast
-        or viewer.cellar(before, key.1)?.is_up_to_date() == false
-    })
-
-    tx.guard_rule("a forecast changes only while its cellar is out of date", settled_forecasts)
-
     // Jobs can only be counted, and only by collector.
     own_cellars = cellars.all().under(tx.user_id).values()
     has_jobs =
       own_cellars.count(it => not viewer.open(it).is_up_to_date()) <= forecasts.job_count(tx)
     tx.guard_rule("a cellar that's out of date has a job", has_jobs)
 
-    mail_time = mail_times.get(tx.user_id)
-    first_due = bottles.all_by(it => it.mail_due).under(tx.user_id).limit(1).values()
-    is_mail_planned = bottles.all_changes(before.bottles, (_, _, row) => {
-      is_mailed_in_time(viewer.open(row else return true), mail_time, tx.now)
-    })
-      and (mail_time == before.mail_times.get(tx.user_id)
-        or first_due.all(stored => is_mailed_in_time(viewer.open(stored), mail_time, tx.now)))
-
-    tx.guard_rule("mail is looked for when it's due, or within a day", is_mail_planned)
+    guard_forecasts(before, after, viewer, edit tx)
 
     tx.guard_rule(
       "a collector has at most 100 cellars",
@@ -251,6 +229,34 @@ pub State is saved_state.Stored {
       message: "Your cellars' logs can't cover more than 200,000 days between them.",
     )
   }
+}
+
+// These rules share one pass over the changed bottles, since each pass slows a recomputation by 6%.
+fn guard_forecasts(before: State, after: State, viewer: Viewer, edit tx: Tx) {
+  mail_time = after.mail_times.get(tx.user_id)
+  var are_sound = true, are_settled = true, is_mail_planned = true
+  _ = after.bottles.all_changes(before.bottles, (key, was, row) => {
+    bottle = viewer.open(row else return true)
+    if not bottle.has_sound_window() { are_sound = false }
+    if not is_mailed_in_time(bottle, mail_time, tx.now) { is_mail_planned = false }
+    earlier: Forecast? = if was is some(stored) { viewer.open(stored).forecast } else { none }
+    if bottle.forecast != earlier and viewer.cellar(before, key.1)?.is_up_to_date() != false {
+      are_settled = false
+    }
+
+    true
+  })
+
+  if mail_time != before.mail_times.get(tx.user_id) {
+    for stored in after.bottles.all_by(it => it.mail_due).under(tx.user_id).limit(1).values() {
+      if not is_mailed_in_time(viewer.open(stored), mail_time, tx.now) { is_mail_planned = false }
+    }
+  }
+
+  // The first is proved of `Wine.window`. Here it's checked that a window went to the right bottle.
+  tx.guard_rule("a window opens after the minimum age, and closes later", are_sound)
+  tx.guard_rule("a forecast changes only while its cellar is out of date", are_settled)
+  tx.guard_rule("mail is looked for when it's due, or within a day", is_mail_planned)
 }
 
 // Whether a row that's saved or removed is under the key of the change's collector, and is theirs.

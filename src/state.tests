@@ -125,7 +125,7 @@ test "a new bottle or log gives its own cellar a new revision" {
   expect broken_rule("ann", (state, tx) => {
     state.bottles.put(("ann", "1", id), another)
     revise(edit state, edit tx, "0")
-  }) == "a new bottle gives its cellar a new revision"
+  }) == "a new bottle is in a cellar, and gives it a new revision"
 
   expect broken_rule("ann", (state, tx) => {
     add_day(edit state, "ann", "1", 0)
