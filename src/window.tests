@@ -21,6 +21,20 @@ const beaujolais = Wine {
   bottled_on: Date { year: 2020, month: 12, day: 1 },
 }
 
+test "the styles have the ages that README.md gives" {
+  expect Style.all.map(style => "{style.name} {style.min_age} {F64(style.span) / 365.0}") == [
+    "rose 90 2",
+    "light_white 180 4",
+    "sparkling 365 8",
+    "full_white 730 8",
+    "light_red 365 6",
+    "medium_red 1095 10",
+    "full_red 1825 20",
+    "sweet 1825 25",
+    "fortified 3650 40",
+  ]
+}
+
 test "at the reference, a window runs from the minimum age for the span" {
   expect dates(beaujolais.window(log([]))) == "2021-12-01 to 2027-11-30"
   expect dates(beaujolais.window(log([("2019-01-01", reference)]))) == "2021-12-01 to 2027-11-30"
