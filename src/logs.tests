@@ -1,4 +1,5 @@
 import tasks
+import server/saved_state
 import server/scenarios { stored_rows }
 import ./helpers { add_bottle, add_cellar, post_logs, sign_up, with_server }
 
@@ -56,4 +57,23 @@ test "a cellar is removed with its log, once it has no bottles" {
     expect ann.delete(bottle).status() == 204 and ann.delete(cellar).status() == 204
     expect ann.get(cellar).status() == 404 and stored_rows("days").size == 1
   })
+}
+
+test "a collector's cellars share the quota of readings, and a correction takes none of it" {
+  var state = State {}
+  for (owner, id, reading_count) in [
+    ("ann", "full", 4_999_999),
+    ("ann", "new", 0),
+    ("bo", "his", 9),
+  ] {
+    state.cellars.put((owner, id), Private(owner, Cellar { name: "Home", reading_count }))
+  }
+
+  ann = access.writer_for(saved_state.fake_tx("ann", Moment.epoch()))
+  expect add_readings(edit state, ann, "new", [Reading { at: 0, tenths: 130 }]) == 1
+  expect add_readings(edit state, ann, "new", [Reading { at: 0, tenths: 140 }]) == 0
+  expect add_readings(edit state, ann, "new", [Reading { at: 1, tenths: 130 }]) fails error.Error {
+    status: 409,
+    ..,
+  }
 }
