@@ -24,7 +24,8 @@
    counts at the last reading.
 4. Warmer storage never makes a window open later or close later.
 5. A log that was accepted reaches every bottle in its cellar, even after a crash, and a
-   restaurant's cellar doesn't hold up a hobbyist's.
+   restaurant's cellar doesn't hold up a hobbyist's. When a cellar is `up_to_date`, each of its
+   bottles has the window that its saved log gives.
 6. I'm mailed when my bottle enters its window and before it leaves, and not over and over.
 7. Nobody else can see or change my cellars, or is mailed about them.
 
@@ -47,6 +48,7 @@
   a late log puts past its window, unless its owner has had the warning.
 - A mail about a bottle is repeated only if it has become wrong: the opening has moved to after that
   mail, the close to more than 60 days after the warning, or a window that was past has reopened.
+  Nobody is told twice running that a bottle is past its window.
 - A mail that the relay refuses is tried again the next day, or sooner if a forecast changes. A
   crash just as a mail is sent can send it twice.
 - A collector may have 100 cellars, 50,000 bottles and 5,000,000 readings, on 200,000 days between

@@ -68,24 +68,71 @@ minimum plus the span. Days are in UTC, and a year here is 365 of them.
 
 ## What's proved, and what's tested
 
-Proved of the forecast, for every wine and every list of readings in order of time:
+The proofs cover calls that return, and take the store's word for its tables and transactions.
+
+### Proved
+
+Of the forecast, for every wine and every list of readings in order of time:
 
 - No window opens before the bottling date plus the style's minimum age, and every window closes
-  after it opens. Both are also checked whenever a bottle is saved.
+  after it opens.
 - The two dates are the first days that reach those ages, when aging is added up second by second.
 - A gap counts at the last reading. If every reading is at the reference, effective age equals
   calendar age.
 - A warmer temperature always has a faster pace. If one log is at least as warm as another at every
   moment, its window opens no later and closes no later.
 
-Proved of when mail is due: never before a window opens, first on the day that it opens, and after a
-"ready" mail, again by 30 days before it closes. While a window stays put, only that warning can
-follow another mail.
+Of the saved log:
 
-Checked as it runs: a row is read or changed only for its own collector, every bottle and log is in
-a cellar, and the quotas hold.
+- When readings are merged into a log, each second gets the last reading that was sent for it, or
+  keeps the one that it had, and no other cellar's log changes. Reading the uploaded files, and
+  counting how many readings were new, are only tested.
+- No route or job saves a reading out of order or under the wrong day. So what a recomputation reads
+  is the whole log, in order of time, as the proofs above need.
 
-Only tested: the numbers in the pace and the styles, the day that age counts from, reading and
-merging logs, that a log reaches every bottle through crashes and races, that collectors take turns,
-and that mail that's due is sent, to its owner. test/largest.py runs the built server with 50,000
-bottles and 5,000,000 readings.
+Of `up_to_date`:
+
+- Whichever route adds a bottle, or changes the log of a cellar that has one, puts that cellar out
+  of date. The end of a job makes it up to date only if it's at the revision that the job covered,
+  and otherwise adds another job.
+- If no bottle or log comes while a job takes its turns, and nothing else writes the cellar's
+  forecasts, each bottle ends with the window that the saved log gives.
+- That last proof is of the job's own steps, in a copy of its loop. It's only tested that the real
+  loop notes the revision first and then takes those steps, and that nothing else writes a forecast
+  or calls a cellar up to date.
+
+Of when mail is due, however a window has moved since the last mail:
+
+- None is due before a window opens, and the first is due on the day that it does.
+- On any day in a window, a mail is due, or the owner has had one since it opened that didn't call
+  it past. In its last 30 days, that's a warning from no more than 60 days before it closes. This
+  supposes that the clock hasn't been set back to before the last mail.
+- Once a window is over, a mail is due, or the last one was a warning or said so.
+- A mail is repeated only as NOTES.md says. Unless the opening has moved, the only thing that's said
+  twice running is the warning, over 30 days apart. "Past the window" never is.
+- Finding the bottles that are due, and sending and recording their mail, are only tested.
+
+Of privacy: a row is opened only for its own collector, no route or job changes another collector's
+rows, and every bottle and log is in a cellar. This trusts sign-in, and that each job names the right
+collector. It's only tested that nobody can learn of another's cellars from a count or a refusal.
+
+### Checked as it runs
+
+A change is refused if it breaks one of those rules on saved rows, or one of these:
+
+- A bottle's window opens after its minimum age, and closes later.
+- A forecast changes only while its cellar is out of date.
+- A collector has at least as many jobs as cellars that are out of date.
+- A bottle with mail to come has a time to look for it, by the day that it's due or within a day.
+- The quotas hold.
+
+### Only tested
+
+- The numbers in the pace and the styles, the day that age counts from, and how a forecast is shown.
+- That valid requests are accepted, and that a job always ends. src/model.tests compares the server
+  with a plain model, with writes and crashes between a job's turns, and src/races.tests tries about
+  1,000 orders of tasks.
+- That collectors take turns, even if a restaurant has many busy cellars or uploads without pause.
+- That mail that's due is sent, to its owner alone, even if bottles change while it's on its way.
+  The relay is a fake.
+- Size: test/largest.py runs the built server with 50,000 bottles and 5,000,000 readings.

@@ -5,8 +5,11 @@
 // What must never happen (see NOTES.md), and what stops it:
 // - A window opens too soon, closes before it opens, or is put off by warmth. window.stet's claims
 //   rule those out, and `State.rules` checks the first two again.
-// - A log is saved and never reaches the bottles. `forecasts.request` saves a job in that change.
-// - An owner is mailed over and over. notice.stet's claims rule that out while a window stays put.
+// - A reading is lost or saved out of order. logs.stet's claims and `State.rules` rule that out.
+// - A log is saved and never reaches the bottles. `State.rules` has that change put the cellar out
+//   of date and give it a job, and forecast_proofs.stet shows that the job leaves no bottle out.
+// - An owner is mailed over and over, or not warned. notice.stet's claims say when mail is due, and
+//   `State.rules` keeps a time to look for it.
 // - Someone reads or changes another collector's rows. access.stet's claims and `State.rules`
 //   refuse that, whichever route tries.
 // - A collector's rows are kept after they leave. `State.remove_collector` won't compile until it
