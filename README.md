@@ -113,18 +113,20 @@ Of when mail is due, however a window has moved since the last mail:
 - Finding the bottles that are due, and sending and recording their mail, are only tested.
 
 Of privacy: a row is opened only for its own collector, no route or job changes another collector's
-rows, and every bottle and log is in a cellar. This trusts sign-in, and that each job names the right
-collector. It's only tested that nobody can learn of another's cellars from a count or a refusal.
+rows, and every bottle and log is in a cellar. This trusts sign-in, and that each job names the
+right collector. It's only tested that nobody can learn of another's cellars from a count or a
+refusal.
 
 ### Checked as it runs
 
-A change is refused if it breaks one of those rules on saved rows, or one of these:
+`State.rules` checks each change again for a log's order, a row's owner and cellar, and a cellar's
+going out of date. It also refuses one that breaks these, which aren't proved of every route:
 
 - A bottle's window opens after its minimum age, and closes later.
 - A forecast changes only while its cellar is out of date.
 - A collector has at least as many jobs as cellars that are out of date.
 - A bottle with mail to come has a time to look for it, by the day that it's due or within a day.
-- The quotas hold.
+- The quotas on cellars, bottles and logged days hold. The upload route checks that on readings.
 
 ### Only tested
 
