@@ -8,6 +8,7 @@ import http.client
 import json
 import os
 import re
+import statistics
 import subprocess
 import time
 from concurrent.futures import ThreadPoolExecutor
@@ -15,6 +16,7 @@ from datetime import date, timedelta
 
 MAX_BOTTLES, MAX_READINGS, MAX_UPLOAD = 50_000, 5_000_000, 16 << 20
 EPOCH = date(1970, 1, 1)
+MULTIPART = "multipart/form-data; boundary=cut"
 
 
 class Client:
@@ -22,15 +24,18 @@ class Client:
         self.token = token
         self.connection = http.client.HTTPConnection("127.0.0.1", int(os.environ["PORT"]))
 
-    def call(self, method, path, body=None, status=200, content_type="application/json"):
+    def send(self, method, path, body, content_type):
         headers = {"Content-Type": content_type} if body else {}
         if self.token:
             headers["Authorization"] = f"Bearer {self.token}"
         body = json.dumps(body) if isinstance(body, dict) else body
         self.connection.request(method, path, body, headers)
         reply = self.connection.getresponse()
-        text = reply.read()
-        assert reply.status == status, (method, path, reply.status, text)
+        return reply.status, reply.read()
+
+    def call(self, method, path, body=None, status=200, content_type="application/json"):
+        replied, text = self.send(method, path, body, content_type)
+        assert replied == status, (method, path, replied, text)
         return json.loads(text) if text else None
 
     def add_cellar(self):
@@ -47,9 +52,7 @@ class Client:
         return self.call("POST", f"{cellar}/bottles", bottle, status)
 
     def upload(self, cellar, log, status=202):
-        head = '--cut\r\nContent-Disposition: form-data; name="log"; filename="a.log"\r\n\r\n'
-        form = f"{head}{log}\r\n--cut--\r\n".encode()
-        return self.call("POST", f"{cellar}/logs", form, status, "multipart/form-data; boundary=cut")
+        return self.call("POST", f"{cellar}/logs", form_with(log), status, MULTIPART)
 
     def settle(self, cellar):
         wait_for(lambda: self.call("GET", cellar)["up_to_date"])
@@ -60,6 +63,11 @@ class Client:
             page = self.call("GET", f"{cellar}/bottles?limit=1000&from={cursor}")
             found, cursor = found + page["bottles"], page["next"]
         return found
+
+
+def form_with(log):
+    head = '--cut\r\nContent-Disposition: form-data; name="log"; filename="a.log"\r\n\r\n'
+    return f"{head}{log}\r\n--cut--\r\n".encode()
 
 
 def wait_for(condition):
@@ -75,6 +83,12 @@ def timed(what, action):
     result = action()
     print(f"{what}: {time.monotonic() - began:.2f} s", flush=True)
     return result
+
+
+def seconds_for(action):
+    began = time.monotonic()
+    action()
+    return time.monotonic() - began
 
 
 def start():
@@ -150,6 +164,26 @@ def fill_with_bottles(client, cellar):
         list(pool.map(add_share, range(16)))
 
 
+def usual_time_while_uploading(client, cellar, log, action):
+    """Times an action again and again, while four senders upload a log without pause."""
+    end, form = time.monotonic() + 8, form_with(log)
+
+    def keep_sending():
+        own = Client(client.token)
+        while time.monotonic() < end:
+            status, text = own.send("POST", f"{cellar}/logs", form, MULTIPART)
+            assert status in (202, 429), (status, text)
+
+    with ThreadPoolExecutor(4) as pool:
+        senders, times = [pool.submit(keep_sending) for _ in range(4)], []
+        while time.monotonic() < end:
+            time.sleep(0.2)
+            times.append(seconds_for(action))
+        for sender in senders:
+            sender.result()
+    return statistics.median(times)
+
+
 server = start()
 try:
     STYLES = {style["name"]: style for style in Client().call("GET", "/styles")["styles"]}
@@ -187,7 +221,16 @@ try:
 
     # One small upload can touch every day that has a reading.
     midnights = "".join(f"{day}T00:00:00Z {tenths}\n" for day, tenths in logged.items())
-    assert timed("touching every day", lambda: bistro.upload(cave, midnights))["added"] == 0
+    began = time.monotonic()
+    assert bistro.upload(cave, midnights)["added"] == 0
+    rewrite = time.monotonic() - began
+
+    # A restaurant that keeps doing that mustn't keep the hobbyist waiting behind it.
+    usual = usual_time_while_uploading(
+        bistro, cave, midnights, lambda: (ann.upload(rack, "2010-01-01T00:00:00Z 180"), ann.settle(rack))
+    )
+    print(f"touching every day: {rewrite:.2f} s, and the hobbyist's forecast meanwhile: {usual:.2f} s", flush=True)
+    assert usual < rewrite / 2, "the hobbyist waited for the restaurant's uploads"
 
     attic = ann.add_cellar()
     sparse = "".join(f"{EPOCH + timedelta(i)}T12:00:00Z 150\n" for i in range((date.today() - EPOCH).days))
