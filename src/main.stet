@@ -23,6 +23,7 @@ import server/config
 import server/http
 import server/members
 import server/private_rows
+import server/rate
 import server/saved_state
 import server/work_queue
 import ./access
@@ -42,6 +43,9 @@ claim never uses private_rows.read_as except [
   access.writer_for,
   access.viewer_for_job,
 ]
+
+// Whichever route or job merges readings into a log, it has first been charged for the work.
+claim before logs.add_readings { rate.enforce returned _ }
 
 fn add_routes(edit router: http.Router<Text>, sender: Mailer, batch_size: BatchSize) {
   from sender
