@@ -89,6 +89,8 @@ Of the saved log:
   counting how many readings were new, are only tested.
 - No route or job saves a reading out of order or under the wrong day. So what a recomputation reads
   is the whole log, in order of time, as the proofs above need.
+- Nothing merges readings until a rate limit has let it. That it's the collector's own allowance,
+  and that they're charged the right amount, are only tested.
 
 Of `up_to_date`:
 

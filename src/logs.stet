@@ -4,6 +4,8 @@ import json { Json }
 import multipart
 import server/http { Reply, Request, Response, SignedIn }
 import server/private_rows { Private }
+import server/rate
+import server/slots
 import server/verbs { Verbs }
 import ./access { Viewer }
 import ./aging { Reading, Second, reading_at, seconds_per_day }
@@ -12,6 +14,14 @@ import ./log_format
 import ./state { Cellar, DayKey, DayLog, State, database, max_readings }
 
 const max_upload_bytes = 16 << 20
+
+// All other writes wait while an upload rewrites the days that it touches, and a line can touch a
+// day of 86,400 readings. So each collector has an allowance of that work, counted in readings. It
+// lets them load a whole quota at once, and lets a sensor upload every second.
+const allowance = rate.Rate { name: "log rewrites", n: 100_000, per: 1s, burst: 16_000_000 }
+
+// Saving a day takes about as long as saving this many more readings.
+const work_per_day = 50
 
 pub fn add_routes(edit router: http.Router<Text>) {
   router.with(http.Options { max_body: max_upload_bytes, cpu: 2s }, group => {
@@ -25,10 +35,27 @@ data Receipt is Json { received: Int, added: Int }
 fn upload(caller: SignedIn<Text>, request: Request, cellar: Str, form: multipart.Form) -> Response {
   now = Clock.now()
   readings = request.compute(() => Frozen.of(read_files(form.files, now)))
-  database.write(request, caller, (state, tx) => {
-    added = add_readings(edit state, access.writer_for(tx), cellar, readings)
-    forecasts.request(edit state, edit tx, cellar)
-    http.json_of(202, Receipt { received: readings.size, added })
+
+  // A cellar takes one upload at a time, so that its log can't grow once the work has been counted.
+  slots.run_when_free("log of {caller.id}/{cellar}", () => 1, 20s, () => {
+    work = database.read(request, state => {
+      work_to_add(state, access.viewer_for(caller), cellar, readings)
+    })
+
+    rate.enforce(allowance, caller.id, work)
+    database.write(request, caller, (state, tx) => {
+      added = add_readings(edit state, access.writer_for(tx), cellar, readings)
+      forecasts.request(edit state, edit tx, cellar)
+      http.json_of(202, Receipt { received: readings.size, added })
+    })
+  }) else fail error.new(429, "the cellar has too many uploads waiting", code: "busy")
+}
+
+// How much of the allowance `add_readings` would take.
+fn work_to_add(state: State, viewer: Viewer, id: Str, readings: [Reading]) -> Int {
+  readings.chunks_by(reading => reading.at / seconds_per_day).sum(sent => {
+    saved = state.days.get((viewer.collector(), id, sent[0].at / seconds_per_day))
+    work_per_day + sent.size + (saved.map(stored => viewer.open(stored).readings.size) else 0)
   })
 }
 

@@ -8,6 +8,8 @@
 // - A reading is lost or saved out of order. logs.stet's claims and `State.rules` rule that out.
 // - A log is saved and never reaches the bottles. `State.rules` has that change put the cellar out
 //   of date and give it a job, and forecast_proofs.stet shows that the job leaves no bottle out.
+// - A restaurant holds up a hobbyist. forecasts.stet gives collectors turns, and a claim below
+//   keeps their uploads within the allowance in logs.stet.
 // - An owner is mailed over and over, or not warned. notice.stet's claims say when mail is due, and
 //   `State.rules` keeps a time to look for it.
 // - Someone reads or changes another collector's rows. access.stet's claims and `State.rules`

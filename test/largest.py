@@ -237,6 +237,13 @@ try:
     timed("a reading for each day since 1970", lambda: ann.upload(attic, sparse))
     timed("removing that cellar", lambda: ann.call("DELETE", attic, status=204))
 
+    # The allowance for rewriting logs has room for both quotas at once.
+    merchant = sign_up("merchant@example.com")
+    logs = list(full_uploads({EPOCH + timedelta(i): 130 for i in range(20_000)}, times_of_day(25, 60)))
+    stores = [merchant.add_cellar() for _ in range(10)]
+    receipts = timed("loading 200,000 days", lambda: [merchant.upload(store, log) for store in stores for log in logs])
+    assert sum(receipt["added"] for receipt in receipts) == MAX_READINGS
+
     bistro.call("DELETE", "/me", {"password": "a long password"}, 204)
     server.terminate()
     assert server.wait(30) == 0
