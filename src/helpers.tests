@@ -5,6 +5,7 @@ import server/scenarios {
   Reply, TestClient, anonymous, as_user, becomes_true, checkpoint, last_as_reply,
   mail_relay_address,
 }
+import ./logs
 import ./main as service
 
 // The scene begins on 2027-03-01, just after 09:00 UTC.
@@ -16,9 +17,11 @@ pub fn with_server(scene: fn()) {
 pub fn with_small_batches(scene: fn()) { scenarios.run(main, settings: mail_settings(), scene) }
 
 // Only a function of this name gets fresh providers at each restart.
-fn main() { service.serve(batch_size: 2) }
+fn main() {
+  service.serve(batch_size: 2, allowance: logs.usual_allowance)
+}
 
-fn mail_settings() -> List<Text> {
+pub fn mail_settings() -> List<Text> {
   ["SMTP={mail_relay_address("smtp")}", "MAIL_FROM=cellar@example.com"]
 }
 

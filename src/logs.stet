@@ -18,21 +18,37 @@ const max_upload_bytes = 16 << 20
 // All other writes wait while an upload rewrites the days that it touches, and a line can touch a
 // day of 86,400 readings. So each collector has an allowance of that work, counted in readings. It
 // lets them load a whole quota at once, and lets a sensor upload every second.
-const allowance = rate.Rate { name: "log rewrites", n: 100_000, per: 1s, burst: 16_000_000 }
+pub const usual_allowance = rate.Rate {
+  name: "log rewrites",
+  n: 100_000,
+  per: 1s,
+  burst: 16_000_000,
+}
 
 // Saving a day takes about as long as saving this many more readings.
 const work_per_day = 50
 
-pub fn add_routes(edit router: http.Router<Text>) {
+pub fn add_routes(edit router: http.Router<Text>, allowance: rate.Rate) {
   router.with(http.Options { max_body: max_upload_bytes, cpu: 2s }, group => {
-    group.write("POST /cellars/:cellar/logs", upload)
+    group.write(
+      "POST /cellars/:cellar/logs",
+      (caller: SignedIn<Text>, request: Request, cellar: Str, form: multipart.Form) => {
+        upload(caller, request, cellar, form, allowance)
+      },
+    )
   })
 }
 
 // `received` counts the different seconds in the upload, and `added` those that were new.
 data Receipt is Json { received: Int, added: Int }
 
-fn upload(caller: SignedIn<Text>, request: Request, cellar: Str, form: multipart.Form) -> Response {
+fn upload(
+  caller: SignedIn<Text>,
+  request: Request,
+  cellar: Str,
+  form: multipart.Form,
+  allowance: rate.Rate,
+) -> Response {
   now = Clock.now()
   readings = request.compute(() => Frozen.of(read_files(form.files, now)))
 

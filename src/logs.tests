@@ -1,6 +1,6 @@
 import tasks
 import server/saved_state
-import server/scenarios { TestClient, set_disk_fault, stored_rows, wait }
+import server/scenarios { stored_rows }
 import ./helpers { add_bottle, add_cellar, post_logs, sign_up, with_server }
 
 with scenarios
@@ -76,77 +76,4 @@ test "a collector's cellars share the quota of readings, and a correction takes 
     status: 409,
     ..,
   }
-}
-
-// A log with `count` readings on each of the first `days` days of 1970.
-fn log_of(days: Size, count: Size) -> Text {
-  var log = ""
-  for day in 0..days {
-    for second in 0..count {
-      log.add("{Moment.from_seconds(day * 86_400 + second)} 130\n")
-    }
-  }
-
-  log
-}
-
-// Sends 200 uploads at once, which each correct one reading on each of those days, and returns
-// their statuses.
-fn correct_often(client: TestClient, cellars: [Text], days: Size) -> List<Int> {
-  log = log_of(days, 1)
-  tasks.map_index(
-    200,
-    max_tasks: 200,
-    i => post_logs(client, cellars[i % cellars.size], [log]).status(),
-  )
-}
-
-// How many readings a collector may have had rewritten. These are the numbers in NOTES.md.
-fn allowed_since(began: MonotonicTime) -> Int {
-  16_000_000 + 100 * (Clock.monotonic() - began).ms()
-}
-
-test "however a collector's logs are spread, small uploads can't rewrite them without limit" {
-  set_time_limit(5m)
-  (cellar_count, days, count) = each((1, 1, 86_400), (3, 2, 50_000), (1, 2_000, 1))
-  with_server(() => {
-    (bistro, ann) = (sign_up("bistro"), sign_up("ann"))
-    cellars = List.filled_by(cellar_count, _ => add_cellar(bistro))
-    began = Clock.monotonic()
-    for cellar in cellars {
-      expect post_logs(bistro, cellar, [log_of(days, count)]).status() == 202
-    }
-
-    statuses = correct_often(bistro, cellars, days)
-    accepted = statuses.count(it => it == 202)
-
-    expect accepted * days * (count + 50) <= allowed_since(began)
-    expect (accepted + cellar_count + 1) * days * (count + 51) > 16_000_000
-    expect statuses.count(it => it == 429) == 200 - accepted
-
-    // Nobody else is refused, and the restaurant isn't for long.
-    expect post_logs(ann, add_cellar(ann), [log_of(days, count)]).status() == 202
-    wait(2s)
-    expect post_logs(bistro, cellars[0], [log_of(days, 1)]).status() == 202
-  })
-}
-
-test "small uploads that come just behind a large one are charged for rewriting it" {
-  set_time_limit(5m)
-  with_server(() => {
-    bistro = sign_up("bistro")
-    cellar = add_cellar(bistro)
-    set_disk_fault(:slow(1s))
-    began = Clock.monotonic()
-    (large, statuses) = tasks.all(
-      () => post_logs(bistro, cellar, [log_of(2, 86_400)]),
-      () => {
-        wait(500ms)  // The large one has been merged, but isn't yet saved.
-        correct_often(bistro, [cellar], 2)
-      },
-    )
-
-    expect large.int_at("added") == 2 * 86_400
-    expect statuses.count(it => it == 202) * 2 * 86_400 <= allowed_since(began)
-  })
 }

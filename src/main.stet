@@ -49,13 +49,18 @@ claim never uses private_rows.read_as except [
 // Whichever route or job merges readings into a log, it has first been charged for the work.
 claim before logs.add_readings { rate.enforce returned _ }
 
-fn add_routes(edit router: http.Router<Text>, sender: Mailer, batch_size: BatchSize) {
+fn add_routes(
+  edit router: http.Router<Text>,
+  sender: Mailer,
+  batch_size: BatchSize,
+  allowance: rate.Rate,
+) {
   from sender
 
   accounts.add_routes(edit router, sender)
   cellars.add_routes(edit router)
   bottles.add_routes(edit router)
-  logs.add_routes(edit router)
+  logs.add_routes(edit router, allowance)
   forecasts.add_background_work(edit router, batch_size)
   reminders.add_background_work(edit router, sender)
   router.health("/healthz", () => true)
@@ -66,10 +71,11 @@ fn sign_in(request: http.SignInRequest) -> auth.SignIn<Text> {
 }
 
 // README.md lists the settings.
-pub fn main() { serve(batch_size: 500) }
+pub fn main() { serve(batch_size: 500, allowance: logs.usual_allowance) }
 
-// Tests pass a smaller batch, so that a few bottles take several turns.
-pub fn serve(batch_size: BatchSize) {
+// Tests pass smaller limits, so that a few bottles take several turns, and a few readings use up
+// the allowance for rewriting logs.
+pub fn serve(batch_size: BatchSize, allowance: rate.Rate) {
   system.private_file_modes()  // so that this machine's other users can't read what it saves
   host = settings.host("HOST") else "127.0.0.1"
   port = settings.port("PORT") else 8080
@@ -89,7 +95,7 @@ pub fn serve(batch_size: BatchSize) {
         http_config,
         sign_in,
         http.coded_errors,
-        router => add_routes(edit router, sender, batch_size),
+        router => add_routes(edit router, sender, batch_size, allowance),
         store: database.upkeep(),
       )
     })
