@@ -151,6 +151,40 @@ test "a cellar that's removed before its job has ended doesn't come back" {
   })
 }
 
+test "cellars that come and go can't pile up jobs" {
+  set_time_limit(120s)
+  has_bottle = each(false, true)
+  with_server(() => {
+    bistro = sign_up("bistro")
+    cave = add_cellar(bistro)
+    bottle = add_bottle(bistro, cave, "2020-12-01")
+    set_disk_fault(:slow(10ms))
+    tasks.each_index(
+      50,
+      _ => for _ in 0..6 {
+        added = bistro.post("/cellars", `{"name":"Pop-up"}`)
+        if added.status() == 429 { continue }
+        cellar = "/cellars/{added.text_at("id")}"
+        if has_bottle {
+          expect bistro.delete(add_bottle(bistro, cellar, "2020-12-01")).status() == 204
+        } else {
+          expect post_logs(bistro, cellar, [warm]).status() == 202
+        }
+
+        expect bistro.delete(cellar).status() == 204
+      },
+    )
+
+    expect stored_rows("kit_jobs").size <= 200
+
+    // The cellar that stayed still takes logs, and soon there's room for another.
+    expect post_logs(bistro, cave, [warm]).status() == 202
+    settle(bistro, cave)
+    expect window_of(bistro, bottle) == warm_window
+    expect bistro.post("/cellars", `{"name":"Annex"}`).status() == 201
+  })
+}
+
 // Work takes no time in a scene, so a slow disk stands in for it.
 test "a hobbyist's forecast is made while restaurants' are still under way" {
   set_time_limit(120s)
