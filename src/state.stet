@@ -14,6 +14,7 @@ pub const max_cellars = 100
 pub const max_bottles = 50_000
 pub const max_readings = 5_000_000
 const max_logged_days = 200_000
+pub const max_waiting_jobs = 200  // A removed cellar's job may still be among them.
 
 // A name goes on one line of a mail.
 pub type Name = Text where 1 <= it.size <= 200 and not it.is_blank() and is_one_line(it)
@@ -208,6 +209,14 @@ pub State is saved_state.Stored {
     has_jobs =
       own_cellars.count(it => not viewer.open(it).is_up_to_date()) <= forecasts.job_count(tx)
     tx.guard_rule("a cellar that's out of date has a job", has_jobs)
+
+    // Jobs that were saved before this was a rule have to be able to end.
+    has_few_jobs = forecasts.job_count(tx) <= max_waiting_jobs
+      or cellars.all_changes(before.cellars, (key, _, _) => {
+        revision_of(cellars, viewer, key.1) <= revision_of(before.cellars, viewer, key.1)
+      })
+
+    tx.guard_rule("a new revision leaves a collector with at most 200 jobs", has_few_jobs)
 
     guard_forecasts(before, after, viewer, edit tx)
 

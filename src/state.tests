@@ -154,6 +154,31 @@ test "a cellar that's out of date has a job" {
     == "a cellar that's out of date has a job"
 }
 
+test "a new revision leaves a collector with at most 200 jobs" {
+  count = each(198, 199)
+  broken = broken_rule("ann", (state, tx) => {
+    leave_jobs(edit state, edit tx, count)
+    revise(edit state, edit tx, "0")
+  })
+
+  expect (broken == "a new revision leaves a collector with at most 200 jobs") == (count == 199)
+
+  // A job can still end, however many there are.
+  expect broken_rule("ann", (state, tx) => {
+    leave_jobs(edit state, edit tx, 300)
+    set_revisions(edit state, "1", 1, 1)
+  }) is none
+}
+
+// Adds and removes that many cellars, which each leave a job.
+fn leave_jobs(edit state: State, edit tx: Tx, count: Int) {
+  for _ in 0..count {
+    add_cellar(edit state, "ann", 2)
+    revise(edit state, edit tx, "2")
+    state.cellars.remove(("ann", "2"))
+  }
+}
+
 test "a forecast changes only while its cellar is out of date" {
   bottle = Private("ann", bottle_with_window("2021-04-01", "2021-04-02"))
   expect broken_rule("ann", (state, _) => state.bottles.put(("ann", "1", "0"), bottle)) is none
