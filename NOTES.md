@@ -53,6 +53,8 @@
   crash just as a mail is sent can send it twice.
 - A collector may have 100 cellars, 50,000 bottles and 5,000,000 readings, on 200,000 days between
   their cellars. Past that, a write gets 409.
+- A new cellar gets 429 while over 100 of its collector's recomputations are waiting, which takes
+  removing cellars that were out of date.
 - An upload costs the readings that it sends, those already saved on the days that it touches, and
   50 for each of those days. A collector may spend 16,000,000 at once, and gets back 100,000 a
   second. Past that, an upload saves nothing and gets 429, with `Retry-After`.

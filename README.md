@@ -126,7 +126,8 @@ going out of date. It also refuses one that breaks these, which aren't proved of
 
 - A bottle's window opens after its minimum age, and closes later.
 - A forecast changes only while its cellar is out of date.
-- A collector has at least as many jobs as cellars that are out of date.
+- A collector has at least as many jobs as cellars that are out of date, and no bottle or log
+  leaves them with over 200.
 - A bottle with mail to come has a time to look for it, by the day that it's due or within a day.
 - The quotas on cellars, bottles and logged days hold. The upload route checks that on readings.
 

@@ -5,7 +5,8 @@ import server/http { Created, Reply, Request, Response, SignedIn }
 import server/private_rows { Private }
 import server/verbs { Verbs }
 import ./access
-import ./state { Cellar, Name, database }
+import ./forecasts
+import ./state { Cellar, Name, database, max_cellars, max_waiting_jobs }
 
 pub fn add_routes(edit router: http.Router<Text>) {
   router.read("GET /cellars", list)
@@ -45,6 +46,12 @@ data NewCellar is Json { name: Name }
 
 fn create(caller: SignedIn<Text>, request: Request, new: NewCellar) -> Response {
   database.write(request, caller, (state, tx) => {
+    // A removed cellar leaves its job behind. Keep room for one from each cellar, so that no log or
+    // bottle has to be refused.
+    if forecasts.job_count(tx) + max_cellars > max_waiting_jobs {
+      fail error.new(429, "too many recomputations are waiting", code: "busy")
+    }
+
     viewer = access.writer_for(tx)
     id = tx.new_id()
     cellar = Cellar { name: new.name }

@@ -185,6 +185,19 @@ test "cellars that come and go can't pile up jobs" {
   })
 }
 
+test "a collector whose cellars are all busy can still have all 100" {
+  with_server(() => {
+    bistro = sign_up("bistro")
+    cellars = tasks.map_index(99, _ => add_cellar(bistro))
+    set_disk_fault(:slow(1s))
+    expect tasks
+      .map(cellars, max_tasks: 99, it => post_logs(bistro, it, [warm]))
+      .all(it => it.status() == 202)
+    expect post_logs(bistro, add_cellar(bistro), [warm]).status() == 202
+    expect bistro.post("/cellars", `{"name":"Annex"}`).status() == 409
+  })
+}
+
 // Work takes no time in a scene, so a slow disk stands in for it.
 test "a hobbyist's forecast is made while restaurants' are still under way" {
   set_time_limit(120s)
