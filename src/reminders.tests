@@ -1,9 +1,11 @@
 import tasks
 import server/scenarios {
-  Checkpoint, becomes_true, checkpoint, day, last_as_reply, move_clock, set_peer, stored_rows, wait,
-  TestClient,
+  Checkpoint, as_user, becomes_true, checkpoint, day, last_as_reply, move_clock, set_peer,
+  stored_rows, wait, TestClient,
 }
-import ./helpers { add_bottle, add_cellar, post_logs, settle, sign_up, with_server }
+import ./helpers {
+  add_bottle, add_cellar, mailed_code, post_join, post_logs, settle, sign_up, with_server,
+}
 
 with scenarios
 
@@ -68,6 +70,16 @@ test "a name can't break a mail" {
     _ = add_bottle(ann, "/cellars/{cellar}", "2025-01-01")
     skip_days(0)
     expect last_as_reply(since.outgoing_calls("MAIL")).body.contains("in Cave à vin 🍷: opens")
+  })
+}
+
+test "mail goes to the mailbox that got the sign-up code, however its address was typed" {
+  with_server(() => {
+    ann = as_user("ann").with_login(post_join(each("Ann", "aNN"), mailed_code("ann")))
+    since = checkpoint()
+    _ = add_bottle(ann, add_cellar(ann), "2025-01-01")
+    skip_days(0)
+    expect since.places_reached("Domaine ann") == [:mail("ann@example.com")]
   })
 }
 
