@@ -42,6 +42,7 @@
   two readings for the same second, the one sent later stands, which is how to correct one.
 - A forecast's `age_days` and `effective_age_days` are for its `as_of` day, when it was last made.
 - Busy collectors take turns of 500 bottles. With over 256 busy at once, the rest wait for a place.
+- Mail goes to a collector's address with its ASCII letters in lower case, as their code did.
 - Mail is a digest of up to 2,000 bottles. It goes from midnight UTC, or five minutes after a new
   bottle or log makes one due.
 - A bottle that's already in or past its window when it's added is in the next mail. So is one that

@@ -75,8 +75,10 @@ fn send_digest(viewer: Viewer, mailer: Mailer) -> List<Item> {
   items = due_items(database.state(), viewer, time.date(Clock.now()))
   news = items.filter(item => item.is_news)
   if news.is_empty() { return items }
-  address =
-    smtp.Address.parse_international(member.name) else panic("a code was mailed to this address")
+
+  // The sign-up code went to the address in lower case, so only that is known to be theirs.
+  address = smtp.Address.parse_international(member.name.lower_ascii())
+    else panic("a code was mailed to this address")
   mailer.send(address, subject(news), body(news))
   items
 }
