@@ -15,6 +15,16 @@
   spans, are rules of thumb that someone who knows wine should look over.
 - **What temperature is the future?** Here it's a gap like any other, so it counts at the last
   reading. A log that ends on a hot afternoon shortens the forecast until the next log comes.
+- **May a hobbyist wait half a second for a restaurant's upload?** An upload is saved whole or not
+  at all, and other writes wait for it. The largest take about 0.6 s, and the allowance below lets a
+  collector have three in a row, and then one a minute. Saving in parts would end that wait, but a
+  crash or a refusal could then leave half an upload.
+- **What should happen when a log is full?** Ten sensors that report each minute reach the quota in
+  a year. New readings then get 409, so forecasts go on from the last one. The only way to make room
+  is to remove a cellar, and so its bottles. Old days could be thinned out instead.
+- **Is it news that a window opened later than was said?** Here it is. If a late log moves the
+  opening to after the "ready" mail, even by a day, that mail is sent again, though the bottle is
+  ready by then. It could be left out once the new opening has passed.
 
 ## Rules that must always hold
 
@@ -36,6 +46,7 @@
 - A cellar's or a producer's name is one line of up to 200 bytes, and isn't blank.
 - A bottle can't be edited or moved. Remove it and add it again.
 - A cellar can be removed only once it has no bottles, and its log goes with it.
+- Only a form's files are read as logs. A part with no file name is ignored, whatever it holds.
 - One bad line refuses a whole upload, and so does an upload with no readings.
 - A reading can't be from before 1970, or more than a day ahead. Fractions of a second are dropped.
 - A cellar has one log, which all of its sensors share. Lines and uploads may come in any order. Of

@@ -38,7 +38,7 @@ and `CELLAR` from the step before each.
 | `GET`, `DELETE /cellars/:cellar` | `up_to_date` is false while its forecasts are being recomputed |
 | `GET`, `POST /cellars/:cellar/bottles` | For the next page, pass `next` as `?from=`. `limit` is 100, and may be up to 1,000 |
 | `GET`, `DELETE /cellars/:cellar/bottles/:id` | `forecast` is null for a moment after a bottle is added |
-| `POST /cellars/:cellar/logs` | A multipart form of up to 16 MiB, with one or more log files |
+| `POST /cellars/:cellar/logs` | A multipart form of up to 16 MiB, with one or more log files. After a 429, send it again later |
 
 Each line of a log is an RFC 3339 time, a space, and the temperature in tenths of a degree Celsius,
 from -400 to 850. Blank lines and lines that begin with `#` are skipped.
@@ -137,7 +137,8 @@ going out of date. It also refuses one that breaks these, which aren't proved of
 - That valid requests are accepted, and that a job always ends. src/model.tests compares the server
   with a plain model, with writes and crashes between a job's turns, and src/races.tests tries about
   1,000 orders of tasks.
-- That collectors take turns, even if a restaurant has many busy cellars or uploads without pause.
+- That collectors take turns, even if a restaurant has many busy cellars or uploads without pause,
+  and that the allowance stops one from having a long log rewritten over and over.
 - That mail that's due is sent, to its owner alone, even if bottles change while it's on its way.
   The relay is a fake.
 - Size: test/largest.py runs the built server with 50,000 bottles and 5,000,000 readings.
