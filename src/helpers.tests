@@ -76,9 +76,19 @@ pub fn add_bottle(client: TestClient, cellar: Str, bottled_on: Str) -> Text {
   "{cellar}/bottles/{post_bottle(client, cellar, vintage, "light_red", bottled_on).text_at("id")}"
 }
 
+// Adds a 2020 full red that was bottled on 2022-06-01, and returns its path.
+pub fn add_red(client: TestClient, cellar: Str) -> Text {
+  "{cellar}/bottles/{post_bottle(client, cellar, 2020, "full_red", "2022-06-01").text_at("id")}"
+}
+
 // Uploads each text as a file of one form.
 pub fn post_logs(client: TestClient, cellar: Str, logs: [Str]) -> Reply {
-  parts = logs.map(log => multipart.Part.file("log", "sensor.log", "text/plain", log.bytes))
+  post_form(client, cellar, logs.map(log => log_file(log)))
+}
+
+pub fn log_file(log: Str) -> multipart.Part { :file("log", "sensor.log", "text/plain", log.bytes) }
+
+pub fn post_form(client: TestClient, cellar: Str, parts: [multipart.Part]) -> Reply {
   form = multipart.encode(parts) catch _ { panic("these names are plain") }
   client.with_header("content-type", form.content_type)
     .call_with_bytes("POST", "{cellar}/logs", form.body)
