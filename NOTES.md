@@ -38,6 +38,7 @@
    bottles has the window that its saved log gives.
 6. I'm mailed when my bottle enters its window and before it leaves, and not over and over.
 7. Nobody else can see or change my cellars, or is mailed about them.
+8. An upload that's accepted has had none of its logs left out.
 
 ## Other rules
 
@@ -46,7 +47,8 @@
 - A cellar's or a producer's name is one line of up to 200 bytes, and isn't blank.
 - A bottle can't be edited or moved. Remove it and add it again.
 - A cellar can be removed only once it has no bottles, and its log goes with it.
-- Only a form's files are read as logs. A part with no file name is ignored, whatever it holds.
+- Only a form's files are read as logs. If a part with no file name, or an empty one, has a line that
+  would be a valid reading, the upload gets 400 and `bad_log`. Other such parts are ignored.
 - One bad line refuses a whole upload, and so does an upload with no readings.
 - A reading can't be from before 1970, or more than a day ahead. Fractions of a second are dropped.
 - A cellar has one log, which all of its sensors share. Lines and uploads may come in any order. Of

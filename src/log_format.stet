@@ -23,7 +23,7 @@ const clock_allowance = 24h
 // Returns the readings in the order of their lines.
 pub fn parse(log: [u8], now: Moment) -> List<Reading> {
   var readings = List<Reading>(), number = 0
-  for raw in (log.strip_prefix("\u{feff}") else log).split('\n') {
+  for raw in without_byte_order_mark(log).split('\n') {
     number += 1
     line = raw.trim()
     if line.is_empty() or line.starts_with("#") { continue }
@@ -31,6 +31,18 @@ pub fn parse(log: [u8], now: Moment) -> List<Reading> {
   }
 
   readings
+}
+
+// Whether any line is a valid reading, whatever the others are.
+pub fn has_reading(text: [u8], now: Moment) -> Bool {
+  without_byte_order_mark(text).split('\n').any(line => is_reading(line, now))
+}
+
+fn without_byte_order_mark(text: [u8]) -> [u8] { text.strip_prefix("\u{feff}") else text }
+
+fn is_reading(line: [u8], now: Moment) -> Bool {
+  _ = parse_line(line, now) catch _ { return false }
+  true
 }
 
 fn parse_line(line: [u8], now: Moment) -> Reading {

@@ -2,6 +2,8 @@
 import error
 import json { Json }
 import multipart
+import streams
+import system
 import server/http { Reply, Request, Response, SignedIn }
 import server/private_rows { Private }
 import server/rate
@@ -32,7 +34,7 @@ pub fn add_routes(edit router: http.Router<Text>, allowance: rate.Rate) {
   router.with(http.Options { max_body: max_upload_bytes, cpu: 2s }, group => {
     group.write(
       "POST /cellars/:cellar/logs",
-      (caller: SignedIn<Text>, request: Request, cellar: Str, form: multipart.Form) => {
+      (caller: SignedIn<Text>, request: Request, cellar: Str, form: http.Body) => {
         upload(caller, request, cellar, form, allowance)
       },
     )
@@ -46,11 +48,12 @@ fn upload(
   caller: SignedIn<Text>,
   request: Request,
   cellar: Str,
-  form: multipart.Form,
+  form: http.Body,
   allowance: rate.Rate,
 ) -> Response {
   now = Clock.now()
-  readings = request.compute(() => Frozen.of(read_files(form.files, now)))
+  content_type = request.header("content-type")
+  readings = request.compute(() => Frozen.of(read_form(content_type, form.bytes, now)))
 
   // A cellar takes one upload at a time, so that its log can't grow once the work has been counted.
   slots.run_when_free("log of {caller.id}/{cellar}", () => 1, 20s, () => {
@@ -75,11 +78,22 @@ fn work_to_add(state: State, viewer: Viewer, id: Str, readings: [Reading]) -> In
   })
 }
 
-// Every file in the form is a log, whatever its field is called.
-fn read_files(files: [multipart.UploadedFile], now: Moment) -> List<Reading> {
+// Every file in the form is a log, whatever its field is called, and no other part may be one.
+fn read_form(content_type: Str?, body: [u8], now: Moment) -> List<Reading> {
+  // A `multipart.Form` would refuse a part that isn't UTF-8, as a log's comments may not be.
+  var form = multipart.form(content_type, max_files: system.no_limit)
+  form.max_total_field_bytes = system.no_limit
+  var files = List<List<u8>>(), at: Size = 0
+  while form.next_file(() => streams.next_from(body, edit at)) is not none {
+    files.push(form.whole_file(body, edit at))
+  }
+
+  has_unnamed_log = form.finish_as_bytes().any(((_, text)) => log_format.has_reading(text, now))
+  error.check(not has_unnamed_log, "a log needs a file name", code: "bad_log")
+
   var readings = List<Reading>()
   for i, file in files {
-    readings.append(log_format.parse(file.content, now) catch bad {
+    readings.append(log_format.parse(file, now) catch bad {
       fail error.bad_request(
         "file {i + 1}, line {bad.number}: {bad.problem.reason}",
         code: "bad_log",

@@ -5,6 +5,8 @@
 // What must never happen (see NOTES.md), and what stops it:
 // - A window opens too soon, closes before it opens, or is put off by warmth. window.stet's claims
 //   rule those out, and `State.rules` checks the first two again.
+// - An upload is accepted without one of its logs. logs.stet refuses a form that has a reading
+//   outside its files, and forms.tests tries every small form.
 // - A reading is lost or saved out of order. logs.stet's claims and `State.rules` rule that out.
 // - A log is saved and never reaches the bottles. `State.rules` has that change put the cellar out
 //   of date and give it a job, and forecast_proofs.stet shows that the job leaves no bottle out.
