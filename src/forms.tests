@@ -1,4 +1,5 @@
 // An upload that's accepted has had none of its logs left out.
+import multipart
 import server/scenarios
 import ./helpers {
   add_cellar, add_red, log_file, post_form, post_logs, settle, sign_up, with_server,
@@ -25,6 +26,18 @@ test "a log with no file name refuses the upload, and a label doesn't" {
     expect both.status() == 202 and both.body == `{"received":2,"added":1}`
     settle(ann, cellar)
     expect ann.get(red).text_at("forecast.closes_on") == "2046-01-29"
+  })
+}
+
+test "a log whose lines end in CR alone isn't taken for one comment or a label" {
+  with_server(() => {
+    ann = sign_up("ann")
+    cellar = add_cellar(ann)
+    log = "# north wall\r2023-10-01T06:00:00Z 128\r"
+    part: multipart.Part = each(log_file(log), :field("log", log))
+    refused = post_form(ann, cellar, [log_file("2023-07-01T06:00:00Z 182"), part])
+    expect refused.status() == 400 and refused.text_at("error") == "bad_log"
+    expect ann.get(cellar).int_at("readings") == 0
   })
 }
 
