@@ -66,6 +66,7 @@ table Naming | header: Str {
 table Layout | start: Str | line_end: Str {
   unix       | ""         | "\n"
   windows    | "\u{feff}" | "\r\n"
+  cr_alone   | ""         | "\r"
 }
 
 data FormPart { naming: Naming, lines: List<Line> }
@@ -85,6 +86,15 @@ fn form_of(parts: [FormPart], layout: Layout, edit second: Int) -> List<u8> {
   }
 
   concat([form, "--cut--\r\n"])
+}
+
+// A CR alone doesn't end a line, so it makes one of two.
+fn has_bad_line(lines: [Line], layout: Layout) -> Bool {
+  match lines {
+    [:comment | :latin1_comment, rest] if layout is :cr_alone => rest is :reading
+    [:reading, rest] if layout is :cr_alone => rest is not :blank
+    else => lines.any(it => it is :label | :too_hot | :too_late)
+  }
 }
 
 // Every part of two lines is tried on each side of a good log and a label, and alone.
@@ -108,7 +118,7 @@ test "an upload saves every reading in its form, or is refused for a reason that
         expect ann.get(cellar).int_at("readings") == accepted
 
         lacks_name = naming is not :file and lines.has(:reading)
-        is_bad = naming is :file and lines.any(it => it is :label | :too_hot | :too_late)
+        is_bad = naming is :file and has_bad_line(lines, layout)
         if lacks_name or is_bad or sent == 0 {
           expect reply.status() == 400 and reply.text_at("error") == "bad_log"
           expect reply.contains("a log needs a file name") == lacks_name
