@@ -49,6 +49,7 @@
 - A cellar can be removed only once it has no bottles, and its log goes with it.
 - Only a form's files are read as logs. If a part with no file name, or an empty one, has a line that
   would be a valid reading, the upload gets 400 and `bad_log`. Other such parts are ignored.
+- A line ends in LF or CR LF. A comment or a label with a reading behind a lone CR gets `bad_log`.
 - One bad line refuses a whole upload, and so does an upload with no readings.
 - A reading can't be from before 1970, or more than a day ahead. Fractions of a second are dropped.
 - A cellar has one log, which all of its sensors share. Lines and uploads may come in any order. Of

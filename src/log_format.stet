@@ -26,7 +26,7 @@ pub fn parse(log: [u8], now: Moment) -> List<Reading> {
   for raw in without_byte_order_mark(log).split('\n') {
     number += 1
     line = raw.trim()
-    if line.is_empty() or line.starts_with("#") { continue }
+    if line.is_empty() or (line.starts_with("#") and not hides_reading(line, now)) { continue }
     readings.push(parse_line(line, now) catch problem { fail BadLine { number, problem } })
   }
 
@@ -35,7 +35,14 @@ pub fn parse(log: [u8], now: Moment) -> List<Reading> {
 
 // Whether any line is a valid reading, whatever the others are.
 pub fn has_reading(text: [u8], now: Moment) -> Bool {
-  without_byte_order_mark(text).split('\n').any(line => is_reading(line, now))
+  without_byte_order_mark(text)
+    .split('\n')
+    .any(line => is_reading(line, now) or hides_reading(line, now))
+}
+
+// A log whose lines end in CR alone is one long line, which mustn't pass for a comment or a label.
+fn hides_reading(line: [u8], now: Moment) -> Bool {
+  line.has('\r') and line.split('\r').any(piece => is_reading(piece, now))
 }
 
 fn without_byte_order_mark(text: [u8]) -> [u8] { text.strip_prefix("\u{feff}") else text }
