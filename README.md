@@ -106,12 +106,13 @@ Of `up_to_date`:
 Of when mail is due, however a window has moved since the last mail:
 
 - None is due before a window opens, and the first is due on the day that it does.
-- On any day in a window, a mail is due, or the owner has had one since it opened that didn't call
-  it past. In its last 30 days, that's a warning from no more than 60 days before it closes. This
-  supposes that the clock hasn't been set back to before the last mail.
+- On any day in a window, a mail is due, or the owner has been warned since it opened, or was told
+  that it's ready no more than 30 days before it opened. In its last 30 days, that's a warning from
+  no more than 60 days before it closes. This supposes that the clock hasn't been set back to before
+  the last mail.
 - Once a window is over, a mail is due, or the last one was a warning or said so.
-- A mail is repeated only as NOTES.md says. Unless the opening has moved, the only thing that's said
-  twice running is the warning, over 30 days apart. "Past the window" never is.
+- A mail is repeated only as NOTES.md says. "Ready" is said twice running only over 30 days apart,
+  and so is the warning, unless the opening has moved. "Past the window" never is.
 - Finding the bottles that are due, and sending and recording their mail, are only tested.
 
 Of privacy: a row is opened only for its own collector, no route or job changes another collector's

@@ -1,9 +1,10 @@
 // What the scenario tests share.
 import json
 import multipart
+import time
 import server/scenarios {
   Reply, TestClient, anonymous, as_user, becomes_true, checkpoint, last_as_reply,
-  mail_relay_address,
+  mail_relay_address, day, move_clock, start,
 }
 import ./logs
 import ./main as service
@@ -11,6 +12,21 @@ import ./main as service
 // The scene begins on 2027-03-01, just after 09:00 UTC.
 pub fn with_server(scene: fn()) {
   scenarios.run(service.main, settings: mail_settings(), scene)
+}
+
+// The same, on another date.
+pub fn with_server_on(date: Str, scene: fn()) {
+  scenarios.run(service.main, autostart: false, settings: mail_settings(), () => {
+    set_date(date)
+    start([])
+    scene()
+  })
+}
+
+// Moves the clock by whole days.
+pub fn set_date(date: Str) {
+  wanted = time.Date.parse(date) else panic("that's a date")
+  move_clock(day * time.days_between(time.date(Clock.now()), wanted))
 }
 
 // The same server, but a recomputation takes a turn for every two bottles.

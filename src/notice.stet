@@ -9,6 +9,9 @@ const warning_days = 30
 // move a little with every log, and that shouldn't cause mail.
 const warning_lasts_days = 60
 
+// In the same way, a "ready" mail stands unless the opening ends up more than this long after it.
+const ready_lasts_days = 30
+
 pub type Notice = ready | closing | past
 
 // The last mail about a bottle, and the last day that there was cause to send it.
@@ -39,7 +42,10 @@ pub fn next_due(window: Window, told: Told?) -> Date? {
   }
 
   last = told else return window.opens_on
-  if time.days_between(window.opens_on, last.on) < 0 { return window.opens_on }  // It has moved.
+
+  // The opening may have moved to after the last mail.
+  leeway = if last.notice is :ready { ready_lasts_days } else { 0 }
+  if time.days_between(last.on, window.opens_on) > leeway { return window.opens_on }
 
   days_left = time.days_between(last.on, window.closes_on)
   match last.notice {
@@ -84,32 +90,33 @@ pub proof fn mail_is_repeated_only_if_wrong(window: Window, last: Told, today: D
   spec closes = window.closes_on.day_number()
   claim if mail_on(window, last, today) is some(notice) {
     (last.notice is :ready and notice is not :ready)
-      or opens > last.on.day_number()
+      or opens > last.on.day_number() + 30
+      or (last.notice is not :ready and opens > last.on.day_number())
       or (last.notice is :closing and closes > last.on.day_number() + 60)
       or (last.notice is :past and opens <= today.day_number() < closes)
   }
 }
 
-// Unless the opening has moved, the only thing that I'm told twice running is to drink it soon, and
-// that's over 30 days apart. I'm never told twice running that it's past.
+// If I'm told the same thing twice running, that's over 30 days apart, unless it's a warning and
+// the opening has moved. I'm never told twice running that it's past.
 pub proof fn owner_is_not_nagged(window: Window, last: Told, today: Date) {
   claim if mail_on(window, last, today) == some(last.notice) {
     last.notice is not :past
-      and (window.opens_on.day_number() > last.on.day_number()
-        or (last.notice is :closing and today.day_number() > last.on.day_number() + 30))
+      and (today.day_number() > last.on.day_number() + 30
+        or (last.notice is :closing and window.opens_on.day_number() > last.on.day_number()))
   }
 }
 
-// On any day that my bottle is in its window, I'm mailed, or I have been since it opened and wasn't
-// told that it's past. In its last 30 days, that's a warning, from no more than 60 days before it
-// closes.
+// On any day that my bottle is in its window, I'm mailed, or I've been warned since it opened, or
+// told that it's ready no more than 30 days before it did. In its last 30 days, that's a warning,
+// from no more than 60 days before it closes.
 pub proof fn owner_is_not_left_unaware(window: Window, told: Told?, today: Date) {
   require window.opens_on.day_number() <= today.day_number() < window.closes_on.day_number()
   require told is not some(last) or last.on.day_number() <= today.day_number()
   claim mail_on(window, told, today) is not none
     or (told is some(last)
-      and last.notice is not :past
-      and last.on.day_number() >= window.opens_on.day_number())
+      and ((last.notice is :closing and last.on.day_number() >= window.opens_on.day_number())
+        or (last.notice is :ready and last.on.day_number() >= window.opens_on.day_number() - 30)))
   claim if window.closes_on.day_number() - today.day_number() <= 30 {
     mail_on(window, told, today) == some(:closing)
       or (told is some(last)

@@ -47,6 +47,28 @@ test "an opening that's put off is announced again when it comes" {
     == [(10, :ready), (100, :ready)]
 }
 
+test "a ready mail stands if the opening is put off by 30 days, but not by 31" {
+  expect mails(today => open_between(if today < 20 { 10 } else { 40 }, 200))
+    == [(10, :ready), (170, :closing)]
+  expect mails(today => open_between(if today < 20 { 10 } else { 41 }, 200))
+    == [(10, :ready), (41, :ready), (170, :closing)]
+}
+
+test "those 30 days count from the mail, however the opening creeps" {
+  expect mails(today => open_between(10 + min(today / 50, 2) * 20, 900))
+    == [(10, :ready), (100, :ready)]
+}
+
+test "a short window gets its warning, even if the ready mail stands" {
+  expect mails(today => if today < 20 { open_between(10, 900) } else { open_between(30, 40) })
+    == [(10, :ready), (30, :closing)]
+}
+
+test "a warning doesn't stand if the opening is put off at all" {
+  expect mails(today => open_between(if today < 11 { 10 } else { 11 }, 30))
+    == [(10, :closing), (11, :closing)]
+}
+
 test "a close that's put off, but is still over, isn't announced again" {
   expect mails(today => open_between(-100, if today < 50 { -10 } else { 20 })) == [(0, :past)]
 }

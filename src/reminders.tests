@@ -1,10 +1,11 @@
 import tasks
 import server/scenarios {
   Checkpoint, as_user, becomes_true, checkpoint, day, last_as_reply, move_clock, set_peer,
-  stored_rows, wait, TestClient,
+  stored_rows, wait, Reply, TestClient,
 }
 import ./helpers {
-  add_bottle, add_cellar, mailed_code, post_join, post_logs, settle, sign_up, with_server,
+  add_bottle, add_cellar, mailed_code, post_bottle, post_join, post_logs, set_date, settle, sign_up,
+  with_server, with_server_on,
 }
 
 with scenarios
@@ -17,6 +18,11 @@ fn subjects(since: Checkpoint, name: Str) -> List<Text> {
 fn skip_days(count: Int) {
   move_clock(day * count)
   wait(11m, jumps: 10)
+}
+
+fn skip_to(date: Str) {
+  set_date(date)
+  skip_days(0)
 }
 
 test "an owner is mailed on the day that a window opens, and 30 days before it closes" {
@@ -118,6 +124,51 @@ test "an owner isn't told again that a bottle is past, unless it has reopened" {
     _ = post_logs(ann, cellar, ["2026-01-21T00:00:00Z 30"])
     skip_days(0)
     expect subjects(since, "ann") == ["1 bottle past the window", "1 bottle ready to drink"]
+  })
+}
+
+// Ann is told on 2026-12-30 that her rose is ready. On 2027-01-07, a log says that it was cold from
+// its bottling until `thaw`.
+fn after_cold_start(thaw: Str, afterward: fn(Reply, Checkpoint)) {
+  with_server_on("2026-12-30", () => {
+    ann = sign_up("ann")
+    cellar = add_cellar(ann)
+    first = checkpoint()
+    rose = "{cellar}/bottles/{post_bottle(ann, cellar, 2026, "rose", "2026-10-01").text_at("id")}"
+    skip_days(0)
+    expect ann.get(rose).text_at("forecast.opens_on") == "2026-12-30"
+    expect subjects(first, "ann") == ["1 bottle ready to drink"]
+
+    since = checkpoint()
+    skip_to("2027-01-07")
+    _ = post_logs(ann, cellar, ["2026-10-01T00:00:00Z 30\n{thaw}T00:00:00Z 130"])
+    skip_days(0)
+    afterward(ann.get(rose), since)
+  })
+}
+
+test "a ready mail stands if a late log puts the opening up to 30 days after it" {
+  (thaw, opens, closes, eve_of_warning) = each(
+    ("2026-11-30", "2027-01-29", "2029-01-28", "2028-12-28"),
+    ("2026-10-03", "2026-12-31", "2028-12-30", "2028-11-29"),
+  )
+  after_cold_start(thaw, (rose, since) => {
+    expect rose.text_at("forecast.opens_on") == opens
+      and rose.text_at("forecast.closes_on") == closes
+    for date in ["2027-01-29", "2027-01-30", eve_of_warning] { skip_to(date) }
+    expect subjects(since, "ann") == []
+    skip_days(1)
+    expect subjects(since, "ann") == ["1 bottle to drink soon"]
+  })
+}
+
+test "a ready mail comes again if a late log puts the opening 31 days after it" {
+  after_cold_start("2026-12-02", (rose, since) => {
+    expect rose.text_at("forecast.opens_on") == "2027-01-30"
+    skip_to("2027-01-29")
+    expect subjects(since, "ann") == []
+    skip_days(1)
+    expect subjects(since, "ann") == ["1 bottle ready to drink"]
   })
 }
 
@@ -247,10 +298,10 @@ test "a window that shuts while its digest is being sent gets another" {
 test "an opening that's put off while its digest is being sent is announced again" {
   during_digest(
     (ann, cellar, _) => _ =
-      post_logs(ann, cellar, ["2026-06-01T00:00:00Z 30\n2026-06-21T00:00:00Z 130"]),
+      post_logs(ann, cellar, ["2026-06-01T00:00:00Z 30\n2026-08-02T00:00:00Z 130"]),
     (ann, bottle, since) => {
-      expect ann.get(bottle).text_at("forecast.opens_on") == "2027-03-12"
-      skip_days(9)
+      expect ann.get(bottle).text_at("forecast.opens_on") == "2027-04-02"
+      skip_days(30)
       expect subjects(since, "ann") == ["1 bottle ready to drink"]
       skip_days(1)
       expect subjects(since, "ann") == ["1 bottle ready to drink", "1 bottle ready to drink"]
