@@ -39,9 +39,20 @@ and `CELLAR` from the step before each.
 | `GET`, `POST /cellars/:cellar/bottles` | For the next page, pass `next` as `?from=`. `limit` is 100, and may be up to 1,000 |
 | `GET`, `DELETE /cellars/:cellar/bottles/:id` | `forecast` is null for a moment after a bottle is added |
 | `POST /cellars/:cellar/logs` | A multipart form of up to 16 MiB, with one or more log files. After a 429, send it again later |
+| `POST /cellars/:cellar/logs/thin` | Makes room in a full log. It takes `before`, a date no later than today in UTC |
 
 Each line of a log is an RFC 3339 time, a space, and the temperature in tenths of a degree Celsius,
 from -400 to 850. Blank lines and lines that begin with `#` are skipped.
+
+A collector may keep 5,000,000 readings. To make room, thin a cellar's old ones:
+
+    curl 127.0.0.1:8080/cellars/$CELLAR/logs/thin -H "Authorization: Bearer $TOKEN" --json '{"before": "2026-01-01"}'
+
+In each UTC hour before that day that has over two readings, the last one stays. The others become
+one, at the time of the earliest, with their mean temperature to the nearest tenth, and a half goes
+to the warmer. The answer is 202, and its `removed` is how much of the quota was freed. **Thinning
+can't be undone, and can move a forecast.** Later uploads may still add to or correct any hour, so
+keep your sensors' files if you may want the detail back.
 
 ## The forecast
 

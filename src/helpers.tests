@@ -110,6 +110,15 @@ pub fn post_form(client: TestClient, cellar: Str, parts: [multipart.Part]) -> Re
     .call_with_bytes("POST", "{cellar}/logs", form.body)
 }
 
+// A log that thinning would take one reading from.
+pub fn hour_of_three(date: Str) -> Text {
+  "{date}T06:00:00Z 120\n{date}T06:20:00Z 140\n{date}T06:40:00Z 130"
+}
+
+pub fn post_thin(client: TestClient, cellar: Str, before: Str) -> Reply {
+  client.post("{cellar}/logs/thin", json.object().put("before", before).finish())
+}
+
 // Waits until the cellar's forecasts cover all that it has been sent.
 pub fn settle(client: TestClient, cellar: Str) {
   expect becomes_true(15m, () => client.get(cellar).json_at("up_to_date") == "true")

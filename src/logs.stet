@@ -1,9 +1,10 @@
-// The route that receives temperature logs.
+// The routes that receive temperature logs, and thin them.
 import error
 import json { Json }
 import multipart
 import streams
 import system
+import time
 import server/http { Reply, Request, Response, SignedIn }
 import server/private_rows { Private }
 import server/rate
@@ -14,6 +15,7 @@ import ./aging { Reading, Second, reading_at, seconds_per_day }
 import ./forecasts
 import ./log_format
 import ./state { Cellar, DayKey, DayLog, State, database, max_readings }
+import ./thinning
 
 const max_upload_bytes = 16 << 20
 
@@ -39,6 +41,26 @@ pub fn add_routes(edit router: http.Router<Text>, allowance: rate.Rate) {
       },
     )
   })
+
+  router.with(http.Options { cpu: 2s }, group => {
+    group.write(
+      "POST /cellars/:cellar/logs/thin",
+      (caller: SignedIn<Text>, request: Request, cellar: Str, wanted: Thinning) => {
+        thin(caller, request, cellar, wanted.before, allowance)
+      },
+    )
+  })
+}
+
+// A cellar takes one upload or thinning at a time, so that its log can't grow once the work has
+// been counted.
+fn in_turn(
+  caller: SignedIn<Text>,
+  cellar: Str,
+  rewrite: fn() -> Response fails error.Error,
+) -> Response {
+  slots.run_when_free("log of {caller.id}/{cellar}", () => 1, 20s, rewrite)
+    else fail error.new(429, "the cellar has too many uploads waiting", code: "busy")
 }
 
 // `received` counts the different seconds in the upload, and `added` those that were new.
@@ -54,9 +76,7 @@ fn upload(
   now = Clock.now()
   content_type = request.header("content-type")
   readings = request.compute(() => Frozen.of(read_form(content_type, form.bytes, now)))
-
-  // A cellar takes one upload at a time, so that its log can't grow once the work has been counted.
-  slots.run_when_free("log of {caller.id}/{cellar}", () => 1, 20s, () => {
+  in_turn(caller, cellar, () => {
     work = database.read(request, state => {
       work_to_add(state, access.viewer_for(caller), cellar, readings)
     })
@@ -67,15 +87,18 @@ fn upload(
       forecasts.request(edit state, edit tx, cellar)
       http.json_of(202, Receipt { received: readings.size, added })
     })
-  }) else fail error.new(429, "the cellar has too many uploads waiting", code: "busy")
+  })
 }
 
 // How much of the allowance `add_readings` would take.
 fn work_to_add(state: State, viewer: Viewer, id: Str, readings: [Reading]) -> Int {
   readings.chunks_by(reading => reading.at / seconds_per_day).sum(sent => {
-    saved = state.days.get((viewer.collector(), id, sent[0].at / seconds_per_day))
-    work_per_day + sent.size + (saved.map(stored => viewer.open(stored).readings.size) else 0)
+    sent.size + work_to_touch(state, viewer, (viewer.collector(), id, sent[0].at / seconds_per_day))
   })
+}
+
+fn work_to_touch(state: State, viewer: Viewer, day: DayKey) -> Int {
+  work_per_day + (state.days.get(day).map(stored => viewer.open(stored).readings.size) else 0)
 }
 
 // Every file in the form is a log, whatever its field is called, and no other part may be one.
@@ -146,7 +169,9 @@ pub fn add_readings(edit state: State, viewer: Viewer, id: Str, readings: [Readi
 
   cellars = state.cellars.all().under(viewer.collector()).values()
   if cellars.sum(stored => viewer.open(stored).reading_count) > max_readings {
-    fail error.conflict("You can't have more than {max_readings} readings.")
+    fail error.conflict(
+      "You can't have more than {max_readings} readings. To make room, thin old ones with POST /cellars/:cellar/logs/thin."
+    )
   }
 
   added
@@ -170,4 +195,55 @@ fn add_to_day(edit state: State, viewer: Viewer, id: Str, day: Int, sent: [Readi
   added = log.readings.size - had
   state.days.put(key, Private(viewer.collector(), log))
   added
+}
+
+data Thinning is Json { before: time.Date }
+data Thinned is Json { removed: Int }
+
+fn thin(
+  caller: SignedIn<Text>,
+  request: Request,
+  cellar: Str,
+  before: time.Date,
+  allowance: rate.Rate,
+) -> Response {
+  error.check(before <= time.date(Clock.now()), "`before` can't be later than today, in UTC")
+  in_turn(caller, cellar, () => {
+    work = database.read(request, state => {
+      viewer = access.viewer_for(caller)
+      days_before(state, viewer, cellar, before).sum(day => work_to_touch(state, viewer, day))
+    })
+
+    rate.enforce(allowance, caller.id, work)
+    database.write(request, caller, (state, tx) => {
+      removed = thin_log(edit state, access.writer_for(tx), cellar, before)
+      if removed > 0 { forecasts.request(edit state, edit tx, cellar) }
+      http.json_of(202, Thinned { removed })
+    })
+  })
+}
+
+fn days_before(state: State, viewer: Viewer, id: Str, before: time.Date) -> List<DayKey> {
+  state.days.keys_in(:under(viewer.key(id))).filter(key => key.2 < before.day_number())
+}
+
+// Thins the days of a cellar's log that are before a date. Returns how many readings that removed.
+pub fn thin_log(edit state: State, viewer: Viewer, id: Str, before: time.Date) -> Int {
+  var cellar = error.found(viewer.cellar(state, id)), removed = 0
+  for day in days_before(state, viewer, id, before) { removed += thin_day(edit state, viewer, day) }
+  cellar.reading_count -= removed
+  state.cellars.put(viewer.key(id), Private(viewer.collector(), cellar))
+  removed
+}
+
+fn thin_day(edit state: State, viewer: Viewer, day: DayKey) -> Int {
+  stored = state.days.get(day) else panic("its key was just found")
+  saved = viewer.open(stored).readings
+  readings = thinning.thin(saved)
+  removed = saved.size - readings.size
+  if removed > 0 {
+    state.days.put(day, Private(viewer.collector(), DayLog { readings }))
+  }
+
+  removed
 }

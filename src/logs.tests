@@ -77,3 +77,20 @@ test "a collector's cellars share the quota of readings, and a correction takes 
     ..,
   }
 }
+
+test "a full log points to thinning, which frees the quota for any of the collector's cellars" {
+  var state = State {}
+  for (id, reading_count) in [("full", 4_999_997), ("new", 0)] {
+    state.cellars.put(("ann", id), Private("ann", Cellar { name: "Home", reading_count }))
+  }
+
+  ann = access.writer_for(saved_state.fake_tx("ann", Moment.epoch()))
+  hour = List.filled_by(3, at => Reading { at, tenths: 130 })
+  expect add_readings(edit state, ann, "full", hour) == 3
+  var refused = copy state, message = ""
+  _ = add_readings(edit refused, ann, "new", hour[..1]) catch e { message = "{e}" }
+  expect message.contains("POST /cellars/:cellar/logs/thin")
+
+  expect thin_log(edit state, ann, "full", time.Date { year: 1970, month: 1, day: 2 }) == 1
+  expect add_readings(edit state, ann, "new", hour[..1]) == 1
+}

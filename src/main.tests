@@ -5,8 +5,8 @@ import server/request_search
 import server/scenarios { Reply, TestClient, anonymous, as_user, day, wait }
 import server/two_worlds
 import ./helpers {
-  add_bottle, add_cellar, log_in, mailed_code, post_bottle, post_join, post_logs, sign_up,
-  with_server,
+  add_bottle, add_cellar, log_in, mailed_code, post_bottle, post_join, post_logs, post_thin,
+  hour_of_three, sign_up, with_server,
 }
 
 with scenarios
@@ -55,7 +55,10 @@ fn set_up_customer(name: Str) -> Customer {
   cellar = add_cellar(owner)
   _ = add_bottle(owner, cellar, "2024-12-01")
   _ = post_logs(owner, cellar, ["2026-01-01T00:00:00Z 150"])
-  _ = add_cellar(owner)  // Only an empty one can be removed.
+  _ = post_logs(owner, cellar, [hour_of_three("2025-06-01")])
+  _ = post_thin(owner, cellar, "2025-06-02")
+  _ = post_logs(owner, cellar, [hour_of_three("2025-06-01")])  // There's more to thin.
+  _ = add_cellar(owner)                                        // Only an empty one can be removed.
   Customer { people: [owner], leavers: [(spare, spare.new_request("POST", "/logout", ""))] }
 }
 
@@ -76,12 +79,14 @@ test "nobody else can tell that Ann has a cellar, a bottle or a log" {
     log = "2026-01-01T00:00:00Z 150"
     _ = worlds.secretly(owner: ann, outsiders: [bo, anonymous()], () => {
       _ = post_logs(ann, add_cellar(ann), [log])
-      _ = post_logs(ann, cellar, [log])
+      _ = post_logs(ann, cellar, [log, hour_of_three("2025-06-01")])
+      _ = post_thin(ann, cellar, "2026-01-02")
       post_bottle(ann, cellar, 2024, "rose", "2025-03-01")
     })
 
     for outsider in [bo, anonymous()] {
       _ = post_logs(outsider, cellar, [log])
+      _ = post_thin(outsider, cellar, "2026-01-02")
       _ = outsider.delete(cellar)
     }
   })

@@ -1,0 +1,120 @@
+// POST /cellars/:cellar/logs/thin
+import json
+import server/scenarios { anonymous, stored_rows }
+import ./helpers {
+  add_cellar, add_red, hour_of_three, post_logs, post_thin, settle, sign_up, with_server_on,
+}
+
+with scenarios
+
+fn with_server(scene: fn()) { with_server_on("2027-01-07", scene) }
+
+// A cellar's saved log, a line for each reading.
+fn saved_log(cellar: Str) -> List<Text> {
+  rows = stored_rows("days").filter(row => row.key.contains(cellar.trim_prefix("/cellars/")))
+  rows.flat_map(row => {
+    json.parse(row.value).at("row").at("readings").items().map(it => {
+      "{Moment.from_seconds(it.at("at").int())} {it.at("tenths").int()}".replace(".000", "")
+    })
+  })
+}
+
+test "only the crowded hours before the date are thinned, in that cellar, and only once" {
+  with_server(() => {
+    ann = sign_up("ann")
+    (cellar, other) = (add_cellar(ann), add_cellar(ann))
+    crowded = "2023-07-01T06:05:00Z 120\n2023-07-01T06:20:00Z 125"
+    rest = """
+      2023-07-01T06:59:59Z 180
+      2023-07-01T07:00:00Z 140
+      2023-07-01T07:30:00Z 150
+      2023-07-02T00:00:00Z 100
+      2023-07-02T00:10:00Z 110
+      2023-07-02T00:20:00Z 130
+      """
+    for path in [cellar, other] {
+      expect post_logs(ann, path, [crowded, rest]).int_at("added") == 8
+    }
+
+    _ = add_red(ann, cellar)
+    untouched = saved_log(other)
+
+    thinned = post_thin(ann, cellar, "2023-07-02")
+    expect thinned.status() == 202 and thinned.body == `{"removed":1}`
+    expect ann.get(cellar).int_at("readings") == 7 and ann.get(other).int_at("readings") == 8
+    expect saved_log(cellar).join("\n") == "2023-07-01T06:05:00Z 123\n{rest}"
+    expect saved_log(other) == untouched
+
+    settle(ann, cellar)
+    rows = ["cellars", "days", "bottles"].map(table => stored_rows(table))
+    again = post_thin(ann, cellar, "2023-07-02")
+    expect again.status() == 202 and again.body == `{"removed":0}`
+    expect ["cellars", "days", "bottles"].map(table => stored_rows(table)) == rows
+  })
+}
+
+test "thinning can move a forecast, and sending the log again moves it back" {
+  var log = ""
+  for hour in 0..8_760 {
+    for (second, tenths) in [(0, 130), (1_200, 331), (3_599, 130)] {
+      log.add("{Moment.from_seconds(1_672_531_200 + hour * 3_600 + second)} {tenths}\n")  // 2023
+    }
+  }
+
+  with_server(() => {
+    ann = sign_up("ann")
+    cellar = add_cellar(ann)
+    red = add_red(ann, cellar)
+    expect post_logs(ann, cellar, [log]).int_at("added") == 26_280
+    settle(ann, cellar)
+    expect ann.get(red).text_at("forecast.closes_on") == "2043-12-18"
+
+    expect post_thin(ann, cellar, "2024-01-01").int_at("removed") == 8_760
+    settle(ann, cellar)
+    expect ann.get(red).text_at("forecast.closes_on") == "2044-12-19"
+    expect ann.get(red).text_at("forecast.opens_on") == "2027-05-31"
+
+    expect post_logs(ann, cellar, [log]).int_at("added") == 8_760
+    settle(ann, cellar)
+    expect ann.get(red).text_at("forecast.closes_on") == "2043-12-18"
+  })
+}
+
+test "a bad date, a stranger or another collector thins nothing" {
+  with_server(() => {
+    (ann, bo) = (sign_up("ann"), sign_up("bo"))
+    cellar = add_cellar(ann)
+    _ = post_logs(ann, cellar, [hour_of_three("2023-01-01")])
+    saved = saved_log(cellar)
+    for before in ["2027-01-08", "2023-02-30", "2026-01-01T00:00:00Z", "2026-1-1", ""] {
+      expect post_thin(ann, cellar, before).status() == 400
+    }
+
+    for body in ["\{}", `{"before":null}`, `{"before":20260101}`, ""] {
+      expect ann.post("{cellar}/logs/thin", body).status() == 400
+    }
+
+    (theirs, missing) =
+      (post_thin(bo, cellar, "2026-01-01"), post_thin(bo, "/cellars/none", "2026-01-01"))
+    expect theirs.status() == 404 and missing.status() == 404 and theirs.body == missing.body
+    expect post_thin(anonymous(), cellar, "2026-01-01").status() == 401
+    expect saved_log(cellar) == saved and ann.get(cellar).int_at("readings") == 3
+  })
+}
+
+test "there may be nothing to thin, and today never is" {
+  with_server(() => {
+    ann = sign_up("ann")
+    cellar = add_cellar(ann)
+    empty = post_thin(ann, cellar, "2027-01-07")
+    expect empty.status() == 202 and empty.int_at("removed") == 0
+
+    _ = post_logs(ann, cellar, [hour_of_three("1970-01-01"), hour_of_three("2027-01-07")])
+    for before in ["0001-01-01", "1969-12-31", "1970-01-01"] {
+      expect post_thin(ann, cellar, before).int_at("removed") == 0
+    }
+
+    expect post_thin(ann, cellar, "2027-01-07").int_at("removed") == 1
+    expect saved_log(cellar)[2..].join("\n") == hour_of_three("2027-01-07")
+  })
+}
