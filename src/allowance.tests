@@ -2,7 +2,7 @@
 import tasks
 import server/rate
 import server/scenarios { TestClient, set_disk_fault, wait }
-import ./helpers { add_cellar, mail_settings, post_logs, sign_up }
+import ./helpers { add_cellar, mail_settings, post_logs, post_thin, sign_up }
 import ./main as service
 
 with scenarios
@@ -101,5 +101,61 @@ test "an upload past the allowance saves nothing, and says when to send it again
     expect refused.status() == 429 and ann.get(cellar).int_at("readings") == 2_000
     wait(1s * (refused.header("retry-after").to_int() else panic("it's in seconds")))
     expect post_logs(ann, cellar, [log_of(1, 2_001)]).int_at("added") == 1
+  })
+}
+
+test "thinning costs the logged days before its date, even if they're thin already" {
+  with_small_allowance(() => {
+    (bistro, ann) = (sign_up("bistro"), sign_up("ann"))
+    cellar = add_cellar(bistro)
+    began = Clock.monotonic()
+    expect post_logs(bistro, cellar, [log_of(3, 400)]).status() == 202
+    expect post_thin(bistro, cellar, "1970-01-03").int_at("removed") == 2 * 398
+    statuses =
+      tasks.map_index(50, max_tasks: 50, _ => post_thin(bistro, cellar, "1970-01-03").status())
+    expect statuses.all(it => it == 202 or it == 429)
+
+    spent = (3 + 2) * (50 + 400) + statuses.count(it => it == 202) * 2 * (50 + 2)
+    expect burst - 2 * (50 + 2) < spent <= allowed_since(began)
+
+    // It's the allowance that their uploads use, and nobody else's.
+    expect post_logs(bistro, cellar, [log_of(3, 1)]).status() == 429
+    expect post_logs(ann, add_cellar(ann), [log_of(3, 400)]).status() == 202
+  })
+}
+
+test "a thinning past the allowance removes nothing, even just behind the upload that spent it" {
+  with_small_allowance(() => {
+    ann = sign_up("ann")
+    cellar = add_cellar(ann)
+    set_disk_fault(:slow(1s))
+    (_, refused) = tasks.all(
+      () => post_logs(ann, cellar, [log_of(1, 3_000)]),
+      () => {
+        wait(500ms)
+        post_thin(ann, cellar, "1970-01-02")
+      },
+    )
+
+    expect refused.status() == 429 and ann.get(cellar).int_at("readings") == 3_000
+    wait(1s * (refused.header("retry-after").to_int() else panic("it's in seconds")))
+    expect post_thin(ann, cellar, "1970-01-02").int_at("removed") == 2_998
+  })
+}
+
+test "a thinning that has waited 20 seconds for an upload gets 429" {
+  with_small_allowance(() => {
+    ann = sign_up("ann")
+    cellar = add_cellar(ann)
+    set_disk_fault(:slow(25s))
+    (_, refused) = tasks.all(
+      () => post_logs(ann, cellar, [log_of(1, 3)]),
+      () => {
+        wait(500ms)
+        post_thin(ann, cellar, "1970-01-02")
+      },
+    )
+
+    expect refused.status() == 429 and refused.text_at("error") == "busy"
   })
 }

@@ -1,29 +1,36 @@
 // Runs the server beside a plain model of README.md, which shares none of its code.
 import time { Date }
 import server/scenarios { TestClient, kill, power_loss, set_disk_fault, start, wait }
-import ./helpers { add_bottle, add_cellar, post_logs, settle, sign_up, with_small_batches }
+import ./helpers {
+  add_bottle, add_cellar, post_logs, post_thin, settle, sign_up, with_small_batches,
+}
 
 with scenarios
 
-// A wine ages by `quarters` of an effective day in twelve hours.
-table Heat | tenths: Int | quarters: Int {
-  cold     | 30          | 1
-  mild     | 130         | 2
-  warm     | 230         | 4
+table Heat | tenths: Int {
+  cold     | 30
+  mild     | 130
+  warm     | 230
 }
 
-// The times that a reading may have, in order. Two are on the same day.
-table When | date: Str    | is_noon: Bool {
-  early    | "2020-01-01" | false
-  morning  | "2021-06-01" | false
-  noon     | "2021-06-01" | true
-  late     | "2023-01-01" | true
+// The times that a reading may have, in order. Two are on the same day, and three in the same hour.
+table When   | date: Str    | second: Int {
+  early      | "2020-01-01" | 0
+  morning    | "2021-06-01" | 0
+  noon       | "2021-06-01" | 43_200
+  hour_start | "2022-01-01" | 3_600
+  just_after | "2022-01-01" | 3_601
+  hour_end   | "2022-01-01" | 7_199
+  late       | "2023-01-01" | 43_200
 }
+
+fn When.at(self) -> Int { date(@date).day_number() * 86_400 + @second }
 
 type Place = cave | kitchen
 
 type Action =
   | upload(Place, When, Heat, When, Heat)
+  | thin(Place, When)
   | add(Place)
   | remove(Place, u8)
   | pause
@@ -32,28 +39,41 @@ type Action =
 
 type Actions = List<Action> where it.size <= 12
 
-data ModelCellar { path: Text, bottles: List<(Text, Text)> = [], log: Map<When, Heat> = Map() }
+data ModelCellar { path: Text, bottles: List<(Text, Text)> = [], log: Map<When, Int> = Map() }
 
 fn date(text: Str) -> Date { Date.parse(text) else panic("that's a date") }
 
-// Ages a light red, which opens at 365 days and closes at 2,555, by half a day at a time.
+// How much a wine ages in a second, from 3 to 23 °C.
+fn pace(tenths: Int) -> Int {
+  if tenths < 130 { 70 + tenths } else { 2 * tenths - 60 }
+}
+
+// Ages a light red, which opens at 365 days and closes at 2,555, from one reading or midnight to
+// the next.
 fn ModelCellar.window(self, bottled_on: Str) -> Text {
-  changes = When.all.filter_map(when => {
-    (2 * date(when.date).day_number() + Int(when.is_noon), try @log.get(when))
-  })
-
-  bottled = date(bottled_on).day_number()
-  var day = bottled, age = 0, opens: Int? = none
-  while opens is none or age < 4 * 2_555 {
-    if opens is none and age >= 4 * 365 and day - bottled >= 365 { opens = day }
-    for half in 2 * day..2 * day + 2 {
-      age += (changes.last_where(it => it.0 <= half)?.1 else Heat.mild).quarters
-    }
-
+  changes = When.all.filter_map(when => (when.at(), try @log.get(when)))
+  (bottled, one_day) = (date(bottled_on).day_number(), pace(130) * 86_400)
+  var day = bottled, now = bottled * 86_400, age = 0, opens: Int? = none
+  while opens is none or age < 2_555 * one_day {
+    if opens is none and age >= 365 * one_day and day - bottled >= 365 { opens = day }
     day += 1
+    while now < day * 86_400 {
+      next = min(changes.first_where(it => it.0 > now)?.0 else day * 86_400, day * 86_400)
+      age += pace(changes.last_where(it => it.0 <= now)?.1 else 130) * (next - now)
+      now = next
+    }
   }
 
   "{Date.from_day_number(opens else panic("it has opened"))} to {Date.from_day_number(day)}"
+}
+
+// Only one hour can have more than two readings. Returns how many were removed.
+fn ModelCellar.thin(edit self, before: Str) -> Int {
+  if date(before) <= date(When.hour_start.date) or not @log.has(:hour_end) { return 0 }
+  (some(first), some(second)) = (@log.get(:hour_start), @log.get(:just_after)) else return 0
+  @log[:hour_start] = (first + second).ceil_div(2)
+  _ = @log.swap_remove(:just_after)
+  1
 }
 
 fn ModelCellar.add(edit self, client: TestClient) {
@@ -75,9 +95,7 @@ fn ModelCellar.check(self, client: TestClient) {
   }
 }
 
-fn line(when: When, heat: Heat) -> Text {
-  "{when.date}T{if when.is_noon { "12" } else { "00" }}:00:00Z {heat.tenths}"
-}
+fn line(when: When, heat: Heat) -> Text { "{Moment.from_seconds(when.at())} {heat.tenths}" }
 
 // The disk is slow, so each action lands between two steps of whatever recomputation is under way.
 fn play(actions: [Action]) {
@@ -94,8 +112,13 @@ fn play(actions: [Action]) {
           expect post_logs(ann, cellar.path, [line(when, heat), line(next_when, next_heat)])
               .status()
             == 202
-          cellar.log[when] = heat
-          cellar.log[next_when] = next_heat
+          cellar.log[when] = heat.tenths
+          cellar.log[next_when] = next_heat.tenths
+        }
+        :thin(place, before) => {
+          edit cellar = cellars[Int(place)]
+          expect post_thin(ann, cellar.path, before.date).int_at("removed")
+            == cellar.thin(before.date)
         }
         :add(place) => cellars[Int(place)].add(ann)
         :remove(place, which) => {
@@ -128,4 +151,16 @@ test "nothing is missed, at whichever step of a recomputation it comes" {
 
   first: List<Action> = [:upload(:cave, :early, :warm, :morning, :warm)]
   play(first + List.filled(each(0..5), Action.pause) + [interruption])
+}
+
+// That hour is cold but for a second, and thinning makes it mild. So each bottle closes a day
+// sooner.
+test "a thinning isn't missed, at whichever step of a recomputation it comes, or if the power fails" {
+  first: List<Action> = [
+    :upload(:cave, :hour_start, :warm, :hour_end, :mild),
+    :upload(:cave, :just_after, :cold, :late, :mild),
+  ]
+  play(
+    first + List.filled(each(0..5), Action.pause) + [:thin(:cave, :late), each(:pause, :power_cut)]
+  )
 }

@@ -1,5 +1,6 @@
 // POST /cellars/:cellar/logs/thin
 import json
+import tasks
 import server/scenarios { anonymous, stored_rows }
 import ./helpers {
   add_cellar, add_red, hour_of_three, post_logs, post_thin, settle, sign_up, with_server_on,
@@ -116,5 +117,39 @@ test "there may be nothing to thin, and today never is" {
 
     expect post_thin(ann, cellar, "2027-01-07").int_at("removed") == 1
     expect saved_log(cellar)[2..].join("\n") == hour_of_three("2027-01-07")
+  })
+}
+
+test "thinnings and an upload at the same time keep the count true, and lose no new reading" {
+  with_server(() => {
+    ann = sign_up("ann")
+    cellar = add_cellar(ann)
+    _ = post_logs(ann, cellar, [hour_of_three("2023-01-01")])
+    late = "2023-01-01T06:50:00Z 200"
+    (first, second, upload) = simulate(
+      only: [],
+      () => tasks.all(
+        () => post_thin(ann, cellar, "2024-01-01"),
+        () => post_thin(ann, cellar, "2024-01-01"),
+        () => post_logs(ann, cellar, [late]),
+      ),
+    )
+
+    saved = saved_log(cellar)
+    expect upload.int_at("added") == 1 and saved.has(late)
+    expect saved.size == 4 - first.int_at("removed") - second.int_at("removed") and saved.size < 4
+    expect ann.get(cellar).int_at("readings") == saved.size
+  })
+}
+
+test "whatever fails, a thinning is saved whole or not at all" {
+  with_server(() => {
+    ann = sign_up("ann")
+    cellar = add_cellar(ann)
+    _ = post_logs(ann, cellar, [hour_of_three("2023-01-01"), hour_of_three("2023-01-02")])
+    reply = simulate(() => post_thin(ann, cellar, "2024-01-01"))
+    left = ann.get(cellar).int_at("readings")
+    expect saved_log(cellar).size == left
+    expect left == 4 or (left == 6 and reply.end is not :status(202))
   })
 }
