@@ -54,6 +54,9 @@ class Client:
     def upload(self, cellar, log, status=202):
         return self.call("POST", f"{cellar}/logs", form_with(log), status, MULTIPART)
 
+    def thin(self, cellar, before):
+        return self.call("POST", f"{cellar}/logs/thin", {"before": str(before)}, 202)["removed"]
+
     def settle(self, cellar):
         wait_for(lambda: self.call("GET", cellar)["up_to_date"])
 
@@ -243,6 +246,39 @@ try:
     stores = [merchant.add_cellar() for _ in range(10)]
     receipts = timed("loading 200,000 days", lambda: [merchant.upload(store, log) for store in stores for log in logs])
     assert sum(receipt["added"] for receipt in receipts) == MAX_READINGS
+
+    # A sensor that reports every six seconds fills a log in a year, and thinning makes room.
+    hoarder = sign_up("hoarder@example.com")
+    vault, new_year = hoarder.add_cellar(), date(2026, 1, 1)
+    red = {"producer": "Tempier", "vintage": 2020, "style": "full_red", "bottled_on": "2022-06-01"}
+    hoarder.call("POST", f"{vault}/bottles", red, 201)
+
+    def check_vault(readings):
+        hoarder.settle(vault)
+        assert hoarder.call("GET", vault)["readings"] == readings
+        assert hoarder.bottles(vault)[0]["forecast"]["closes_on"] == "2045-12-26"
+
+    days, rest = divmod(MAX_READINGS, 14_400)
+    for log in full_uploads({new_year + timedelta(i): 130 for i in range(days)}, times_of_day(14_400, 6)):
+        hoarder.upload(vault, log)
+    hoarder.upload(vault, next(full_uploads({new_year + timedelta(days): 130}, times_of_day(rest, 6))))
+    latest = f"{date.today()}T00:00:00Z 130"
+    assert "/logs/thin" in hoarder.upload(vault, latest, status=409)["message"]
+    check_vault(MAX_READINGS)
+    assert timed("thinning a full log", lambda: hoarder.thin(vault, "2027-01-01")) == 4_983_332
+    check_vault(16_668)
+
+    server.kill()
+    server.wait()
+    server = start()
+    bistro, merchant, hoarder = Client(bistro.token), Client(merchant.token), Client(hoarder.token)
+    check_vault(16_668)
+    assert hoarder.upload(vault, latest)["added"] == 1
+    check_vault(16_669)
+
+    # The restart renewed the allowances. These logs have the most days, and the most hours.
+    assert timed("thinning 20,000 days", lambda: merchant.thin(stores[0], date.today())) == 20_000 * 23
+    assert timed("thinning the restaurant's", lambda: bistro.thin(cave, date.today())) == MAX_READINGS - 8_000 * 48
 
     bistro.call("DELETE", "/me", {"password": "a long password"}, 204)
     server.terminate()
