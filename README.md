@@ -42,7 +42,8 @@ and `CELLAR` from the step before each.
 | `POST /cellars/:cellar/logs/thin` | Makes room in a full log. It takes `before`, a date no later than today in UTC |
 
 Each line of a log is an RFC 3339 time, a space, and the temperature in tenths of a degree Celsius,
-from -400 to 850. Blank lines and lines that begin with `#` are skipped.
+from -400 to 850. Blank lines and lines that begin with `#` are skipped. A log needs a file
+name: if a part without one has a reading in it, the whole upload gets 400 and `bad_log`.
 
 A collector may keep 5,000,000 readings. To make room, thin a cellar's old ones:
 
@@ -100,8 +101,16 @@ Of the saved log:
   counting how many readings were new, are only tested.
 - No route or job saves a reading out of order or under the wrong day. So what a recomputation reads
   is the whole log, in order of time, as the proofs above need.
-- Nothing merges readings until a rate limit has let it. That it's the collector's own allowance,
-  and that they're charged the right amount, are only tested.
+- Nothing merges or thins readings until a rate limit has let it. That it's the collector's own
+  allowance, and that they're charged the right amount, are only tested.
+
+Of thinning a saved log:
+
+- Each hour before the date ends up as described above, and so keeps its last reading. The log from
+  that date on stays as it was, and so does every other cellar's.
+- Thinning it again removes nothing and changes no log. Only the thinning route thins.
+- Checking the date, passing on the cellar and the date that were asked for, and counting how many
+  readings were removed, are only tested.
 
 Of `up_to_date`:
 
@@ -146,6 +155,9 @@ going out of date. It also refuses one that breaks these, which aren't proved of
 ### Only tested
 
 - The numbers in the pace and the styles, the day that age counts from, and how a forecast is shown.
+- That an upload that's accepted has had none of its logs left out. src/forms.tests tries every
+  small form.
+- That a thinning is saved whole or not at all, whatever fails.
 - That valid requests are accepted, and that a job always ends. src/model.tests compares the server
   with a plain model, with writes and crashes between a job's turns, and src/races.tests tries about
   1,000 orders of tasks.
@@ -153,4 +165,5 @@ going out of date. It also refuses one that breaks these, which aren't proved of
   and that the allowance stops one from having a long log rewritten over and over.
 - That mail that's due is sent, to its owner alone, even if bottles change while it's on its way.
   The relay is a fake.
-- Size: test/largest.py runs the built server with 50,000 bottles and 5,000,000 readings.
+- Size: test/largest.py runs the built server with 50,000 bottles and 5,000,000 readings, and thins
+  a full log.

@@ -14,7 +14,7 @@ import ./access { Viewer }
 import ./aging { Reading, Second, reading_at, seconds_per_day }
 import ./forecasts
 import ./log_format
-import ./state { Cellar, DayKey, DayLog, State, database, max_readings }
+import ./state { Cellar, CellarKey, DayKey, DayLog, State, contents, database, max_readings }
 import ./thinning
 
 const max_upload_bytes = 16 << 20
@@ -224,19 +224,87 @@ fn thin(
 }
 
 fn days_before(state: State, viewer: Viewer, id: Str, before: time.Date) -> List<DayKey> {
+  claim every day in result { is_before(day, viewer.key(id), before.day_number()) }
+  claim every day: DayKey {
+    result.has(day)
+      == (is_before(day, viewer.key(id), before.day_number()) and state.days.row(day) is not none)
+  }
+
+  claim every i in 1..result.size { result[i - 1] < result[i] }
+
   state.days.keys_in(:under(viewer.key(id))).filter(key => key.2 < before.day_number())
 }
 
 // Thins the days of a cellar's log that are before a date. Returns how many readings that removed.
 pub fn thin_log(edit state: State, viewer: Viewer, id: Str, before: time.Date) -> Int {
+  spec key = viewer.key(id)
+  spec end = before.day_number()
+  claim if succeeds and (old state).has_sound_logs() {
+    every day: DayKey {
+      if is_before(day, key, end) { has_thinned(old state, state, day) }
+    }
+  }
+
+  claim if (old state).has_sound_logs() { state.has_sound_logs() }
+
+  claim keeps_days(old state, state, viewer.collector())
+
+  // The log stays as it was from that date on, and so does every other cellar's.
+  claim every day: DayKey {
+    is_before(day, key, end) or identical(state.days.row(day), (old state).days.row(day))
+  }
+
+  claim if succeeds {
+    (old state).cellar(key) is some(was)
+      and state.cellar(key) == Cellar { ..was, reading_count: was.reading_count - result }
+      and state.cellars.differs_only_at((old state).cellars, key)
+  }
+
+  // Each of those days is now thin, so doing it again removes nothing, and changes nothing.
+  claim if succeeds and every day: DayKey {
+    if is_before(day, key, end) { thinning.is_thin(log_on(old state, day)) }
+  } {
+    result == 0
+  }
+
+  claim if succeeds and result <= 0 {
+    every day: DayKey { identical(state.days.row(day), (old state).days.row(day)) }
+  }
+
   var cellar = error.found(viewer.cellar(state, id)), removed = 0
-  for day in days_before(state, viewer, id, before) { removed += thin_day(edit state, viewer, day) }
+  days = days_before(state, viewer, id, before)
+  for done, next in days {
+    invariant removed >= 0 and keeps_days(old state, state, viewer.collector())
+    invariant if (old state).has_sound_logs() { state.has_sound_logs() }
+    invariant every day: DayKey {
+      (removed > 0 and days[..done].has(day))
+        or identical(state.days.row(day), (old state).days.row(day))
+    }
+
+    invariant if (old state).has_sound_logs() {
+      every day in days[..done] { has_thinned(old state, state, day) }
+    }
+
+    invariant if every day in days { thinning.is_thin(log_on(old state, day)) } { removed == 0 }
+
+    removed += thin_day(edit state, viewer, next)
+  }
+
   cellar.reading_count -= removed
   state.cellars.put(viewer.key(id), Private(viewer.collector(), cellar))
   removed
 }
 
 fn thin_day(edit state: State, viewer: Viewer, day: DayKey) -> Int {
+  claim if (old state).has_sound_logs() {
+    state.has_sound_logs() and has_thinned(old state, state, day)
+  }
+
+  claim keeps_days(old state, state, viewer.collector())
+  claim result >= 0 and state.days.differs_only_at((old state).days, day)
+  claim if result == 0 { identical(state.days.row(day), (old state).days.row(day)) }
+  claim if thinning.is_thin(log_on(old state, day)) { result == 0 }
+
   stored = state.days.get(day) else panic("its key was just found")
   saved = viewer.open(stored).readings
   readings = thinning.thin(saved)
@@ -246,4 +314,27 @@ fn thin_day(edit state: State, viewer: Viewer, day: DayKey) -> Int {
   }
 
   removed
+}
+
+spec fn is_before(day: DayKey, cellar: CellarKey, end: Int) -> Bool {
+  (day.0, day.1) == cellar and day.2 < end
+}
+
+spec fn log_on(state: State, day: DayKey) -> [Reading] {
+  log = contents(state.days.row(day)) else return []
+  log.readings
+}
+
+// Whether no day has come or gone, and each one that has changed is still the collector's.
+spec fn keeps_days(before: State, after: State, collector: Str) -> Bool {
+  every day: DayKey {
+    identical(after.days.row(day), before.days.row(day))
+      or (before.days.row(day) is not none and after.days.row(day)?.owner == collector)
+  }
+}
+
+spec fn has_thinned(before: State, after: State, day: DayKey) -> Bool {
+  thinning.is_thinning_of(log_on(before, day), log_on(after, day))
+    and thinning.keeps_last_of_each_hour(log_on(before, day), log_on(after, day))
+    and thinning.is_thin(log_on(after, day))
 }

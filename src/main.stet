@@ -8,10 +8,12 @@
 // - An upload is accepted without one of its logs. logs.stet refuses a form that has a reading
 //   outside its files, and forms.tests tries every small form.
 // - A reading is lost or saved out of order. logs.stet's claims and `State.rules` rule that out.
+// - Thinning loses an hour's last reading, or touches what it wasn't asked to. The claims in
+//   thinning.stet and on `logs.thin_log` rule that out.
 // - A log is saved and never reaches the bottles. `State.rules` has that change put the cellar out
 //   of date and give it a job, and forecast_proofs.stet shows that the job leaves no bottle out.
 // - A restaurant holds up a hobbyist. forecasts.stet gives collectors turns, and a claim below
-//   keeps their uploads within the allowance in logs.stet.
+//   keeps their uploads and thinnings within the allowance in logs.stet.
 // - An owner is mailed over and over, or not warned. notice.stet's claims say when mail is due, and
 //   `State.rules` keeps a time to look for it.
 // - Someone reads or changes another collector's rows. access.stet's claims and `State.rules`
@@ -39,6 +41,7 @@ import ./logs
 import ./mailer { Mailer }
 import ./reminders
 import ./state { database }
+import ./thinning
 
 // A saved row can only be read for its owner. That takes this claim and those in access.stet. It
 // trusts sign-in, and doesn't hide keys, counts or what's in an index.
@@ -48,8 +51,13 @@ claim never uses private_rows.read_as except [
   access.viewer_for_job,
 ]
 
-// Whichever route or job merges readings into a log, it has first been charged for the work.
+// Whichever route or job merges readings into a log or thins one, it has first been charged for the
+// work.
 claim before logs.add_readings { rate.enforce returned _ }
+claim before logs.thin_log { rate.enforce returned _ }
+
+// Nothing is thinned unless its owner asks.
+claim never uses thinning.thin except [logs.thin]
 
 fn add_routes(
   edit router: http.Router<Text>,
