@@ -4,34 +4,34 @@ import ./aging { Reading, Tenths, is_in_order }
 fn hour_of(reading: Reading) -> Int { reading.at / 3_600 }
 
 pub fn thin(readings: [Reading]) -> List<Reading> {
-  claim if is_in_order(readings) { is_in_order(result) and is_thin(result) }
-  claim if is_in_order(readings) { is_thinning_of(readings, result) }
+  claim if is_in_order(readings) { is_thinning_of(readings, result) and is_in_order(result) }
+
+  // No time is made up, and no hour's last reading is lost.
   claim every kept in result {
     any reading in readings { reading.at == kept.at }
   }
 
   claim keeps_last_of_each_hour(readings, result)
+
+  // A second time changes nothing, and nor does any that removes no reading.
+  claim if is_in_order(readings) { is_thin(result) }
   claim if is_thin(readings) { result == readings }
   claim result.size < readings.size or result == readings
 
   var kept = List<Reading>(), first = 0
   for last, reading in readings {
+    // The hour that's under way begins at `first`, and `kept` has all the earlier ones, thinned.
+    invariant if is_in_order(readings) { is_thinning_of(readings[..first], kept) }
     invariant 0 <= first <= last and (last < readings.size or first == last)
     invariant first == readings.size
       or (last < readings.size and hour_of(readings[first]) == hour_of(readings[last]))
     invariant if first + 2 <= last { hour_of(readings[first]) == hour_of(readings[first + 2]) }
-    invariant every i in first..last { hour_of(readings[i]) == hour_of(readings[first]) }
     invariant kept.size < first or kept == readings[..first]
     invariant if is_thin(readings) { kept == readings[..first] }
-    invariant every i in 0..first { kept.has(readings[i]) or not ends_hour(readings, i) }
     invariant if is_in_order(readings) { is_in_order(kept) and is_thin(kept) }
     invariant if is_in_order(readings) and first < readings.size {
-      every it in kept { it.at / 3_600 < readings[first].at / 3_600 }
-    }
-
-    invariant if is_in_order(readings) { is_thinning_of(readings[..first], kept) }
-    invariant if is_in_order(readings) and first < readings.size {
-      every it in readings[..first] { it.at / 3_600 < readings[first].at / 3_600 }
+      (every it in kept { hour_of(it) < hour_of(readings[first]) })
+        and every it in readings[..first] { hour_of(it) < hour_of(readings[first]) }
     }
 
     if readings.get(last + 1) is some(next) and hour_of(next) == hour_of(reading) { continue }
@@ -49,8 +49,6 @@ pub fn thin(readings: [Reading]) -> List<Reading> {
         kept[earlier.size..],
         hour_of(reading),
       )
-      prove readings[..last + 1] == readings[..first] + readings[first..last + 1]
-      prove kept == earlier + kept[earlier.size..]
     }
 
     first = last + 1
@@ -80,6 +78,7 @@ pub spec fn keeps_last_of_each_hour(before: [Reading], after: [Reading]) -> Bool
   every i in 0..before.size { after.has(before[i]) or not ends_hour(before, i) }
 }
 
+// Whether no hour has three readings.
 pub spec fn is_thin(readings: [Reading]) -> Bool {
   every i in 2..readings.size { readings[i - 2].at / 3_600 != readings[i].at / 3_600 }
 }
@@ -96,6 +95,7 @@ spec fn is_thinned_hour(before: [Reading], after: [Reading]) -> Bool {
     and after[1] == before[before.size - 1]
 }
 
+// This is the rule in README.md.
 pub spec fn is_thinning_of(before: [Reading], after: [Reading]) -> Bool {
   every hour: Int { is_thinned_hour(in_hour(before, hour), in_hour(after, hour)) }
 }
