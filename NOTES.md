@@ -10,27 +10,39 @@ None.
 2. Every window closes after it opens.
 3. At the reference temperature, a wine's effective age is its calendar age, and a gap in a log
    counts at the last reading.
-4. Warmer storage never makes a window open later or close later.
-5. A log that was accepted reaches every bottle in its cellar, even after a crash, and a
-   restaurant's cellar doesn't hold up a hobbyist's. When a cellar is `up_to_date`, each of its
-   bottles has the window that its saved log gives.
+4. Warmer storage, in any stay, never makes a window open later or close later.
+5. An upload or a thinning that was accepted reaches every bottle that has a stay in its cellar,
+   wherever that bottle is now, even after a crash. When a cellar is `up_to_date`, each of its
+   bottles has the window that its stays and the saved logs give. A restaurant doesn't hold up a
+   hobbyist, however often it moves its bottles, and however many cellars they've been through.
 6. I'm mailed when my bottle enters its window, unless I was told that it was ready in the 30 days
    before. I'm warned before it leaves, and I'm not mailed over and over.
 7. Nobody else can see or change my cellars, or is mailed about them.
 8. An upload that's accepted has had none of its logs left out.
 9. Thinning keeps the last reading of every hour and everything from its date on, touches no other
    cellar's log, and changes nothing if I do it again. Nothing is thinned unless I ask.
+10. A move never changes the past: up to the start of its day, a bottle's effective age is what it
+    was without the move. A move between two cellars with the same log never changes a window.
+11. No move loses or copies a bottle, or touches another collector's. All of its bottles move, or
+    none does.
 
 ## Other rules
 
 - How the vintage counts, the pace, the styles, and the future's counting at the last reading are
   settled, as README.md gives them.
 - A wine that's past its best before it may open gets a window of one day, on the first day allowed.
-- A cellar's log applies to each of its bottles from the bottling date, whenever it was bought.
+- A bottle's first stay begins on `arrived_on`, which is from its bottling date to tomorrow in UTC.
+  If that's left out or null, or the bottle was saved before there were stays, it's the bottling date.
 - A vintage is from 1800 on. A bottling date can't be before its vintage year, or after tomorrow.
 - A cellar's or a producer's name is one line of up to 200 bytes, and isn't blank.
-- A bottle can't be edited or moved. Remove it and add it again.
-- A cellar can be removed only once it has no bottles, and its log goes with it.
+- A bottle can't be edited, but for moving it. Remove it and add it again.
+- A move on the day that a bottle's last stay began replaces that stay, even if it's the only one. If
+  the stay before it is in the same cellar as the new one, that one runs on.
+- A move is refused with the first of 400, 404 and 409 that applies to any of its bottles. A 409
+  names the first such bottle in the list.
+- A move puts only the cellar that it's to out of date. An upload or a thinning does that only to
+  cellars that hold a bottle with a stay in its own, so an empty cellar stays up to date.
+- A cellar can be removed only once no bottle has a stay in it, and its log goes with it.
 - Only a form's files are read as logs. If a part with no file name, or an empty one, has a line that
   would be a valid reading, the upload gets 400 and `bad_log`. Other such parts are ignored.
 - A line ends in LF or CR LF. A comment or a label with a reading behind a lone CR gets `bad_log`.
@@ -42,11 +54,12 @@ None.
 - Busy collectors take turns of 500 bottles. With over 256 busy at once, the rest wait for a place.
 - Mail goes to a collector's address with its ASCII letters in lower case, as their code did.
 - Mail is a digest of up to 2,000 bottles. It goes from midnight UTC, or five minutes after a new
-  bottle or log makes one due.
+  bottle, a move or a log makes one due. It names the cellar where each bottle is now.
 - A bottle that's already in or past its window when it's added is in the next mail. So is one that
   a late log puts past its window, unless its owner has had the warning.
-- Only the last mail about a bottle counts. A "ready" stands unless the opening moves to more than 30
-  days after the day of that mail, and is then due again from the new opening.
+- Only the last mail about a bottle counts, and it goes with the bottle when that's moved. A "ready"
+  stands unless the opening moves to more than 30 days after the day of that mail, and is then due
+  again from the new opening.
 - After a warning or a "past", mail is due again only if that has become wrong: the opening has moved
   to after that mail, the close to more than 60 days after the warning, or a window that was past
   has reopened. Nobody is told twice running that a bottle is past its window.
