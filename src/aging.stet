@@ -33,6 +33,7 @@ pub fn pace(tenths: Tenths) -> Pace {
 
 pub proof fn warmer_is_faster(cool: Tenths, warm: Tenths) {
   claim if cool < warm { pace(cool) < pace(warm) }
+  claim if cool <= warm { pace(cool) <= pace(warm) }
 }
 
 // The temperature that a second counts at: that of the last reading, however long ago it was, or
@@ -55,36 +56,9 @@ pub spec fn aged(readings: [Reading], from: Int, to: Int) -> Int {
   aged(readings, from, to - 1) + pace(temperature_at(readings, to - 1))
 }
 
-pub proof fn aging_adds_up(readings: [Reading], from: Int, middle: Int, to: Int) {
-  require from <= middle <= to
-  decreases to - middle
-  claim aged(readings, from, to) == aged(readings, from, middle) + aged(readings, middle, to)
-
-  if middle < to { aging_adds_up(readings, from, middle, to - 1) }
-}
-
-// Whether `warm` is at least as warm as `cool` at every second.
-pub spec fn is_no_colder(warm: [Reading], cool: [Reading]) -> Bool {
-  every second: Int { temperature_at(warm, second) >= temperature_at(cool, second) }
-}
-
-pub proof fn warmer_ages_more(warm: [Reading], cool: [Reading], from: Int, to: Int) {
-  require is_no_colder(warm, cool)
-  decreases max(to - from, 0)
-  claim aged(warm, from, to) >= aged(cool, from, to)
-
-  if from < to {
-    warmer_ages_more(warm, cool, from, to - 1)
-    warmer_is_faster(temperature_at(cool, to - 1), temperature_at(warm, to - 1))
-  }
-}
-
-pub proof fn reference_keeps_time(readings: [Reading], from: Int, to: Int) {
-  require from <= to, every reading in readings { reading.tenths == reference }
-  decreases to - from
-  claim aged(readings, from, to) == reference_pace * (to - from)
-
-  if from < to { reference_keeps_time(readings, from, to - 1) }
+pub proof fn stays_at_reference(readings: [Reading], second: Int) {
+  require every reading in readings { reading.tenths == reference }
+  claim temperature_at(readings, second) == reference
 }
 
 pub spec fn is_in_order(readings: [Reading]) -> Bool {

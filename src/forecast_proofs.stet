@@ -1,4 +1,4 @@
-// Why a recomputation gives each bottle the window of its cellar's saved log.
+// Why a recomputation gives each bottle the window that its stays and the saved logs give.
 part of forecasts
 
 // What one turn of a job meets: the State that it reads, the one that it saves to, and the date.
@@ -6,7 +6,7 @@ pub data Meanwhile { seen: State, saved_to: State, today: Date }
 
 // Takes the steps of `recompute`, with other changes before each read and each save. Nothing calls
 // this. If those changes leave the cellar undisturbed, then after the last turn, each of its
-// bottles has the window that its saved log gives.
+// bottles has the window that its stays and the saved logs give.
 //
 // A new bottle or log disturbs it, but then `State.rules` gives it a new revision, and `finish`
 // doesn't call it up to date.
@@ -39,12 +39,12 @@ pub fn a_job_reaches_every_bottle(
 
     // allow(lost-edit): Only the claim looks at this State.
     save_batch(edit state, viewer, id, batch.changed)
-    spec log = batch.survey.history.readings
+    spec logs = batch.survey.logs
     prove if is_quiet { is_survey_of(batch.survey, state, cellar) }
     prove if is_quiet {
       every bottle: Text {
-        if is_covered(bottle, batch.changed, seen, cellar, log) {
-          has_window(bottle, state, cellar, log)
+        if is_covered(bottle, batch.changed, seen, cellar, logs) {
+          has_window(bottle, state, cellar, logs)
         }
       }
     }
@@ -54,34 +54,44 @@ pub fn a_job_reaches_every_bottle(
     }
 
     turn =
-      turn.next(batch) else return proof_only(not is_quiet or has_all_windows(state, cellar, log))
+      turn.next(batch) else return proof_only(not is_quiet or has_all_windows(state, cellar, logs))
   }
 
   proof_only(true)  // The job hasn't finished.
 }
 
-spec fn has_all_windows(state: State, cellar: CellarKey, log: [Reading]) -> Bool {
-  state.has_log(cellar, log) and every id: Text { has_window(id, state, cellar, log) }
+spec fn has_all_windows(state: State, cellar: CellarKey, logs: Frozen<Logs>) -> Bool {
+  every id: Text {
+    has_logs(id, state, cellar, logs) and has_window(id, state, cellar, logs)
+  }
 }
 
-// Whether the cellar has the same log, and no bottle has been added or given another wine or
-// forecast. Bottles may have been removed or mailed about, and other cellars may have changed.
+// Whether no bottle has come into the cellar or been given another wine, stay or forecast, and the
+// logs of its bottles' stays are the same. Bottles may have left or been mailed about, and other
+// cellars and logs may have changed.
 spec fn is_undisturbed(before: State, after: State, cellar: CellarKey) -> Bool {
-  (every second: Second {
-    after.logged_at(cellar, second) == before.logged_at(cellar, second)
-  })
-    and every id: Text {
-      if after.bottle((cellar.0, cellar.1, id)) is some(bottle) {
-        before.bottle((cellar.0, cellar.1, id)) is some(was)
-          and bottle.wine == was.wine
-          and bottle.forecast == was.forecast
-      }
+  every id: Text {
+    if after.bottle((cellar.0, cellar.1, id)) is some(bottle) {
+      before.bottle((cellar.0, cellar.1, id)) is some(was)
+        and bottle.wine == was.wine
+        and bottle.stays(cellar.1) == was.stays(cellar.1)
+        and bottle.forecast == was.forecast
+        and every stay in bottle.stays(cellar.1) {
+          keeps_log(before, after, (cellar.0, stay.cellar))
+        }
     }
+  }
+}
+
+spec fn keeps_log(before: State, after: State, cellar: CellarKey) -> Bool {
+  every second: Second {
+    after.logged_at(cellar, second) == before.logged_at(cellar, second)
+  }
 }
 
 spec fn is_done_up_to(done: Int, survey: Survey, state: State, cellar: CellarKey) -> Bool {
   is_survey_of(survey, state, cellar) and every i in 0..min(done, survey.ids.size) {
-    has_window(survey.ids[i], state, cellar, survey.history.readings)
+    has_window(survey.ids[i], state, cellar, survey.logs)
   }
 }
 
@@ -123,40 +133,67 @@ spec fn keeps_wines(before: State, after: State) -> Bool {
   }
 }
 
-// Whether the bottle with this id, if there is one, has the window that `log` gives.
-spec fn has_window(id: Str, state: State, cellar: CellarKey, log: [Reading]) -> Bool {
+// Whether the bottle with this id, if there is one, has the window that its stays and `logs` give.
+spec fn has_window(id: Str, state: State, cellar: CellarKey, logs: Frozen<Logs>) -> Bool {
   bottle = state.bottle((cellar.0, cellar.1, id)) else return true
-  bottle.forecast is some(saved) and is_window(saved.window, bottle.wine, log)
+  bottle.forecast is some(saved) and is_window_of(saved.window, bottle, cellar, logs)
 }
 
-// Whether it has that window or is about to get a new one.
+spec fn is_window_of(
+  window: Window,
+  bottle: Bottle,
+  cellar: CellarKey,
+  logs: Frozen<Logs>,
+) -> Bool {
+  Storage.of(bottle.stays(cellar.1), logs) is some(kept) and is_window(window, bottle.wine, kept)
+}
+
+// Whether it has that window or is about to get a new one, unless one of its logs is missing.
 spec fn is_covered(
   id: Str,
   changed: [(Text, Forecast)],
   state: State,
   cellar: CellarKey,
-  log: [Reading],
+  logs: Frozen<Logs>,
 ) -> Bool {
-  has_window(id, state, cellar, log) or any change in changed { change.0 == id }
+  bottle = state.bottle((cellar.0, cellar.1, id)) else return true
+  has_window(id, state, cellar, logs)
+    or (any change in changed { change.0 == id })
+    or any stay in bottle.stays(cellar.1) { not logs.has(stay.cellar) }
 }
 
 spec fn are_right(
   changed: [(Text, Forecast)],
   state: State,
   cellar: CellarKey,
-  log: [Reading],
+  logs: Frozen<Logs>,
 ) -> Bool {
   every (id, latest) in changed {
     state.bottle((cellar.0, cellar.1, id)) is some(bottle)
-      and is_window(latest.window, bottle.wine, log)
+      and is_window_of(latest.window, bottle, cellar, logs)
   }
 }
 
-// Whether a survey has the cellar's saved log, and all of its bottles.
+// Whether a survey has all of the cellar's bottles, and the saved log of each of their stays.
 spec fn is_survey_of(survey: Survey, state: State, cellar: CellarKey) -> Bool {
-  state.has_log(cellar, survey.history.readings) and every id: Text {
-    state.bottle((cellar.0, cellar.1, id)) is none or survey.ids.has(id)
+  every id: Text {
+    has_logs(id, state, cellar, survey.logs)
+      and (state.bottle((cellar.0, cellar.1, id)) is none or survey.ids.has(id))
   }
+}
+
+spec fn has_logs(id: Str, state: State, cellar: CellarKey, logs: Logs) -> Bool {
+  bottle = state.bottle((cellar.0, cellar.1, id)) else return true
+  every stay in bottle.stays(cellar.1) { has_saved_log(logs, state, (cellar.0, stay.cellar)) }
+}
+
+spec fn has_saved_log(logs: Logs, state: State, cellar: CellarKey) -> Bool {
+  logs.get(cellar.1) is some(log) and state.has_log(cellar, log.readings)
+}
+
+spec fn has_cellars_of(key: BottleKey, state: State, cellars: Set<Text>) -> Bool {
+  bottle = state.bottle(key) else return true
+  every stay in bottle.stays(key.1) { cellars.has(stay.cellar) }
 }
 
 // Whether each bottle that's listed has its new forecast, and every other has the one that it had.

@@ -23,7 +23,8 @@ import ./reminders
 import ./state {
   Bottle, BottleKey, Cellar, CellarKey, DayKey, Forecast, State, contents, database, is_log_of,
 }
-import ./window { Wine, is_window }
+import ./storage { Logs, Storage }
+import ./window { Window, Wine, is_window }
 
 const worker_count = 2
 
@@ -42,8 +43,9 @@ Recomputations is jobs.Queue {
   Value = CellarId
 }
 
-// A cellar's log and its bottles' ids, which a job reads in its first turn.
-pub type Survey { history: History, ids: List<Text> }
+// The ids of a cellar's bottles, and the log of each cellar that they've stayed in. A job reads
+// these in its first turn.
+pub type Survey { logs: Frozen<Logs>, ids: List<Text> }
 
 // The next `size` bottles of a survey, after those that are `done`.
 pub type Turn { id: CellarId, size: BatchSize, done: Size = 0, survey: Frozen<Survey>? = none }
@@ -147,28 +149,32 @@ fn take_turn(operator: Operator, turn: Turn) -> Batch {
 fn forecast_batch(state: State, viewer: Viewer, turn: Turn, today: Date) -> Batch {
   spec cellar = viewer.key(turn.id.cellar)
   claim if turn.survey is some(earlier) {
-    result.survey.ids == earlier.ids and result.survey.history.readings == earlier.history.readings
+    result.survey.ids == earlier.ids and identical(result.survey.logs, earlier.logs)
   } else if state.has_sound_logs() {
     is_survey_of(result.survey, state, cellar)
   }
 
   // Each new window is right, and no bottle in the batch that needs one is left out.
-  claim are_right(result.changed, state, cellar, result.survey.history.readings)
+  claim are_right(result.changed, state, cellar, result.survey.logs)
   claim every i in turn.done..min(turn.done + turn.size, result.survey.ids.size) {
-    is_covered(result.survey.ids[i], result.changed, state, cellar, result.survey.history.readings)
+    is_covered(result.survey.ids[i], result.changed, state, cellar, result.survey.logs)
   }
 
   survey = turn.survey else Frozen.of(take_survey(state, viewer, turn.id.cellar))
   var changed = List<(Text, Forecast)>()
   for at in turn.done..min(turn.done + turn.size, survey.ids.size) {
-    invariant are_right(changed, state, cellar, survey.history.readings)
+    invariant are_right(changed, state, cellar, survey.logs)
     invariant every i in turn.done..at {
-      is_covered(survey.ids[i], changed, state, cellar, survey.history.readings)
+      is_covered(survey.ids[i], changed, state, cellar, survey.logs)
     }
 
     id = survey.ids[at]
     bottle = viewer.bottle(state, turn.id.cellar, id) else continue  // It's been removed.
-    latest = forecast(bottle.wine, survey.history, today)
+
+    // A log is missing only if the bottle has been moved since the survey. Another job follows
+    // then.
+    kept = Storage.of(bottle.stays(turn.id.cellar), survey.logs) else continue
+    latest = forecast(bottle.wine, kept, today)
     if bottle.forecast != latest { changed.push((id, latest)) }
   }
 
@@ -178,10 +184,36 @@ fn forecast_batch(state: State, viewer: Viewer, turn: Turn, today: Date) -> Batc
 fn take_survey(state: State, viewer: Viewer, cellar: Str) -> Survey {
   claim if state.has_sound_logs() { is_survey_of(result, state, viewer.key(cellar)) }
 
+  keys = state.bottles.keys_in(:under(viewer.key(cellar)))
   Survey {
-    history: History(read_log(state, viewer, cellar)),
-    ids: state.bottles.keys_in(:under(viewer.key(cellar))).map(key => key.2),
+    logs: Frozen.of(read_logs(state, viewer, stayed_in(state, viewer, keys))),
+    ids: keys.map(key => key.2),
   }
+}
+
+// The cellars in which any of these bottles has a stay.
+fn stayed_in(state: State, viewer: Viewer, keys: [BottleKey]) -> Set<Text> {
+  claim every key in keys { has_cellars_of(key, state, result) }
+
+  var cellars = Set<Text>()
+  for done, key in keys {
+    invariant every earlier in keys[..done] { has_cellars_of(earlier, state, cellars) }
+
+    stored = state.bottles.get(key) else panic("its key was just found")
+    for stay in viewer.open(stored).stays(key.1) { cellars.add(stay.cellar) }
+  }
+
+  cellars
+}
+
+fn read_logs(state: State, viewer: Viewer, cellars: Set<Text>) -> Logs {
+  claim if state.has_sound_logs() {
+    every cellar in cellars { has_saved_log(result, state, viewer.key(cellar)) }
+  }
+
+  var logs = Logs()
+  for cellar in cellars { logs[cellar] = History(read_log(state, viewer, cellar)) }
+  logs
 }
 
 fn read_log(state: State, viewer: Viewer, cellar: Str) -> List<Reading> {
@@ -203,14 +235,14 @@ fn read_log(state: State, viewer: Viewer, cellar: Str) -> List<Reading> {
   readings
 }
 
-fn forecast(wine: Wine, history: History, today: Date) -> Forecast {
-  claim is_window(result.window, wine, history.readings)
+fn forecast(wine: Wine, kept: Storage, today: Date) -> Forecast {
+  claim is_window(result.window, wine, kept)
 
   as_of = max(today, wine.bottled_on)  // The bottling date may be tomorrow's in UTC.
   Forecast {
-    window: wine.window(history),
+    window: wine.window(kept),
     as_of,
-    effective_age: wine.effective_age(history, as_of.day_number()),
+    effective_age: wine.effective_age(kept, as_of.day_number()),
   }
 }
 

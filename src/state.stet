@@ -7,6 +7,7 @@ import ./access { Viewer }
 import ./aging { Reading, Second, is_in_order, reading_at, seconds_per_day }
 import ./forecasts
 import ./notice { Told }
+import ./storage { Stay }
 import ./window { Window, Wine }
 
 // The most that one collector may have.
@@ -48,6 +49,9 @@ pub spec fn is_log_of(readings: [Reading], day: Int) -> Bool {
 pub data Forecast { window: Window, as_of: time.Date, effective_age: Int }
 
 pub data Bottle { producer: Name, wine: Wine, forecast: Forecast? = none, told: Told? = none }
+
+// Where it has been, oldest first, given the cellar that it's in.
+pub fn Bottle.stays(self, cellar: Str) -> List<Stay> { [Stay { cellar, from: @wine.bottled_on }] }
 
 pub fn Bottle.mail_due(self) -> time.Date? { notice.next_due(try @forecast?.window, @told) }
 

@@ -1,6 +1,7 @@
-// When a wine is ready to drink, given the history of its cellar.
+// When a wine is ready to drink, given how it has been stored.
 import time { Date }
-import ./aging { Day, History, Reading, aged, effective_day, seconds_per_day }
+import ./aging { Day, effective_day, seconds_per_day }
+import ./storage { Storage }
 
 const year = 365
 
@@ -36,55 +37,49 @@ pub fn Wine.born(self) -> Day {
 }
 
 // Its effective age, in the units of aging.stet. The time before bottling counts at the reference.
-pub spec fn age_on(wine: Wine, readings: [Reading], day: Int) -> Int {
+pub spec fn age_on(wine: Wine, kept: Storage, day: Int) -> Int {
   (wine.bottled() - wine.born()) * effective_day
-    + aged(readings, wine.bottled() * seconds_per_day, day * seconds_per_day)
+    + kept.aged(wine.bottled() * seconds_per_day, day * seconds_per_day)
 }
 
-fn Wine.age(self, history: History, day: Day) -> Int {
+fn Wine.age(self, kept: Storage, day: Day) -> Int {
   require @bottled() <= day
-  claim result == age_on(self, history.readings, day)
+  claim result == age_on(self, kept, day)
 
-  (@bottled() - @born()) * effective_day + history.aging(@bottled(), day)
+  (@bottled() - @born()) * effective_day + kept.aging(@bottled(), day)
 }
 
 // Its effective age, in whole days.
-pub fn Wine.effective_age(self, history: History, day: Day) -> Int {
+pub fn Wine.effective_age(self, kept: Storage, day: Day) -> Int {
   require @bottled() <= day
-  claim result == age_on(self, history.readings, day) / effective_day
+  claim result == age_on(self, kept, day) / effective_day
 
-  @age(history, day) / effective_day
+  @age(kept, day) / effective_day
 }
 
 // Whether `day` is the first, from `earliest` on, when the wine is `days` effective days old.
-spec fn is_first_at_age(
-  day: Int,
-  wine: Wine,
-  readings: [Reading],
-  earliest: Int,
-  days: Int,
-) -> Bool {
+spec fn is_first_at_age(day: Int, wine: Wine, kept: Storage, earliest: Int, days: Int) -> Bool {
   day >= earliest
-    and age_on(wine, readings, day) >= days * effective_day
-    and (day == earliest or age_on(wine, readings, day - 1) < days * effective_day)
+    and age_on(wine, kept, day) >= days * effective_day
+    and (day == earliest or age_on(wine, kept, day - 1) < days * effective_day)
 }
 
 // Even the coldest cellar adds an effective day in this many days.
 const slowest = 38
 
-fn Wine.first_day_at_age(self, history: History, earliest: Day, days: Int) -> Day {
+fn Wine.first_day_at_age(self, kept: Storage, earliest: Day, days: Int) -> Day {
   require @bottled() <= earliest <= 1_000_000, 0 <= days <= 20_000
-  claim is_first_at_age(result, self, history.readings, earliest, days)
+  claim is_first_at_age(result, self, kept, earliest, days)
   claim result <= earliest + slowest * days
 
   var low = earliest, high = earliest + slowest * days
   while low < high {
     invariant earliest <= low <= high <= earliest + slowest * days
-    invariant age_on(self, history.readings, high) >= days * effective_day
-    invariant low == earliest or age_on(self, history.readings, low - 1) < days * effective_day
+    invariant age_on(self, kept, high) >= days * effective_day
+    invariant low == earliest or age_on(self, kept, low - 1) < days * effective_day
 
     middle = low + (high - low) / 2
-    if @age(history, middle) >= days * effective_day { high = middle } else { low = middle + 1 }
+    if @age(kept, middle) >= days * effective_day { high = middle } else { low = middle + 1 }
   }
 
   low
@@ -92,37 +87,38 @@ fn Wine.first_day_at_age(self, history: History, earliest: Day, days: Int) -> Da
 
 // The window opens at the style's minimum age, and closes a span later, both in effective days.
 // Heat can bring neither before the minimum time in the bottle has passed.
-pub fn Wine.window(self, history: History) -> Window {
+pub fn Wine.window(self, kept: Storage) -> Window {
   claim result.opens_on.day_number() >= @bottled_on.day_number() + @style.min_age
   claim result.opens_on.day_number() < result.closes_on.day_number()
-  claim is_window(result, self, history.readings)
+  claim is_window(result, self, kept)
   claim never panics
 
-  opens = @first_day_at_age(history, @bottled() + @style.min_age, @style.min_age)
-  closes = @first_day_at_age(history, opens + 1, @style.min_age + @style.span)
+  opens = @first_day_at_age(kept, @bottled() + @style.min_age, @style.min_age)
+  closes = @first_day_at_age(kept, opens + 1, @style.min_age + @style.span)
   Window { opens_on: Date.from_day_number(opens), closes_on: Date.from_day_number(closes) }
 }
 
-pub spec fn is_window(window: Window, wine: Wine, readings: [Reading]) -> Bool {
+pub spec fn is_window(window: Window, wine: Wine, kept: Storage) -> Bool {
   (opens, closes) = (window.opens_on.day_number(), window.closes_on.day_number())
-  is_first_at_age(opens, wine, readings, wine.bottled() + wine.style.min_age, wine.style.min_age)
-    and is_first_at_age(closes, wine, readings, opens + 1, wine.style.min_age + wine.style.span)
+  is_first_at_age(opens, wine, kept, wine.bottled() + wine.style.min_age, wine.style.min_age)
+    and is_first_at_age(closes, wine, kept, opens + 1, wine.style.min_age + wine.style.span)
 }
 
-pub proof fn effective_age_is_calendar_age_at_reference(wine: Wine, history: History, day: Day) {
+pub proof fn effective_age_is_calendar_age_at_reference(wine: Wine, kept: Storage, day: Day) {
   require wine.bottled() <= day
-  require every reading in history.readings { reading.tenths == aging.reference }
-  claim wine.effective_age(history, day) == day - wine.born()
+  require storage.is_at_reference(kept.stays, kept.logs)
+  claim wine.effective_age(kept, day) == day - wine.born()
 
-  aging.reference_keeps_time(
-    history.readings,
-    wine.bottled() * seconds_per_day,
-    day * seconds_per_day,
-  )
+  (from, to) = (wine.bottled() * seconds_per_day, day * seconds_per_day)
+  prove every second in from..to { kept.temperature_at(second) == aging.reference } by {
+    storage.stays_at_reference(kept.stays, kept.logs, second)
+  }
+
+  storage.reference_keeps_time(kept, from, to)
 }
 
-pub proof fn warmer_is_never_later(wine: Wine, warm: History, cool: History) {
-  require aging.is_no_colder(warm.readings, cool.readings)
+pub proof fn warmer_is_never_later(wine: Wine, warm: Storage, cool: Storage) {
+  require storage.is_no_colder(warm, cool)
   claim wine.window(warm).opens_on.day_number() <= wine.window(cool).opens_on.day_number()
   claim wine.window(warm).closes_on.day_number() <= wine.window(cool).closes_on.day_number()
 
@@ -131,24 +127,24 @@ pub proof fn warmer_is_never_later(wine: Wine, warm: History, cool: History) {
   warmer_is_older(wine, warm, cool, early.closes_on.day_number() - 1, late.closes_on.day_number())
 }
 
-// A wine in the warm cellar is at least as old as it was in the cool one on any earlier day.
+// A wine that's kept warm is at least as old as it would have been, kept cool, on any earlier day.
 proof fn warmer_is_older(
   wine: Wine,
-  warm: History,
-  cool: History,
+  warm: Storage,
+  cool: Storage,
   day: Int,
   earlier: time.DayNumber,
 ) {
-  require aging.is_no_colder(warm.readings, cool.readings)
+  require storage.is_no_colder(warm, cool)
   claim if wine.bottled() <= earlier <= day {
-    age_on(wine, warm.readings, day) >= age_on(wine, cool.readings, earlier)
+    age_on(wine, warm, day) >= age_on(wine, cool, earlier)
   }
 
   if wine.bottled() <= earlier <= day {
     start = wine.bottled() * seconds_per_day
-    aging.warmer_ages_more(warm.readings, cool.readings, start, earlier * seconds_per_day)
+    storage.warmer_ages_more(warm, cool, start, earlier * seconds_per_day)
 
     // The days since then can only have added to its age.
-    aging.aging_adds_up(warm.readings, start, earlier * seconds_per_day, day * seconds_per_day)
+    storage.aging_adds_up(warm, start, earlier * seconds_per_day, day * seconds_per_day)
   }
 }

@@ -1,4 +1,5 @@
-import ./aging { Tenths, reference }
+import ./aging { History, Reading, Tenths, reference }
+import ./storage { Logs, Stay }
 
 fn date(text: Str) -> Date { Date.parse(text) else panic("that's a date") }
 
@@ -6,8 +7,16 @@ fn wine(vintage: Vintage, style: Style, bottled_on: Str) -> Wine {
   Wine { vintage, style, bottled_on: date(bottled_on) }
 }
 
-fn log(entries: [(Str, Tenths)]) -> History {
-  History(entries.map(((day, tenths)) => Reading {
+// The wine has always been in one cellar, which has these readings.
+fn always_in(readings: [Reading]) -> Storage {
+  var logs = Logs()
+  logs["cave"] = History(readings)
+  Storage.of([Stay { cellar: "cave", from: date("1800-01-01") }], Frozen.of(logs))
+    else panic("it has that log")
+}
+
+fn log(entries: [(Str, Tenths)]) -> Storage {
+  always_in(entries.map(((day, tenths)) => Reading {
     at: date(day).start_of_day().seconds(),
     tenths,
   }))
@@ -81,6 +90,6 @@ test "a warmer log never gives a later window" (style: Style, quarters: List<(Te
     cool.push(Reading { at, tenths: min(a, b) })
   }
 
-  (early, late) = (bottle.window(History(warm)), bottle.window(History(cool)))
+  (early, late) = (bottle.window(always_in(warm)), bottle.window(always_in(cool)))
   expect early.opens_on <= late.opens_on and early.closes_on <= late.closes_on
 }
