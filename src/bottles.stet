@@ -8,6 +8,7 @@ import server/verbs { Verbs }
 import ./access
 import ./forecasts
 import ./state { Bottle, Forecast, Name, database }
+import ./storage { Stay }
 import ./window { BottlingDate, Style, Vintage, Wine }
 
 pub fn add_routes(edit router: http.Router<Text>) {
@@ -55,15 +56,17 @@ data BottleView {
   vintage: Int,
   style: Style,
   bottled_on: time.Date,
+  stays: List<Stay>,
   forecast: ForecastView?,
 }
 
 BottleView is Json { writes_null = true }
 
-fn view(id: Str, bottle: Bottle) -> BottleView {
+fn view(cellar: Str, id: Str, bottle: Bottle) -> BottleView {
   Wine { vintage, style, bottled_on } = bottle.wine
   forecast = bottle.forecast.map(it => forecast_view(bottle.wine, it))
-  BottleView { id, producer: bottle.producer, vintage, style, bottled_on, forecast }
+  stays = bottle.stays(cellar)
+  BottleView { id, producer: bottle.producer, vintage, style, bottled_on, stays, forecast }
 }
 
 type PageSize = Int where 1 <= it <= 1_000
@@ -78,7 +81,9 @@ fn list(caller: SignedIn<Text>, request: Request, cellar: Str, wanted: Wanted) -
     _ = error.found(viewer.cellar(state, cellar))
     page = state.bottles.all()
       .under(viewer.key(cellar))
-      .page(wanted.from, wanted.limit, ((_, _, id), stored) => { view(id, viewer.open(stored)) })
+      .page(wanted.from, wanted.limit, ((_, _, id), stored) => {
+        view(cellar, id, viewer.open(stored))
+      })
 
     BottlePage { bottles: page.items, next: page.next }
   })
@@ -86,11 +91,17 @@ fn list(caller: SignedIn<Text>, request: Request, cellar: Str, wanted: Wanted) -
 
 fn show(caller: SignedIn<Text>, request: Request, cellar: Str, id: Str) -> BottleView {
   database.read(request, state => {
-    view(id, error.found(access.viewer_for(caller).bottle(state, cellar, id)))
+    view(cellar, id, error.found(access.viewer_for(caller).bottle(state, cellar, id)))
   })
 }
 
-data NewBottle is Json { producer: Name, vintage: Vintage, style: Style, bottled_on: BottlingDate }
+data NewBottle is Json {
+  producer: Name,
+  vintage: Vintage,
+  style: Style,
+  bottled_on: BottlingDate,
+  arrived_on: time.Date? = none,
+}
 
 fn NewBottle.wine(self, now: Moment) -> Wine {
   error.check(@vintage <= @bottled_on.year, "a wine can't be bottled before its vintage")
@@ -100,15 +111,27 @@ fn NewBottle.wine(self, now: Moment) -> Wine {
   Wine { vintage: @vintage, style: @style, bottled_on: @bottled_on }
 }
 
+fn NewBottle.recorded_stays(self, cellar: Str, now: Moment) -> List<Stay> {
+  from = @arrived_on else return []
+  error.check(@bottled_on <= from, "a bottle can't arrive before its bottling date")
+  error.check(from <= time.date(now + 24h), "the arrival date is in the future")
+  [Stay { cellar, from }]
+}
+
 fn create(caller: SignedIn<Text>, request: Request, cellar: Str, new: NewBottle) -> Response {
   database.write(request, caller, (state, tx) => {
     viewer = access.writer_for(tx)
     _ = error.found(viewer.cellar(state, cellar))
     id = tx.new_id()
-    bottle = Bottle { producer: new.producer, wine: new.wine(tx.now) }
+    bottle = Bottle {
+      producer: new.producer,
+      wine: new.wine(tx.now),
+      recorded_stays: new.recorded_stays(cellar, tx.now),
+    }
+
     state.bottles.insert(viewer.bottle_key(cellar, id), Private(tx.user_id, bottle))
     forecasts.request(edit state, edit tx, cellar)
-    Created(view(id, bottle)).respond()
+    Created(view(cellar, id, bottle)).respond()
   })
 }
 

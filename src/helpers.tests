@@ -123,3 +123,58 @@ pub fn post_thin(client: TestClient, cellar: Str, before: Str) -> Reply {
 pub fn settle(client: TestClient, cellar: Str) {
   expect becomes_true(15m, () => client.get(cellar).json_at("up_to_date") == "true")
 }
+
+// The paths of three cellars. Room has been at 18 °C since 2007, and Cave at 11 °C since 2020. Rack
+// has no readings.
+pub data Cellars { room: Text, cave: Text, rack: Text }
+
+// They're Ann's, and it's 2027-01-07.
+pub fn with_three_cellars(scene: fn(TestClient, Cellars)) {
+  with_server_on("2027-01-07", () => {
+    ann = sign_up("ann")
+    paths = ["Room", "Cave", "Rack"].map(name => {
+      "/cellars/{ann.post("/cellars", json.object().put("name", name).finish()).text_at("id")}"
+    })
+
+    _ = post_logs(ann, paths[0], ["2007-01-01T00:00:00Z 180"])
+    _ = post_logs(ann, paths[1], ["2020-01-01T00:00:00Z 110"])
+    scene(ann, Cellars { room: paths[0], cave: paths[1], rack: paths[2] })
+  })
+}
+
+// Adds a full red that has an `arrived_on`.
+pub fn post_arrival(
+  client: TestClient,
+  cellar: Str,
+  vintage: Int,
+  bottled_on: Str,
+  arrived_on: Str,
+) -> Reply {
+  body = json.object()
+    .put("producer", "Domaine {client.name}")
+    .put("vintage", vintage)
+    .put("style", "full_red")
+    .put("bottled_on", bottled_on)
+    .put("arrived_on", arrived_on)
+  client.post("{cellar}/bottles", body.finish())
+}
+
+// A bottle's stays, each as in "Room from 2025-01-01".
+pub fn stays_of(client: TestClient, bottle: Str) -> List<Text> {
+  shown = client.get(bottle)
+  var stays = List<Text>()
+  for i in 0..shown.int_at("stays.size") {
+    name = client.get("/cellars/{shown.text_at("stays.{i}.cellar")}").text_at("name")
+    stays.push("{name} from {shown.text_at("stays.{i}.from")}")
+  }
+
+  stays
+}
+
+// A bottle's window and effective age, once its cellar is up to date.
+pub fn forecast_of(client: TestClient, bottle: Str) -> Text {
+  settle(client, bottle.cut_text("/bottles/").0)
+  shown = client.get(bottle)
+  window = "{shown.text_at("forecast.opens_on")} to {shown.text_at("forecast.closes_on")}"
+  "{window}, aged {shown.int_at("forecast.effective_age_days")}"
+}

@@ -48,12 +48,31 @@ pub spec fn is_log_of(readings: [Reading], day: Int) -> Bool {
 // `effective_age` is in days, at the start of the day `as_of`.
 pub data Forecast { window: Window, as_of: time.Date, effective_age: Int }
 
-pub data Bottle { producer: Name, wine: Wine, forecast: Forecast? = none, told: Told? = none }
+pub data Bottle {
+  producer: Name,
+  wine: Wine,
+  forecast: Forecast? = none,
+  told: Told? = none,
+
+  // This is empty if it has always been in its cellar, as has any from before there were stays.
+  recorded_stays: List<Stay> = [],
+}
 
 // Where it has been, oldest first, given the cellar that it's in.
-pub fn Bottle.stays(self, cellar: Str) -> List<Stay> { [Stay { cellar, from: @wine.bottled_on }] }
+pub fn Bottle.stays(self, cellar: Str) -> List<Stay> {
+  if @recorded_stays.is_empty() {
+    [Stay { cellar, from: @wine.bottled_on }]
+  } else {
+    @recorded_stays
+  }
+}
 
 pub fn Bottle.mail_due(self) -> time.Date? { notice.next_due(try @forecast?.window, @told) }
+
+// Whether the two would get the same forecast in the same cellar.
+fn Bottle.ages_like(self, other: Bottle) -> Bool {
+  @wine == other.wine and @recorded_stays == other.recorded_stays
+}
 
 fn Bottle.has_sound_window(self) -> Bool {
   Window { opens_on, closes_on } = @forecast?.window else return true
@@ -175,8 +194,8 @@ pub State is saved_state.Stored {
     }
 
     bottles_revise = bottles.all_changes(before.bottles, (key, was, row) => {
-      wine = viewer.open(row else return true).wine
-      (was is some(stored) and viewer.open(stored).wine == wine)
+      bottle = viewer.open(row else return true)
+      (was is some(stored) and viewer.open(stored).ages_like(bottle))
         or (cellars.has((key.0, key.1))
           and revision_of(cellars, viewer, key.1) > revision_of(before.cellars, viewer, key.1))
     })

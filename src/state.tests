@@ -133,6 +133,20 @@ test "a new bottle or log gives its own cellar a new revision" {
   }) == "a change to the log of any bottle gives its cellar a new revision"
 }
 
+test "a change to a bottle's stays gives its cellar a new revision" {
+  expect broken_rule("ann", (state, _) => set_stays(edit state, [("1", "2022-01-01")]))
+    == "a new bottle is in a cellar, and gives it a new revision"
+  expect is_allowed("ann", state => set_stays(edit state, [("1", "2022-01-01")]))
+}
+
+// Gives these stays to the bottle in cellar 1.
+fn set_stays(edit state: State, stays: [(Str, Str)]) {
+  recorded_stays =
+    stays.filter_map(((cellar, from)) => Stay { cellar, from: try time.Date.parse(from) })
+  bottle = Bottle { producer: "Tempier", wine, recorded_stays }
+  state.bottles.put(("ann", "1", "0"), Private("ann", bottle))
+}
+
 fn set_revisions(edit state: State, id: Str, revision: Int, forecast_revision: Int) {
   state.cellars.put(("ann", id), Private("ann", Cellar {
     name: "Home",
