@@ -66,6 +66,12 @@ fn delete(caller: SignedIn<Text>, request: Request, cellar: Str) -> Response {
     _ = error.found(viewer.cellar(state, cellar))
     key = viewer.key(cellar)
     if state.bottles.count_under(key) > 0 { fail error.conflict("the cellar still has bottles") }
+    if not state.holders(key).is_empty() {
+      fail error.conflict(
+        "a bottle that's now elsewhere has a stay in the cellar, and needs its log"
+      )
+    }
+
     _ = state.days.remove_range(:under(key))
     state.cellars.remove(key)
     http.empty(204)

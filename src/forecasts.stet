@@ -86,7 +86,7 @@ pub fn run_jobs(operator: Operator, batch_size: BatchSize) {
   )
 }
 
-// Call this in each change that adds a bottle or a reading. A cellar has a job just when its
+// Call this in each change that brings a bottle to a cellar. A cellar has a job just when its
 // forecasts are out of date, so a burst of uploads leads to few recomputations.
 pub fn request(edit state: State, edit tx: Tx, id: Str) {
   claim if succeeds {
@@ -110,6 +110,11 @@ pub fn request(edit state: State, edit tx: Tx, id: Str) {
   if cellar.is_up_to_date() { add_job(edit tx, id) }
   cellar.revision += 1
   state.cellars.put(viewer.key(id), Private(tx.user_id, cellar))
+}
+
+// Call this in each change to a cellar's log. It reaches each bottle that has a stay there.
+pub fn request_for_log(edit state: State, edit tx: Tx, id: Str) {
+  for holder in state.holders((tx.user_id, id)) { request(edit state, edit tx, holder) }
 }
 
 fn add_job(edit tx: Tx, cellar: Str) {

@@ -51,6 +51,16 @@ test "a log moves the windows in its own cellar only, and can be corrected" {
   })
 }
 
+test "a log that reaches no bottle leaves its cellar up to date" {
+  with_server(() => {
+    ann = sign_up("ann")
+    cellar = add_cellar(ann)
+    set_disk_fault(:slow(1s))
+    expect post_logs(ann, cellar, [warm]).status() == 202
+    expect ann.get(cellar).json_at("up_to_date") == "true"
+  })
+}
+
 test "a log reaches every bottle, wherever the last batch ends" {
   count = each(1..=5)
   with_small_batches(() => {
@@ -137,9 +147,15 @@ test "a cellar that's removed before its job has ended doesn't come back" {
   with_small_batches(() => {
     ann = sign_up("ann")
     cellar = add_cellar(ann)
+    bottle = add_bottle(ann, cellar, "2020-12-01")
+    settle(ann, cellar)
     set_disk_fault(:slow(1s))
-    (uploaded, removed) = tasks.all(
+    (uploaded, _, removed) = tasks.all(
       () => post_logs(ann, cellar, [warm]),
+      () => {
+        wait(250ms)
+        ann.delete(bottle)
+      },
       () => {
         wait(500ms)
         ann.delete(cellar)
@@ -189,6 +205,7 @@ test "a collector whose cellars are all busy can still have all 100" {
   with_server(() => {
     bistro = sign_up("bistro")
     cellars = tasks.map_index(99, _ => add_cellar(bistro))
+    _ = tasks.map(cellars, it => add_bottle(bistro, it, "2020-12-01"))
     set_disk_fault(:slow(1s))
     expect tasks
       .map(cellars, max_tasks: 99, it => post_logs(bistro, it, [warm]))

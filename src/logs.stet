@@ -84,7 +84,7 @@ fn upload(
     rate.enforce(allowance, caller.id, work)
     database.write(request, caller, (state, tx) => {
       added = add_readings(edit state, access.writer_for(tx), cellar, readings)
-      forecasts.request(edit state, edit tx, cellar)
+      forecasts.request_for_log(edit state, edit tx, cellar)
       http.json_of(202, Receipt { received: readings.size, added })
     })
   })
@@ -217,7 +217,7 @@ fn thin(
     rate.enforce(allowance, caller.id, work)
     database.write(request, caller, (state, tx) => {
       removed = thin_log(edit state, access.writer_for(tx), cellar, before)
-      if removed > 0 { forecasts.request(edit state, edit tx, cellar) }
+      if removed > 0 { forecasts.request_for_log(edit state, edit tx, cellar) }
       http.json_of(202, Thinned { removed })
     })
   })

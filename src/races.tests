@@ -33,8 +33,12 @@ fn write(operator: Operator, what: Write) {
     }
 
     match what {
-      :upload(tenths) => _ =
-        logs.add_readings(edit state, access.writer_for(tx), "cave", [Reading { at: 0, tenths }])
+      :upload(tenths) => {
+        _ = logs.add_readings(edit state, access.writer_for(tx), "cave", [
+          Reading { at: 0, tenths },
+        ])
+        return forecasts.request_for_log(edit state, edit tx, "cave")
+      }
       :add(id) => state.bottles.insert(("ann", "cave", id), Private("ann", Bottle {
         producer: "Foillard",
         wine,

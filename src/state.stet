@@ -7,7 +7,7 @@ import ./access { Viewer }
 import ./aging { Reading, Second, is_in_order, reading_at, seconds_per_day }
 import ./forecasts
 import ./notice { Told }
-import ./storage { Stay }
+import ./storage { Stay, max_stays }
 import ./window { Window, Wine }
 
 // The most that one collector may have.
@@ -25,7 +25,7 @@ fn is_one_line(text: Str) -> Bool { text.bytes.all(byte => byte >= ' ' and byte 
 pub data Cellar {
   name: Name,
   reading_count: Int = 0,
-  revision: Int = 0,           // This goes up with each new bottle or log.
+  revision: Int = 0,  // This goes up with each bottle that comes, and each log that reaches one.
   forecast_revision: Int = 0,  // The latest revision that all of the forecasts cover.
 }
 
@@ -83,11 +83,18 @@ pub type CellarKey = (Text, Text)        // the collector and the cellar
 pub type BottleKey = (Text, Text, Text)  // the same, and the bottle
 pub type DayKey = (Text, Text, Int)      // the same, and the day
 
-pub data BottleIndexes { mail_due: store.Index<(Text, time.Date)> }
+pub data BottleIndexes {
+  mail_due: store.Index<(Text, time.Date)>,
+  // the collector, a recorded stay's cellar, and the bottle's
+  stays: store.Index<(Text, Text, Text)>,
+}
 
 pub BottleIndexes is store.Indexes<BottleKey, Private<Bottle>> {
   fn add_keys(edit self, key: BottleKey, stored: Private<Bottle>) {
     if stored.read_for_index(@mail_due).mail_due() is some(date) { @mail_due.add((key.0, date)) }
+    for stay in stored.read_for_index(@stays).recorded_stays {
+      @stays.add((key.0, stay.cellar, key.1))
+    }
   }
 }
 
@@ -111,6 +118,14 @@ pub State is store.Tables
 
 pub spec fn State.cellar(self, key: CellarKey) -> Cellar? { contents(@cellars.row(key)) }
 pub spec fn State.bottle(self, key: BottleKey) -> Bottle? { contents(@bottles.row(key)) }
+
+// The ids of the cellars that now hold a bottle with a stay in this one.
+pub fn State.holders(self, cellar: CellarKey) -> List<Text> {
+  @cellars.keys_in(:under(cellar.0)).map(key => key.1).filter(holder => {
+    (holder == cellar.1 and @bottles.count_under(cellar) > 0)
+      or @bottles.count_by(it => it.stays, (cellar.0, cellar.1, holder)) > 0
+  })
+}
 
 // The reading that a cellar's saved log has for a second.
 pub spec fn State.logged_at(self, cellar: CellarKey, second: Int) -> Reading? {
@@ -204,16 +219,10 @@ pub State is saved_state.Stored {
       tx.keeps_rule("a new bottle is in a cellar, and gives it a new revision", bottles_revise)
     proved require kept_bottles_revise
 
-    logs_revise = days.all_changes(before.days, (key, _, _) => {
-      revision_of(cellars, viewer, key.1) > revision_of(before.cellars, viewer, key.1)
-        or bottles.count_under((key.0, key.1)) == 0
-    })
-
-    kept_logs_revise = tx.keeps_rule(
+    tx.guard_rule(
       "a change to the log of any bottle gives its cellar a new revision",
-      logs_revise,
+      logs_revise(before, after, viewer),
     )
-    proved require kept_logs_revise
 
     revisions_rise = cellars.all_changes(before.cellars, (key, _, row) => {
       cellar = viewer.open(row else return true)
@@ -241,7 +250,13 @@ pub State is saved_state.Stored {
 
     tx.guard_rule("a new revision leaves a collector with at most 200 jobs", has_few_jobs)
 
-    guard_forecasts(before, after, viewer, edit tx)
+    are_unused = cellars.all_changes(before.cellars, (key, _, row) => {
+      row is not none or after.holders(key).is_empty()
+    })
+
+    tx.guard_rule("a cellar is removed only if no bottle has a stay in it", are_unused)
+
+    guard_bottles(before, after, viewer, edit tx)
 
     tx.guard_rule(
       "a collector has at most 100 cellars",
@@ -263,14 +278,29 @@ pub State is saved_state.Stored {
   }
 }
 
+// An upload can change thousands of days, so this looks for each log's holders just once.
+fn logs_revise(before: State, after: State, viewer: Viewer) -> Bool {
+  var changed = Set<Text>()
+  _ = after.days.all_changes(before.days, (key, _, _) => {
+    changed.add(key.1)
+    true
+  })
+
+  changed.all(cellar => after.holders(viewer.key(cellar)).all(holder => {
+    revision_of(after.cellars, viewer, holder) > revision_of(before.cellars, viewer, holder)
+  }))
+}
+
 // These rules share one pass over the changed bottles, since each pass slows a recomputation by 6%.
-fn guard_forecasts(before: State, after: State, viewer: Viewer, edit tx: Tx) {
+fn guard_bottles(before: State, after: State, viewer: Viewer, edit tx: Tx) {
   mail_time = after.mail_times.get(tx.user_id)
-  var are_sound = true, are_settled = true, is_mail_planned = true
+  var are_sound = true, are_settled = true, is_mail_planned = true, are_placed = true
   _ = after.bottles.all_changes(before.bottles, (key, was, row) => {
     bottle = viewer.open(row else return true)
     if not bottle.has_sound_window() { are_sound = false }
     if not is_mailed_in_time(bottle, mail_time, tx.now) { is_mail_planned = false }
+    is_unmoved = was is some(saved) and viewer.open(saved).ages_like(bottle)
+    if not is_unmoved and not has_sound_stays(after, key, bottle) { are_placed = false }
     earlier: Forecast? = if was is some(stored) { viewer.open(stored).forecast } else { none }
     if bottle.forecast != earlier and viewer.cellar(before, key.1)?.is_up_to_date() != false {
       are_settled = false
@@ -289,6 +319,19 @@ fn guard_forecasts(before: State, after: State, viewer: Viewer, edit tx: Tx) {
   tx.guard_rule("a window opens after the minimum age, and closes later", are_sound)
   tx.guard_rule("a forecast changes only while its cellar is out of date", are_settled)
   tx.guard_rule("mail is looked for when it's due, or within a day", is_mail_planned)
+  tx.guard_rule(
+    "up to 20 stays lead from a bottle's bottling, through cellars, to where it is",
+    are_placed,
+  )
+}
+
+fn has_sound_stays(state: State, key: BottleKey, bottle: Bottle) -> Bool {
+  stays = bottle.stays(key.1)
+  stays.size <= max_stays
+    and bottle.wine.bottled_on <= stays[0].from
+    and (every i in 1..stays.size { stays[i - 1].from < stays[i].from })
+    and stays.all(stay => state.cellars.has((key.0, stay.cellar)))
+    and stays.last()?.cellar == key.1
 }
 
 // Whether a row that's saved or removed is under the key of the change's collector, and is theirs.

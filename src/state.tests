@@ -139,6 +139,55 @@ test "a change to a bottle's stays gives its cellar a new revision" {
   expect is_allowed("ann", state => set_stays(edit state, [("1", "2022-01-01")]))
 }
 
+test "up to 20 stays lead from a bottle's bottling, through cellars, to where it is" {
+  expect is_allowed("ann", state => set_stays(edit state, [
+    ("0", "2021-01-01"),
+    ("1", "2021-01-02"),
+  ]))
+  wrong: List<(Str, Str)> = each(
+    [("1", "2020-12-31")],
+    [("0", "2021-01-01")],
+    [("0", "2021-01-02"), ("1", "2021-01-02")],
+    [("2", "2021-01-01"), ("1", "2021-01-02")],
+  )
+  expect not is_allowed("ann", state => set_stays(edit state, wrong))
+}
+
+test "a bottle has at most 20 stays" {
+  count = each(20, 21)
+  dates = List.filled_by(count, i => "{2021 + i}-01-01")
+  expect is_allowed("ann", state => set_stays(edit state, dates.map(date => ("1", date[..]))))
+    == (count == 20)
+}
+
+// Returns the rule that this edit breaks, if Ann's bottle has come from cellar 0 to cellar 1.
+fn broken_after_move(make_edit: fn(edit State, edit Tx)) -> Text? {
+  var before = State {}, tx = saved_state.fake_tx("ann", Moment.epoch())
+  for number in 0..3 { add_cellar(edit before, "ann", number) }
+  set_stays(edit before, [("0", "2021-01-01"), ("1", "2022-01-01")])
+  var after = copy before
+  make_edit(edit after, edit tx)
+  saved_state.run_rules(before, after, edit tx)
+  tx.broken_rule.map(rule => "{rule.text()}")
+}
+
+test "a log gives a new revision to each cellar that holds a bottle with a stay in its own" {
+  revised = each("0", "1", "2")
+  broken = broken_after_move((state, tx) => {
+    add_day(edit state, "ann", "0", 0)
+    revise(edit state, edit tx, revised)
+  })
+
+  expect (broken is none) == (revised == "1")
+  expect broken_after_move((state, _) => add_day(edit state, "ann", "2", 0)) is none
+}
+
+test "a cellar is removed only if no bottle has a stay in it" {
+  expect broken_after_move((state, _) => state.cellars.remove(("ann", "2"))) is none
+  expect broken_after_move((state, _) => state.cellars.remove(("ann", "0")))
+    == "a cellar is removed only if no bottle has a stay in it"
+}
+
 // Gives these stays to the bottle in cellar 1.
 fn set_stays(edit state: State, stays: [(Str, Str)]) {
   recorded_stays =

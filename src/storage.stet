@@ -2,6 +2,8 @@
 import time { Date }
 import ./aging { Day, History, Tenths, effective_day, pace, reference, seconds_per_day }
 
+pub const max_stays = 20
+
 // A stay runs from midnight UTC until the next one begins, and the last runs on.
 pub data Stay { cellar: Text, from: Date }
 
