@@ -63,8 +63,8 @@ None.
 - After a warning or a "past", mail is due again only if that has become wrong: the opening has moved
   to after that mail, the close to more than 60 days after the warning, or a window that was past
   has reopened. Nobody is told twice running that a bottle is past its window.
-- A mail that the relay refuses is tried again the next day, or sooner if a forecast changes. A
-  crash just as a mail is sent can send it twice.
+- A mail that the relay refuses is tried again the next day, or sooner after a move or a new
+  forecast. A crash just as a mail is sent can send it twice.
 - A collector may have 100 cellars, 50,000 bottles and 5,000,000 readings, on 200,000 days between
   their cellars. Past that, a write gets 409, which for readings points to thinning.
 - Thinning frees readings at once, but no days. If it removes none, nothing is recomputed.

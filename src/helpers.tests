@@ -178,3 +178,20 @@ pub fn forecast_of(client: TestClient, bottle: Str) -> Text {
   window = "{shown.text_at("forecast.opens_on")} to {shown.text_at("forecast.closes_on")}"
   "{window}, aged {shown.int_at("forecast.effective_age_days")}"
 }
+
+// The id at the end of a cellar's or a bottle's path.
+pub fn id_of(path: Str) -> Str { path.cut_last('/').1 else panic("that's a path") }
+
+// Moves bottles out of the cellar that the first of their paths names.
+pub fn post_move(client: TestClient, bottles: [Text], to: Str, on: Str) -> Reply {
+  ids = bottles.map(it => Text(id_of(it)))
+  body = json.object().put("to", id_of(to)).put("on", on).put("bottles", ids)
+  client.post("{bottles[0].cut_text("/bottles/").0}/moves", body.finish())
+}
+
+// Moves a bottle, and returns its new path.
+pub fn move(client: TestClient, bottle: Str, to: Str, on: Str) -> Text {
+  reply = post_move(client, [bottle], to, on)
+  expect reply.status() == 202 and reply.body == `{"moved":1}`
+  "{to}/bottles/{id_of(bottle)}"
+}

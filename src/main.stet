@@ -39,6 +39,7 @@ import ./cellars
 import ./forecasts { BatchSize }
 import ./logs
 import ./mailer { Mailer }
+import ./moves
 import ./reminders
 import ./state { database }
 import ./thinning
@@ -70,6 +71,7 @@ fn add_routes(
   accounts.add_routes(edit router, sender)
   cellars.add_routes(edit router)
   bottles.add_routes(edit router)
+  moves.add_routes(edit router)
   logs.add_routes(edit router, allowance)
   forecasts.add_background_work(edit router, batch_size)
   reminders.add_background_work(edit router, sender)

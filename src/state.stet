@@ -84,6 +84,7 @@ pub type BottleKey = (Text, Text, Text)  // the same, and the bottle
 pub type DayKey = (Text, Text, Int)      // the same, and the day
 
 pub data BottleIndexes {
+  id: store.Index<(Text, Text)>,  // the collector and the bottle, wherever it is
   mail_due: store.Index<(Text, time.Date)>,
   // the collector, a recorded stay's cellar, and the bottle's
   stays: store.Index<(Text, Text, Text)>,
@@ -91,6 +92,7 @@ pub data BottleIndexes {
 
 pub BottleIndexes is store.Indexes<BottleKey, Private<Bottle>> {
   fn add_keys(edit self, key: BottleKey, stored: Private<Bottle>) {
+    @id.add_unique((key.0, key.2))
     if stored.read_for_index(@mail_due).mail_due() is some(date) { @mail_due.add((key.0, date)) }
     for stay in stored.read_for_index(@stays).recorded_stays {
       @stays.add((key.0, stay.cellar, key.1))
@@ -301,7 +303,14 @@ fn guard_bottles(before: State, after: State, viewer: Viewer, edit tx: Tx) {
     if not is_mailed_in_time(bottle, mail_time, tx.now) { is_mail_planned = false }
     is_unmoved = was is some(saved) and viewer.open(saved).ages_like(bottle)
     if not is_unmoved and not has_sound_stays(after, key, bottle) { are_placed = false }
-    earlier: Forecast? = if was is some(stored) { viewer.open(stored).forecast } else { none }
+
+    // A bottle that has just been moved brings its forecast with it.
+    earlier: Forecast? = if was is some(stored) {
+      viewer.open(stored).forecast
+    } else {
+      viewer.find_bottle(before, key.2)?.1.forecast
+    }
+
     if bottle.forecast != earlier and viewer.cellar(before, key.1)?.is_up_to_date() != false {
       are_settled = false
     }

@@ -1,14 +1,15 @@
 // A bottle's forecast follows it from cellar to cellar.
 import server/scenarios
-import ./helpers { post_arrival, stays_of, with_three_cellars, forecast_of, Cellars, post_bottle }
+import ./helpers {
+  id_of, post_arrival, stays_of, with_three_cellars, forecast_of, Cellars, post_bottle,
+}
 
 with scenarios
 
 test "the time before a bottle arrived counts at the reference" {
   with_three_cellars((ann, Cellars { room, .. }) => {
     added = post_arrival(ann, room, 2010, "2012-06-01", "2027-01-07")
-    expect added.json_at("stays")
-      == `[{"cellar":"` + room.trim_prefix("/cellars/") + `","from":"2027-01-07"}]`
+    expect added.json_at("stays") == `[{"cellar":"` + id_of(room) + `","from":"2027-01-07"}]`
     bought = "{room}/bottles/{added.text_at("id")}"
     expect stays_of(ann, bought) == ["Room from 2027-01-07"]
     expect forecast_of(ann, bought) == "2017-05-31 to 2032-12-30, aged 5850"

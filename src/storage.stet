@@ -7,6 +7,21 @@ pub const max_stays = 20
 // A stay runs from midnight UTC until the next one begins, and the last runs on.
 pub data Stay { cellar: Text, from: Date }
 
+pub type Refusal = before_last_stay | too_many_stays
+
+// A bottle's stays after it's moved. A move on the day that the last stay began replaces that stay.
+pub fn moved(stays: [Stay], to: Str, on: Date) -> List<Stay> {
+  require not stays.is_empty()
+
+  days_there = time.days_between(stays[stays.size - 1].from, on)
+  if days_there < 0 { fail Refusal.before_last_stay }
+  var kept = copy stays
+  if days_there == 0 { _ = kept.pop() }
+  if kept.last()?.cellar != to { kept.push(Stay { cellar: to, from: on }) }
+  if kept.size > max_stays { fail Refusal.too_many_stays }
+  kept
+}
+
 // The history of each cellar, by its id.
 pub type Logs = Map<Text, History>
 

@@ -25,6 +25,29 @@ test "a stay counts at its cellar's last reading, even one from before the bottl
 
 test "each stay needs its cellar's log" { expect kept([("room", 0), ("attic", 1)]) is none }
 
+fn after_move(stays: [(Str, Int)], to: Str, day: Int) -> Text {
+  before = kept(stays) else panic("these cellars have logs")
+  moved(before.stays, to, Date.from_day_number(day))
+    .map(stay => "{stay.cellar} {stay.from.day_number()}")
+    .join(", ")
+}
+
+test "a move adds a stay, or replaces one that began on its day" {
+  expect after_move([("room", 1), ("cave", 5)], "room", 6) == "room 1, cave 5, room 6"
+  expect after_move([("room", 1), ("cave", 5)], "rack", 5) == "room 1, rack 5"
+  expect after_move([("room", 1), ("cave", 5)], "room", 5) == "room 1"
+  expect after_move([("room", 1)], "cave", 1) == "cave 1"
+  expect after_move([("room", 1), ("cave", 5)], each("room", "rack"), 4) fails :before_last_stay
+}
+
+test "a bottle with 20 stays can only have its last one corrected" {
+  stays: List<(Str, Int)> =
+    List.filled_by(20, day => (if day % 2 == 0 { "room" } else { "cave" }, day))
+  expect after_move(stays, "rack", 20) fails :too_many_stays
+  expect after_move(stays, "rack", 19).ends_with("room 18, rack 19")
+  expect after_move(stays[..19], "rack", 20).ends_with("room 18, rack 20")
+}
+
 type Place = room | cave | rack
 type FewDays = Int where -5 <= it <= 60
 

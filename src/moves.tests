@@ -1,0 +1,132 @@
+// POST /cellars/:cellar/moves
+import tasks
+import server/scenarios { anonymous, day, move_clock, set_disk_fault, set_peer, stored_rows, wait }
+import ./helpers {
+  Cellars, add_cellar, add_red, forecast_of, id_of, move, post_arrival, post_move, settle, sign_up,
+  stays_of, with_three_cellars,
+}
+
+with scenarios
+
+test "a bottle that's moved keeps its id and its past, and its old cellar is kept for it" {
+  with_three_cellars((ann, Cellars { room, cave, .. }) => {
+    red = add_red(ann, room)
+    expect forecast_of(ann, red).starts_with("2027-05-31 to 2038-02-17")
+    set_disk_fault(:slow(1s))
+    moved = move(ann, red, cave, "2025-01-01")
+    expect ann.get(red).status() == 404 and ann.get("{room}/bottles").int_at("bottles.size") == 0
+    expect stays_of(ann, moved) == ["Room from 2022-06-01", "Cave from 2025-01-01"]
+    expect ann.get(moved).text_at("forecast.closes_on") == "2038-02-17"
+    expect [room, cave].map(it => ann.get(it).json_at("up_to_date")) == ["true", "false"]
+    expect forecast_of(ann, moved) == "2027-05-31 to 2046-11-18, aged 2595"
+
+    refused = ann.delete(room)
+    expect refused.status() == 409 and refused.text_at("message").contains("has a stay")
+    expect ann.delete(moved).status() == 204 and ann.delete(room).status() == 204
+  })
+}
+
+test "a move can be undone, corrected or followed by another, but not put before the last" {
+  with_three_cellars((ann, Cellars { room, cave, rack }) => {
+    red = move(ann, add_red(ann, room), cave, "2025-01-01")
+    for to in [room, rack] {
+      expect post_move(ann, [red], to, "2024-12-31").status() == 409
+    }
+
+    (to, on, later_stays, closes_on, removal) = each(
+      (room, "2025-01-01", "", "2038-02-17", 204),
+      (rack, "2025-01-01", "Rack from 2025-01-01", "2044-09-10", 204),
+      (room, "2026-01-01", "Cave from 2025-01-01, Room from 2026-01-01", "2038-07-13", 409),
+    )
+
+    moved = move(ann, red, to, on)
+    stays = stays_of(ann, moved)
+    expect stays[0] == "Room from 2022-06-01" and stays[1..].join(", ") == later_stays
+    expect forecast_of(ann, moved).starts_with("2027-05-31 to {closes_on}")
+    expect ann.delete(cave).status() == removal
+  })
+}
+
+test "a move that's refused moves nothing, and gets the first of 400, 404 and 409" {
+  with_three_cellars((ann, Cellars { room, cave, rack }) => {
+    bo = sign_up("bo")
+    (red, racked, theirs) = (add_red(ann, room), add_red(ann, rack), add_cellar(bo))
+    late =
+      "{room}/bottles/{post_arrival(ann, room, 2020, "2022-06-01", "2026-06-01").text_at("id")}"
+    for cellar in [room, rack] { settle(ann, cellar) }
+    rows = ["cellars", "bottles"].map(table => stored_rows(table))
+
+    early = post_move(ann, [red, late], cave, "2026-05-31")
+    expect early.status() == 409 and early.text_at("message").contains(id_of(late))
+    expect not early.contains(id_of(red))
+    expect post_move(ann, [red], cave, "0001-01-01").status() == 409
+
+    expect post_move(ann, [red, racked], cave, "2026-05-31").status() == 404
+    expect post_move(ann, [late, racked], cave, "2026-05-31").status() == 404
+    missing = post_move(ann, [late], "/cellars/none", "2026-05-31")
+    expect missing.status() == 404
+      and post_move(ann, [red], theirs, "2026-05-31").body == missing.body
+    expect post_move(bo, [red], theirs, "2026-05-31").body == missing.body
+    long = "/" + "x".repeat(40_000)
+    expect post_move(ann, [red], long, "2026-05-31").status() == 404
+    expect post_move(ann, [red, long], cave, "2026-05-31").status() == 404
+    expect post_move(anonymous(), [red], cave, "2026-05-31").status() == 401
+
+    for client in [ann, bo] {
+      expect post_move(client, [red, red], cave, "2026-05-31").status() == 400
+      expect post_move(client, [red], room, "2026-05-31").status() == 400
+      for on in ["2027-01-09", "2026-02-30", ""] {
+        expect post_move(client, [red], cave, on).status() == 400
+      }
+
+      (to, on, bottles) =
+        (`"to":"` + id_of(cave) + `"`, `"on":"2026-05-31"`, `"bottles":["` + id_of(red) + `"]`)
+      for fields in ["{to},{on},\"bottles\":[]", "{to},{on}", "{to},{bottles}", "{on},{bottles}"] {
+        expect client.post("{room}/moves", "\{{fields}}").status() == 400
+      }
+    }
+
+    expect ["cellars", "bottles"].map(table => stored_rows(table)) == rows
+    _ = move(ann, red, cave, "2027-01-08")
+  })
+}
+
+test "a bottle may have 20 stays" {
+  with_three_cellars((ann, Cellars { room, cave, .. }) => {
+    var red = add_red(ann, room)
+    for date in 1..=19 {
+      red = move(ann, red, if date % 2 == 1 { cave } else { room }, "2026-01-{date.zero_pad(2)}")
+    }
+
+    expect stays_of(ann, red).size == 20
+    refused = post_move(ann, [red], room, "2026-01-20")
+    expect refused.status() == 409 and refused.text_at("message").contains(id_of(red))
+    red = move(ann, red, room, "2026-01-19")
+    expect stays_of(ann, red).size == 19
+
+    // Its other stays in Cave still count.
+    expect ann.delete(cave).status() == 409
+  })
+}
+
+test "a move takes up to 1,000 bottles" {
+  with_three_cellars((ann, Cellars { room, cave, .. }) => {
+    reds = tasks.map_index(1_001, max_tasks: 50, _ => add_red(ann, room))
+    expect post_move(ann, reds, cave, "2025-01-01").status() == 400
+    expect post_move(ann, reds[..1_000], cave, "2025-01-01").int_at("moved") == 1_000
+    settle(ann, cave)
+    expect ann.get("{cave}/bottles?limit=1000").body.count("2046-11-18") == 1_000
+    expect ann.get("{room}/bottles").int_at("bottles.size") == 1
+  })
+}
+
+test "a bottle whose mail is overdue can be moved after the clock has been set back" {
+  with_three_cellars((ann, Cellars { room, cave, .. }) => {
+    set_peer("smtp", :down)
+    ready =
+      "{room}/bottles/{post_arrival(ann, room, 2010, "2012-06-01", "2012-06-01").text_at("id")}"
+    wait(6m)
+    move_clock(-1h)
+    _ = move(ann, ready, cave, "2025-01-01")
+  })
+}
