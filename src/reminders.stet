@@ -68,7 +68,7 @@ fn queue_digest(edit state: State, edit tx: Tx) {
 }
 
 // A bottle that's due. If it isn't news, it's left out of the digest but recorded with the rest.
-data Item { cellar: Text, id: Text, told: Told, is_news: Bool, line: Text }
+data Item { id: Text, told: Told, is_news: Bool, line: Text }
 
 fn send_digest(viewer: Viewer, mailer: Mailer) -> List<Item> {
   member = database.members().get(viewer.collector()) else return []
@@ -92,7 +92,6 @@ fn due_items(state: State, viewer: Viewer, today: Date) -> List<Item> {
     news = notice.notice_on(window, today) else panic("no mail is due before a window opens")
     cellar = viewer.cellar(state, key.1) else panic("every bottle is in a cellar")
     Item {
-      cellar: key.1,
       id: key.2,
       told: Told { notice: news, on: today },
       is_news: notice.mail_on(window, bottle.told, today) is not none,
@@ -137,16 +136,18 @@ fn body(items: [Item]) -> Text {
 }
 
 fn record_digest(edit state: State, tx: Tx, sent: [Item]) {
-  // A forecast that was saved while the mail was on its way isn't undone.
+  // A forecast or a move that was saved while the mail was on its way isn't undone.
   claim keeps_bottles(old state, state)
 
   viewer = access.writer_for(tx)
   for item in sent {
     invariant keeps_bottles(old state, state)
 
-    var bottle = viewer.bottle(state, item.cellar, item.id) else continue  // It's been removed.
+    // It may have been moved or removed meanwhile.
+    (cellar, found) = viewer.find_bottle(state, item.id) else continue
+    var bottle = found
     bottle.told = item.told
-    state.bottles.put(viewer.bottle_key(item.cellar, item.id), Private(tx.user_id, bottle))
+    state.bottles.put(viewer.bottle_key(cellar, item.id), Private(tx.user_id, bottle))
   }
 
   state.mail_times.remove(tx.user_id)
@@ -156,6 +157,7 @@ fn record_digest(edit state: State, tx: Tx, sent: [Item]) {
 spec fn keeps_bottles(before: State, after: State) -> Bool {
   every key: BottleKey {
     after.bottle(key)?.wine == before.bottle(key)?.wine
+      and after.bottle(key)?.recorded_stays == before.bottle(key)?.recorded_stays
       and after.bottle(key)?.forecast == before.bottle(key)?.forecast
   }
 }

@@ -5,7 +5,7 @@ import server/scenarios {
 }
 import ./helpers {
   add_bottle, add_cellar, mailed_code, post_bottle, post_join, post_logs, set_date, settle, sign_up,
-  with_server, with_server_on,
+  with_server, with_server_on, Cellars, move, with_three_cellars,
 }
 
 with scenarios
@@ -350,5 +350,46 @@ test "a mail that the relay refuses is tried again the next day" {
     expect subjects(since, "ann") == []
     skip_days(1)
     expect subjects(since, "ann") == ["1 bottle ready to drink"]
+  })
+}
+
+// It's ready, and in Rack it closes on 2027-04-01.
+fn add_rose(client: TestClient, cellar: Str) -> Text {
+  "{cellar}/bottles/{post_bottle(client, cellar, 2024, "rose", "2025-03-01").text_at("id")}"
+}
+
+test "a bottle's last mail goes with it, even if it's moved while that's being sent" {
+  is_during = each(false, true)
+  with_three_cellars((ann, Cellars { cave, rack, .. }) => {
+    since = checkpoint()
+    if is_during { set_peer("smtp", :slow(20s)) }
+    rose = add_rose(ann, rack)
+    wait(5m + 5s)
+    expect is_sending() == is_during and ann.get(rose).text_at("forecast.closes_on") == "2027-04-01"
+    moved = move(ann, rose, cave, "2027-01-07")
+    settle(ann, cave)
+    expect is_sending() == is_during
+      and ann.get(moved).text_at("forecast.closes_on") == "2027-04-11"
+
+    set_peer("smtp", :ok)
+    for date in ["2027-01-07", "2027-01-08", "2027-03-11"] { skip_to(date) }
+    expect subjects(since, "ann") == ["1 bottle ready to drink"]
+    skip_days(1)
+    expect bodies(since, "ann")[1..] == [
+      "1 bottle to drink soon:|  1 x Domaine ann 2024 (rose) in Cave: opens 2025-05-30, closes 2027-04-11",
+    ]
+  })
+}
+
+test "a move that brings the close near is warned of in the next mail" {
+  with_three_cellars((ann, Cellars { room, rack, .. }) => {
+    rose = add_rose(ann, rack)
+    skip_days(0)
+    since = checkpoint()
+    _ = move(ann, rose, room, "2026-08-01")
+    skip_days(0)
+    expect bodies(since, "ann") == [
+      "1 bottle to drink soon:|  1 x Domaine ann 2024 (rose) in Room: opens 2025-05-30, closes 2027-01-10",
+    ]
   })
 }
