@@ -1,6 +1,8 @@
 // POST /cellars/:cellar/moves
 import tasks
-import server/scenarios { anonymous, day, move_clock, set_disk_fault, set_peer, stored_rows, wait }
+import server/scenarios {
+  TestClient, anonymous, day, move_clock, set_disk_fault, set_peer, stored_rows, wait,
+}
 import ./helpers {
   Cellars, add_cellar, add_red, forecast_of, id_of, move, post_arrival, post_move, settle, sign_up,
   stays_of, with_three_cellars,
@@ -128,5 +130,72 @@ test "a bottle whose mail is overdue can be moved after the clock has been set b
     wait(6m)
     move_clock(-1h)
     _ = move(ann, ready, cave, "2025-01-01")
+  })
+}
+
+fn count_in(client: TestClient, cellar: Str) -> Int {
+  client.get("{cellar}/bottles").int_at("bottles.size")
+}
+
+test "of two moves of the same bottle at the same time, one moves all and the other none" {
+  with_three_cellars((ann, Cellars { room, cave, rack }) => {
+    reds = List.filled_by(3, _ => add_red(ann, room))
+    statuses = simulate(
+      only: [],
+      () => tasks.all(
+        () => post_move(ann, reds[..2], cave, "2025-01-01").status(),
+        () => post_move(ann, reds[1..].reversed(), rack, "2025-01-01").status(),
+      ),
+    )
+
+    counts = [room, cave, rack].map(it => count_in(ann, it))
+    expect (statuses == (202, 404) and counts == [1, 2, 0])
+      or (statuses == (404, 202) and counts == [1, 0, 2])
+  })
+}
+
+test "a move and the removal of the cellar that it's to don't both succeed" {
+  with_three_cellars((ann, Cellars { room, cave, .. }) => {
+    red = add_red(ann, room)
+    statuses = simulate(
+      only: [],
+      () => tasks.all(
+        () => post_move(ann, [red], cave, "2025-01-01").status(),
+        () => ann.delete(cave).status(),
+      ),
+    )
+
+    expect statuses == (202, 409) or statuses == (404, 204)
+    expect stored_rows("bottles").size == 1
+  })
+}
+
+test "whatever fails, a move is saved whole or not at all, and reaches the forecasts" {
+  with_three_cellars((ann, Cellars { room, cave, .. }) => {
+    reds = List.filled_by(2, _ => add_red(ann, room))
+    settle(ann, room)
+    reply = simulate(() => {
+      sent = post_move(ann, reds, cave, "2025-01-01")
+      wait(1s)
+      sent
+    })
+
+    is_saved = count_in(ann, cave) > 0
+    if reply.end is :status(202) { expect is_saved }
+    (cellar, closes_on) = if is_saved { (cave, "2046-11-18") } else { (room, "2038-02-17") }
+    for red in reds {
+      expect forecast_of(ann, "{cellar}/bottles/{id_of(red)}").contains(closes_on)
+    }
+
+    expect stored_rows("bottles").size == 2
+  })
+}
+
+test "a collector who leaves takes their moved bottles, and the cellars that those came from" {
+  with_three_cellars((ann, Cellars { room, cave, .. }) => {
+    _ = move(ann, add_red(ann, room), cave, "2025-01-01")
+    expect ann.delete("/me").status() == 204
+    wait(1m)
+    expect ["cellars", "bottles", "days", "kit_jobs"].all(table => stored_rows(table).is_empty())
   })
 }

@@ -1,7 +1,8 @@
 // A bottle's forecast follows it from cellar to cellar.
-import server/scenarios
+import server/scenarios { kill, set_disk_fault, start }
 import ./helpers {
-  id_of, post_arrival, stays_of, with_three_cellars, forecast_of, Cellars, post_bottle,
+  add_red, move, post_logs, post_thin, settle, id_of, post_arrival, stays_of, with_three_cellars,
+  forecast_of, Cellars, post_bottle,
 }
 
 with scenarios
@@ -31,5 +32,43 @@ test "a bottle arrives from its bottling date to tomorrow" {
     for date in ["2012-06-01", "2027-01-08"] {
       expect post_arrival(ann, room, 2010, "2012-06-01", date).text_at("stays.0.from") == date
     }
+  })
+}
+
+test "a late log reaches a bottle that has left, even after a crash, but only for its stay" {
+  is_killed = each(false, true)
+  with_three_cellars((ann, Cellars { room, cave, rack }) => {
+    _ = add_red(ann, rack)
+    red = move(ann, add_red(ann, room), cave, "2025-01-01")
+    for cellar in [room, cave, rack] { settle(ann, cellar) }
+    set_disk_fault(:slow(1s))
+    expect post_logs(ann, room, ["2024-01-01T00:00:00Z 230"]).status() == 202
+    expect [room, cave, rack].map(it => ann.get(it).json_at("up_to_date"))
+      == ["true", "false", "true"]
+    if is_killed {
+      kill()
+      start([])
+    }
+
+    expect forecast_of(ann, red) == "2027-05-31 to 2046-04-29, aged 2778"
+    expect post_logs(ann, room, ["2025-01-01T00:00:00Z 850"]).status() == 202
+    expect forecast_of(ann, red) == "2027-05-31 to 2046-04-29, aged 2778"
+  })
+}
+
+test "a thinning reaches a bottle that has left" {
+  var log = ""
+  for hour in 0..8_760 {
+    for (second, tenths) in [(0, 130), (1_200, 331), (3_599, 130)] {
+      log.add("{Moment.from_seconds(1_672_531_200 + hour * 3_600 + second)} {tenths}\n")  // 2023
+    }
+  }
+
+  with_three_cellars((ann, Cellars { cave, rack, .. }) => {
+    expect post_logs(ann, rack, [log]).status() == 202
+    red = move(ann, add_red(ann, rack), cave, "2025-01-01")
+    expect forecast_of(ann, red).starts_with("2027-05-31 to 2046-01-25")
+    expect post_thin(ann, rack, "2024-01-01").status() == 202
+    expect forecast_of(ann, red).starts_with("2027-05-31 to 2047-03-10")
   })
 }
