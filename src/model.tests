@@ -1,8 +1,10 @@
 // Runs the server beside a plain model of README.md, which shares none of its code.
+import json
 import time { Date }
 import server/scenarios { TestClient, kill, power_loss, set_disk_fault, start, wait }
 import ./helpers {
-  add_bottle, add_cellar, post_logs, post_thin, settle, sign_up, with_small_batches,
+  add_bottle, add_cellar, id_of, post_move, post_logs, post_thin, settle, sign_up,
+  with_small_batches,
 }
 
 with scenarios
@@ -26,20 +28,29 @@ table When   | date: Str    | second: Int {
 
 fn When.at(self) -> Int { date(@date).day_number() * 86_400 + @second }
 
-type Place = cave | kitchen
+type Place = cave | kitchen | attic
 
 type Action =
   | upload(Place, When, Heat, When, Heat)
   | thin(Place, When)
   | add(Place)
   | remove(Place, u8)
+  | move(Place, u8, Place, When)
   | pause
   | crash
   | power_cut
 
 type Actions = List<Action> where it.size <= 12
 
-data ModelCellar { path: Text, bottles: List<(Text, Text)> = [], log: Map<When, Int> = Map() }
+// Each stay is a place and the date that it began.
+data ModelBottle { id: Text, bottled_on: Text, stays: List<(Place, Text)> }
+
+data ModelCellar {
+  place: Place,
+  path: Text,
+  bottles: List<ModelBottle> = [],
+  log: Map<When, Int> = Map(),
+}
 
 fn date(text: Str) -> Date { Date.parse(text) else panic("that's a date") }
 
@@ -50,12 +61,14 @@ fn pace(tenths: Int) -> Int {
 
 // Ages a light red, which opens at 365 days and closes at 2,555, from one reading or midnight to
 // the next.
-fn ModelCellar.window(self, bottled_on: Str) -> Text {
-  changes = When.all.filter_map(when => (when.at(), try @log.get(when)))
-  (bottled, one_day) = (date(bottled_on).day_number(), pace(130) * 86_400)
+fn ModelBottle.window(self, cellars: [ModelCellar]) -> Text {
+  logs = cellars.map(cellar => When.all.filter_map(when => (when.at(), try cellar.log.get(when))))
+  starts = @stays.map(((place, from)) => (place, date(from).day_number()))
+  (bottled, one_day) = (date(@bottled_on).day_number(), pace(130) * 86_400)
   var day = bottled, now = bottled * 86_400, age = 0, opens: Int? = none
   while opens is none or age < 2_555 * one_day {
     if opens is none and age >= 365 * one_day and day - bottled >= 365 { opens = day }
+    changes = logs[Int(starts.last_where(it => it.1 <= day)?.0 else panic("it has arrived"))]
     day += 1
     while now < day * 86_400 {
       next = min(changes.first_where(it => it.0 > now)?.0 else day * 86_400, day * 86_400)
@@ -78,20 +91,56 @@ fn ModelCellar.thin(edit self, before: Str) -> Int {
 
 fn ModelCellar.add(edit self, client: TestClient) {
   bottled_on = "2020-12-{(1 + @bottles.size).zero_pad(2)}"
-  @bottles.push((add_bottle(client, @path, bottled_on), bottled_on))
+  id = id_of(add_bottle(client, @path, bottled_on))
+  @bottles.push(ModelBottle { id, bottled_on, stays: [(@place, bottled_on)] })
+}
+
+// Moves one of a cellar's bottles along with the next, if there is one.
+fn move(
+  edit cellars: List<ModelCellar>,
+  client: TestClient,
+  from: Place,
+  which: Int,
+  to: Place,
+  on: Str,
+) {
+  here = cellars[Int(from)]
+  if here.bottles.is_empty() { return }
+  moving = here.bottles[which % here.bottles.size..].first_items(2)
+  status = post_move(
+    client,
+    moving.map(it => "{here.path}/bottles/{it.id}"),
+    cellars[Int(to)].path,
+    on,
+  ).status()
+  is_early = moving.any(bottle => bottle.stays.any(stay => on < stay.1))
+  expect status == if from == to { 400 } else if is_early { 409 } else { 202 }
+  if status != 202 { return }
+  for bottle in copy moving {
+    var stays = bottle.stays.filter(stay => stay.1 < on) + [(to, Text(on))]
+    stays.dedup_by(stay => stay.0)
+    cellars[Int(from)].bottles.retain(it => it.id != bottle.id)
+    cellars[Int(to)].bottles.push(ModelBottle { ..bottle, stays })
+  }
 }
 
 // Whenever the server says that the cellar is up to date, each of its windows has to be right.
-fn ModelCellar.check(self, client: TestClient) {
+fn ModelCellar.check(self, client: TestClient, cellars: [ModelCellar]) {
   shown = client.get(@path)
   expect shown.int_at("readings") == @log.size
-  if shown.json_at("up_to_date") == "false" { return }
   listed = client.get("{@path}/bottles")
   expect listed.int_at("bottles.size") == @bottles.size
-  for i, (_, bottled_on) in @bottles {
+  for i, bottle in @bottles.sorted_by(it => it.id[..]) {
+    expect listed.text_at("bottles.{i}.id") == bottle.id
+    stays = bottle.stays.map(((place, from)) => {
+      json.object().put("cellar", id_of(cellars[Int(place)].path)).put("from", from).finish()
+    })
+
+    expect listed.json_at("bottles.{i}.stays") == "[{stays.join(",")}]"
+    if shown.json_at("up_to_date") == "false" { continue }
     at = "bottles.{i}.forecast"
     expect "{listed.text_at("{at}.opens_on")} to {listed.text_at("{at}.closes_on")}"
-      == @window(bottled_on)
+      == bottle.window(cellars)
   }
 }
 
@@ -101,7 +150,7 @@ fn line(when: When, heat: Heat) -> Text { "{Moment.from_seconds(when.at())} {hea
 fn play(actions: [Action]) {
   with_small_batches(() => {
     ann = sign_up("ann")
-    var cellars = Place.all.map(_ => ModelCellar { path: add_cellar(ann) })
+    var cellars = Place.all.map(place => ModelCellar { place, path: add_cellar(ann) })
     for _ in 0..5 { cellars[0].add(ann) }
     cellars[1].add(ann)
     set_disk_fault(:slow(1s))
@@ -122,10 +171,12 @@ fn play(actions: [Action]) {
         }
         :add(place) => cellars[Int(place)].add(ann)
         :remove(place, which) => {
-          edit bottles = cellars[Int(place)].bottles
-          if bottles.is_empty() { continue }
-          expect ann.delete(bottles.remove(Int(which) % bottles.size).0).status() == 204
+          edit cellar = cellars[Int(place)]
+          if cellar.bottles.is_empty() { continue }
+          gone = cellar.bottles.remove(Int(which) % cellar.bottles.size)
+          expect ann.delete("{cellar.path}/bottles/{gone.id}").status() == 204
         }
+        :move(from, which, to, on) => move(edit cellars, ann, from, which, to, on.date)
         :pause => wait(1s)
         :crash | :power_cut => {
           if action is :crash { kill() } else { power_loss() }
@@ -133,17 +184,19 @@ fn play(actions: [Action]) {
         }
       }
 
-      for cellar in cellars { cellar.check(ann) }
+      for cellar in cellars { cellar.check(ann, cellars) }
     }
 
     for cellar in cellars {
       settle(ann, cellar.path)
-      cellar.check(ann)
+      cellar.check(ann, cellars)
     }
   })
 }
 
-test "a cellar that's up to date has the windows of its log" (actions: Actions) { play(actions) }
+test "a cellar that's up to date has the windows of its stays and logs" (actions: Actions) {
+  play(actions)
+}
 
 test "nothing is missed, at whichever step of a recomputation it comes" {
   interruption: Action =
@@ -163,4 +216,19 @@ test "a thinning isn't missed, at whichever step of a recomputation it comes, or
   play(
     first + List.filled(each(0..5), Action.pause) + [:thin(:cave, :late), each(:pause, :power_cut)]
   )
+}
+
+test "a bottle isn't missed, at whichever step of a recomputation it moves or its old cellar's log comes" {
+  first: List<Action> = [
+    :upload(:attic, :early, :cold, :noon, :mild),
+    :move(:kitchen, 0, :cave, :late),
+    :upload(:cave, :early, :warm, :morning, :warm),
+  ]
+  interruption: List<Action> = each(
+    [:upload(:kitchen, :early, :cold, :noon, :cold)],
+    [:move(:cave, 4, :attic, :late), :upload(:cave, :noon, :cold, :late, :cold)],
+    [:move(:cave, 3, :attic, :morning), :move(:attic, 0, :cave, :late)],
+    [:move(:cave, 4, :attic, :late), :power_cut],
+  )
+  play(first + List.filled(each(0..5), Action.pause) + interruption)
 }

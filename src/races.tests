@@ -12,8 +12,9 @@ import ./access
 import ./aging { Reading, Tenths }
 import ./forecasts
 import ./logs
+import ./moves
 import ./state { Bottle, Cellar, State, database }
-import ./window { Wine }
+import ./window { Vintage, Wine }
 
 with Fs, Disk, FileInfo, FileControl = FakeDisk.new(), Env = FakeEnv {}, Log = FakeLog {}
 
@@ -23,21 +24,34 @@ const wine = Wine {
   bottled_on: Date { year: 2020, month: 12, day: 1 },
 }
 
-type Write = upload(Tenths) | add(Text) | remove(Text)
+type Write = upload(Tenths) | add(Text) | remove(Text) | warm_attic | trip_to_attic(Text)
+
+fn upload(edit state: State, edit tx: Tx, cellar: Str, tenths: Tenths) {
+  _ = logs.add_readings(edit state, access.writer_for(tx), cellar, [Reading { at: 0, tenths }])
+  forecasts.request_for_log(edit state, edit tx, cellar)
+}
+
+fn move(edit state: State, edit tx: Tx, id: Str, from: Str, to: Str, year: Vintage) {
+  wanted = moves.Move { to, on: Date { year, month: 1, day: 1 }, bottles: [id] }
+  moves.move_bottles(edit state, access.writer_for(tx), from, wanted)
+  forecasts.request(edit state, edit tx, to)
+}
 
 fn write(operator: Operator, what: Write) {
   database.change(rules.no_caller(), (state, tx) => {
     tx.act_for(operator, "ann")
-    if not state.cellars.has(("ann", "cave")) {
-      state.cellars.insert(("ann", "cave"), Private("ann", Cellar { name: "Cave" }))
+    for id in ["cave", "attic"] {
+      if not state.cellars.has(("ann", id)) {
+        state.cellars.insert(("ann", id), Private("ann", Cellar { name: "Home" }))
+      }
     }
 
     match what {
-      :upload(tenths) => {
-        _ = logs.add_readings(edit state, access.writer_for(tx), "cave", [
-          Reading { at: 0, tenths },
-        ])
-        return forecasts.request_for_log(edit state, edit tx, "cave")
+      :upload(tenths) => return upload(edit state, edit tx, "cave", tenths)
+      :warm_attic => return upload(edit state, edit tx, "attic", 230)
+      :trip_to_attic(id) => {
+        move(edit state, edit tx, id, "cave", "attic", 2021)
+        return move(edit state, edit tx, id, "attic", "cave", 2023)
       }
       :add(id) => state.bottles.insert(("ann", "cave", id), Private("ann", Bottle {
         producer: "Foillard",
@@ -104,4 +118,11 @@ test "a bottle that races a recomputation isn't missed, wherever its id falls" {
 
 test "a bottle that's removed during a recomputation doesn't come back" {
   expect race([:upload(230)], [:remove(each("b", "d"))]) == [2024]
+}
+
+// Two years at 23 °C count as four.
+test "a bottle that leaves and comes back during a recomputation gets the log of where it went" {
+  id = each("b", "d")
+  expect race([:trip_to_attic(id)], [:warm_attic])
+    == if id == "b" { [2025, 2027] } else { [2027, 2025] }
 }
