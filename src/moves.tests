@@ -196,6 +196,8 @@ test "a collector who leaves takes their moved bottles, and the cellars that tho
     _ = move(ann, add_red(ann, room), cave, "2025-01-01")
     expect ann.delete("/me").status() == 204
     wait(1m)
-    expect ["cellars", "bottles", "days", "kit_jobs"].all(table => stored_rows(table).is_empty())
+    expect ["cellars", "bottles", "days", "stay_counts", "kit_jobs"].all(
+      table => stored_rows(table).is_empty()
+    )
   })
 }

@@ -82,21 +82,17 @@ fn Bottle.has_sound_window(self) -> Bool {
 pub type CellarKey = (Text, Text)        // the collector and the cellar
 pub type BottleKey = (Text, Text, Text)  // the same, and the bottle
 pub type DayKey = (Text, Text, Int)      // the same, and the day
+pub type StayKey = (Text, Text, Text)    // the same, and a cellar that bottles have gone on to
 
 pub data BottleIndexes {
   id: store.Index<(Text, Text)>,  // the collector and the bottle, wherever it is
   mail_due: store.Index<(Text, time.Date)>,
-  // the collector, a recorded stay's cellar, and the bottle's
-  stays: store.Index<(Text, Text, Text)>,
 }
 
 pub BottleIndexes is store.Indexes<BottleKey, Private<Bottle>> {
   fn add_keys(edit self, key: BottleKey, stored: Private<Bottle>) {
     @id.add_unique((key.0, key.2))
     if stored.read_for_index(@mail_due).mail_due() is some(date) { @mail_due.add((key.0, date)) }
-    for stay in stored.read_for_index(@stays).recorded_stays {
-      @stays.add((key.0, stay.cellar, key.1))
-    }
   }
 }
 
@@ -112,6 +108,10 @@ pub type State {
     store.Table(),
   pub days: store.Table<DayKey, Private<DayLog>> = store.Table(),
 
+  // How many stays in one cellar the bottles that are now in another have, if it isn't 0. With an
+  // index instead, a move would have to edit 40 rows for each bottle.
+  pub stay_counts: store.Table<StayKey, Int> = store.Table(),
+
   // When to look for mail to send to each collector.
   pub mail_times: store.Table<Text, Moment, store.InMemory, MailTimeIndexes> = store.Table(),
 }
@@ -123,10 +123,39 @@ pub spec fn State.bottle(self, key: BottleKey) -> Bottle? { contents(@bottles.ro
 
 // The ids of the cellars that now hold a bottle with a stay in this one.
 pub fn State.holders(self, cellar: CellarKey) -> List<Text> {
-  @cellars.keys_in(:under(cellar.0)).map(key => key.1).filter(holder => {
-    (holder == cellar.1 and @bottles.count_under(cellar) > 0)
-      or @bottles.count_by(it => it.stays, (cellar.0, cellar.1, holder)) > 0
+  var found = @stay_counts.keys_in(:under(cellar)).map(key => key.2)
+  if @bottles.count_under(cellar) > 0 { found.push(cellar.1) }
+  found
+}
+
+// Brings `stay_counts` up to date with the bottles that a change has added, edited or removed.
+fn count_stays(before: State, edit after: State, viewer: Viewer) {
+  var changes = Map<(Text, Text), Int>()
+  _ = after.bottles.all_changes(before.bottles, (key, was, row) => {
+    if was?.owner == viewer.collector() and was is some(stored) {
+      add_stays(edit changes, key.1, viewer.open(stored), -1)
+    }
+
+    if row?.owner == viewer.collector() and row is some(stored) {
+      add_stays(edit changes, key.1, viewer.open(stored), 1)
+    }
+
+    true
   })
+
+  for (cellar, holder), change in changes {
+    if change == 0 { continue }
+    key = (viewer.collector(), cellar, holder)
+    count = (after.stay_counts.get(key) else 0) + change
+    if count < 0 { panic("each stay that's removed was counted") }
+    if count == 0 { after.stay_counts.remove(key) } else { after.stay_counts.put(key, count) }
+  }
+}
+
+fn add_stays(edit counts: Map<(Text, Text), Int>, holder: Str, bottle: Bottle, sign: Int) {
+  for stay in bottle.recorded_stays {
+    if stay.cellar != holder { counts.get_or_insert((stay.cellar, holder), 0) += sign }
+  }
 }
 
 // The reading that a cellar's saved log has for a second.
@@ -162,8 +191,9 @@ pub const database = saved_state.Database<State>.new()
 // The library calls it as that collector.
 pub fn State.remove_collector(edit self, edit tx: Tx, _id: Str) -> Bool {
   // A new table won't compile until it's listed here.
-  State { cellars: _, bottles: _, days: _, mail_times: _ } = self
+  State { cellars: _, bottles: _, days: _, stay_counts: _, mail_times: _ } = self
   if not @bottles.remove_range(:under(tx.user_id), limit: 1_000).is_empty() { return true }
+  if not @stay_counts.remove_range(:under(tx.user_id)).is_empty() { return true }
   if not @days.remove_range(:under(tx.user_id), limit: 1_000).is_empty() { return true }
   _ = @cellars.remove_range(:under(tx.user_id))
   @mail_times.remove(tx.user_id)
@@ -174,15 +204,20 @@ pub State is saved_state.Stored {
   keeps_members = true
   keeps_jobs = true
 
+  fn add_to_change(before: State, edit after: State, edit tx: Tx) {
+    count_stays(before, edit after, access.writer_for(tx))
+  }
+
   // This runs after every change, whichever route or job made it. If a rule is broken, nothing is
   // saved.
   fn rules(before: State, after: State, edit tx: Tx) {
     // A new table won't compile until it's listed here.
-    State { cellars, bottles, days, mail_times } = after
+    State { cellars, bottles, days, stay_counts, mail_times } = after
 
     own_rows = cellars.all_changes(before.cellars, (key, _, row) => is_own(tx, key.0, row?.owner))
       and bottles.all_changes(before.bottles, (key, _, row) => is_own(tx, key.0, row?.owner))
       and days.all_changes(before.days, (key, _, row) => is_own(tx, key.0, row?.owner))
+      and stay_counts.all_changes(before.stay_counts, (key, _, _) => key.0 == tx.user_id)
       and mail_times.all_changes(before.mail_times, (collector, _, _) => collector == tx.user_id)
     kept_own_rows = tx.keeps_rule("a collector can change only their own rows", own_rows)
     proved require kept_own_rows
@@ -288,7 +323,7 @@ fn logs_revise(before: State, after: State, viewer: Viewer) -> Bool {
     true
   })
 
-  changed.all(cellar => after.holders(viewer.key(cellar)).all(holder => {
+  changed.all(cellar => before.holders(viewer.key(cellar)).all(holder => {
     revision_of(after.cellars, viewer, holder) > revision_of(before.cellars, viewer, holder)
   }))
 }

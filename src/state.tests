@@ -76,6 +76,11 @@ test "a collector can change only their own mail time" {
   expect not is_allowed("bo", state => state.mail_times.put("ann", Moment.epoch() + 1h))
 }
 
+test "a collector can change only their own counts of stays" {
+  expect is_allowed("ann", state => state.stay_counts.put(("ann", "0", "1"), 1))
+  expect not is_allowed("bo", state => state.stay_counts.put(("ann", "0", "1"), 1))
+}
+
 test "a collector has at most 200,000 days of logs" {
   expect is_allowed("ann", state => for i in 0..200_000 { add_day(edit state, "ann", "0", i) })
   expect not is_allowed("ann", state => for i in 0..200_001 { add_day(edit state, "ann", "0", i) })
@@ -165,6 +170,7 @@ fn broken_after_move(make_edit: fn(edit State, edit Tx)) -> Text? {
   var before = State {}, tx = saved_state.fake_tx("ann", Moment.epoch())
   for number in 0..3 { add_cellar(edit before, "ann", number) }
   set_stays(edit before, [("0", "2021-01-01"), ("1", "2022-01-01")])
+  before.stay_counts.put(("ann", "0", "1"), 1)
   var after = copy before
   make_edit(edit after, edit tx)
   saved_state.run_rules(before, after, edit tx)
@@ -186,6 +192,35 @@ test "a cellar is removed only if no bottle has a stay in it" {
   expect broken_after_move((state, _) => state.cellars.remove(("ann", "2"))) is none
   expect broken_after_move((state, _) => state.cellars.remove(("ann", "0")))
     == "a cellar is removed only if no bottle has a stay in it"
+}
+
+type Few = Int where 0 <= it < 3
+
+// Each edit saves a bottle that has been through some cellars, or removes it if there are none.
+test "a cellar's holders are those that a look at every bottle finds" (
+  changes: List<List<(Few, List<Few>)>>,
+) {
+  var state = State {}
+  viewer = access.writer_for(saved_state.fake_tx("ann", Moment.epoch()))
+  for edits in changes {
+    before = copy state
+    for (id, route) in edits {
+      for cellar in 0..3 { state.bottles.remove(("ann", "{cellar}", "{id}")) }
+      last = route.last() else continue
+      recorded_stays = route.map(it => Stay { cellar: "{it}", from: wine.bottled_on })
+      bottle = Bottle { producer: "Tempier", wine, recorded_stays }
+      state.bottles.put(("ann", "{last}", "{id}"), Private("ann", bottle))
+    }
+
+    count_stays(before, edit state, viewer)
+    for cellar in ["0", "1", "2"] {
+      found = state.bottles.all()
+        .to_list()
+        .filter(((key, stored)) => viewer.open(stored).stays(key.1).any(it => it.cellar == cellar))
+      expect state.holders(("ann", cellar)).sorted()
+        == Set.of(found.map(it => it.0.1)).keys().sorted()
+    }
+  }
 }
 
 // Gives these stays to the bottle in cellar 1.
