@@ -2,7 +2,9 @@
 // for it, and a turn of two bottles takes about a second.
 import tasks
 import server/scenarios { TestClient, becomes_true, checkpoint, set_disk_fault, wait }
-import ./helpers { add_bottle, add_cellar, post_logs, settle, sign_up, with_small_batches }
+import ./helpers {
+  add_bottle, add_cellar, id_of, post_move, post_logs, settle, sign_up, with_small_batches,
+}
 
 with scenarios
 
@@ -98,6 +100,40 @@ test "a restaurant that uploads without pause holds up nobody, not even itself" 
     expect becomes_true(2 * 12s, () => bistro.get(cave).json_at("up_to_date") == "true")
     expect count_closing_on(bistro, cave, warm_close) == 20
   })
+}
+
+test "a restaurant that moves bottles and uploads without pause doesn't hold up a hobbyist" {
+  with_small_batches(() => {
+    (bistro, ann) = (sign_up("bistro"), sign_up("ann"))
+    (cellars, rack) = (List.filled_by(6, _ => add_cellar(bistro)), stocked_cellar(ann, 1))
+    ids = List.filled_by(12, _ => Text(id_of(add_bottle(bistro, cellars[0], "2020-12-01"))))
+    for i in 1..5 {
+      move_all(bistro, ids, cellars[i - 1], cellars[i], "2021-01-0{i}")
+    }
+
+    set_disk_fault(:slow(1s))
+    while_uploading(bistro, cellars[0], () => {
+      _ = tasks.all(
+        () => for _ in 0..4 {
+          move_all(bistro, ids, cellars[4], cellars[5], "2021-01-04")
+          move_all(bistro, ids, cellars[5], cellars[4], "2021-01-04")
+        },
+        () => {
+          wait(3s)
+          expect time_to_forecast(ann, rack) <= hobbyists_wait
+        },
+      )
+    })
+
+    set_disk_fault(:ok)
+    for cellar in cellars { _ = post_logs(bistro, cellar, [warm]) }
+    for cellar in cellars { settle(bistro, cellar) }
+    expect count_closing_on(bistro, cellars[4], warm_close) == 12
+  })
+}
+
+fn move_all(client: TestClient, ids: [Text], from: Str, to: Str, on: Str) {
+  expect post_move(client, ids.map(id => "{from}/bottles/{id}"), to, on).status() == 202
 }
 
 test "logs that keep coming don't put off a mail" {
