@@ -51,8 +51,8 @@ pub fn Viewer.bottle(self, state: State, cellar: Str, id: Str) -> Bottle? {
   @open(try state.bottles.get(@bottle_key(cellar, id)))
 }
 
-// Returns the bottle with this id, wherever it is, and the id of its cellar.
-pub fn Viewer.find_bottle(self, state: State, id: Str) -> (Text, Bottle)? {
-  (key, stored) = try state.bottles.find(it => it.id, (@collector(), id))
-  (key.1, @open(stored))
+// The id of the cellar that a bottle is in.
+pub fn Viewer.cellar_of(self, state: State, bottle: Str) -> Text? {
+  (key, _) = try state.bottles.find(it => it.id, (@collector(), bottle))
+  key.1
 }

@@ -40,6 +40,7 @@ pub fn a_job_reaches_every_bottle(
     // allow(lost-edit): Only the claim looks at this State.
     save_batch(edit state, viewer, id, batch.changed)
     spec logs = batch.survey.logs
+    prove if is_quiet { is_survey_of(batch.survey, saved_to, cellar) }
     prove if is_quiet { is_survey_of(batch.survey, state, cellar) }
     prove if is_quiet {
       every bottle: Text {
@@ -129,6 +130,7 @@ proof fn next_day_extends_log(
 spec fn keeps_wines(before: State, after: State) -> Bool {
   every key: BottleKey {
     after.bottle(key)?.wine == before.bottle(key)?.wine
+      and after.bottle(key)?.recorded_stays == before.bottle(key)?.recorded_stays
       and after.bottle(key)?.told == before.bottle(key)?.told
   }
 }
@@ -136,16 +138,13 @@ spec fn keeps_wines(before: State, after: State) -> Bool {
 // Whether the bottle with this id, if there is one, has the window that its stays and `logs` give.
 spec fn has_window(id: Str, state: State, cellar: CellarKey, logs: Frozen<Logs>) -> Bool {
   bottle = state.bottle((cellar.0, cellar.1, id)) else return true
-  bottle.forecast is some(saved) and is_window_of(saved.window, bottle, cellar, logs)
+  bottle.forecast is some(saved)
+    and is_window_of(saved.window, bottle.wine, bottle.stays(cellar.1), logs)
 }
 
-spec fn is_window_of(
-  window: Window,
-  bottle: Bottle,
-  cellar: CellarKey,
-  logs: Frozen<Logs>,
-) -> Bool {
-  Storage.of(bottle.stays(cellar.1), logs) is some(kept) and is_window(window, bottle.wine, kept)
+spec fn is_window_of(window: Window, wine: Wine, stays: List<Stay>, logs: Frozen<Logs>) -> Bool {
+  opaque
+  Storage.of(stays, logs) is some(kept) and is_window(window, wine, kept)
 }
 
 // Whether it has that window or is about to get a new one, unless one of its logs is missing.
@@ -170,7 +169,7 @@ spec fn are_right(
 ) -> Bool {
   every (id, latest) in changed {
     state.bottle((cellar.0, cellar.1, id)) is some(bottle)
-      and is_window_of(latest.window, bottle, cellar, logs)
+      and is_window_of(latest.window, bottle.wine, bottle.stays(cellar.1), logs)
   }
 }
 

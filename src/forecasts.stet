@@ -22,8 +22,9 @@ import ./aging { History, Reading, Second, is_in_order, reading_at, seconds_per_
 import ./reminders
 import ./state {
   Bottle, BottleKey, Cellar, CellarKey, DayKey, Forecast, State, contents, database, is_log_of,
+  is_revised,
 }
-import ./storage { Logs, Storage }
+import ./storage { Logs, Stay, Storage }
 import ./window { Window, Wine, is_window }
 
 const worker_count = 2
@@ -114,7 +115,39 @@ pub fn request(edit state: State, edit tx: Tx, id: Str) {
 
 // Call this in each change to a cellar's log. It reaches each bottle that has a stay there.
 pub fn request_for_log(edit state: State, edit tx: Tx, id: Str) {
-  for holder in state.holders((tx.user_id, id)) { request(edit state, edit tx, holder) }
+  claim if succeeds {
+    every holder: Text {
+      if (old state).is_holder(holder, (tx.user_id, id)) {
+        is_revised(old state, state, (tx.user_id, holder))
+      }
+    }
+  }
+
+  // Cellars that hold no such bottle are left as they are.
+  claim if succeeds {
+    every key: CellarKey {
+      identical(state.cellars.row(key), (old state).cellars.row(key))
+        or (key.0 == tx.user_id
+          and (old state).is_holder(key.1, (key.0, id))
+          and state.cellars.row(key)?.owner == key.0)
+    }
+  }
+
+  holders = state.holders((tx.user_id, id))
+  for done, holder in holders {
+    invariant every earlier in holders[..done] {
+      is_revised(old state, state, (tx.user_id, earlier))
+    }
+
+    invariant every key: CellarKey {
+      identical(state.cellars.row(key), (old state).cellars.row(key))
+        or (key.0 == tx.user_id
+          and holders[..done].has(key.1)
+          and state.cellars.row(key)?.owner == key.0)
+    }
+
+    request(edit state, edit tx, holder)
+  }
 }
 
 fn add_job(edit tx: Tx, cellar: Str) {

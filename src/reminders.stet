@@ -144,8 +144,8 @@ fn record_digest(edit state: State, tx: Tx, sent: [Item]) {
     invariant keeps_bottles(old state, state)
 
     // It may have been moved or removed meanwhile.
-    (cellar, found) = viewer.find_bottle(state, item.id) else continue
-    var bottle = found
+    cellar = viewer.cellar_of(state, item.id) else continue
+    var bottle = viewer.bottle(state, cellar, item.id) else panic("it was just found")
     bottle.told = item.told
     state.bottles.put(viewer.bottle_key(cellar, item.id), Private(tx.user_id, bottle))
   }

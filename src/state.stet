@@ -121,16 +121,27 @@ pub State is store.Tables
 pub spec fn State.cellar(self, key: CellarKey) -> Cellar? { contents(@cellars.row(key)) }
 pub spec fn State.bottle(self, key: BottleKey) -> Bottle? { contents(@bottles.row(key)) }
 
+// Whether the cellar `holder` now has a bottle with a stay in `cellar`, going by `stay_counts`.
+pub spec fn State.is_holder(self, holder: Str, cellar: CellarKey) -> Bool {
+  @stay_counts.row((cellar.0, cellar.1, holder)) is not none
+    or (holder == cellar.1 and @bottles.count_in(:under(cellar)) > 0)
+}
+
 // The ids of the cellars that now hold a bottle with a stay in this one.
 pub fn State.holders(self, cellar: CellarKey) -> List<Text> {
+  claim every holder: Text { result.has(holder) == @is_holder(holder, cellar) }
+
   var found = @stay_counts.keys_in(:under(cellar)).map(key => key.2)
   if @bottles.count_under(cellar) > 0 { found.push(cellar.1) }
   found
 }
 
-// Brings `stay_counts` up to date with the bottles that a change has added, edited or removed.
-fn count_stays(before: State, edit after: State, viewer: Viewer) {
-  var changes = Map<(Text, Text), Int>()
+// Amounts to add to a collector's `stay_counts`, by the rest of the key.
+type StayChanges = Map<(Text, Text), Int>
+
+// What a change has done to the counts, by adding, editing and removing bottles.
+fn stay_changes(before: State, after: State, viewer: Viewer) -> StayChanges {
+  var changes = StayChanges()
   _ = after.bottles.all_changes(before.bottles, (key, was, row) => {
     if was?.owner == viewer.collector() and was is some(stored) {
       add_stays(edit changes, key.1, viewer.open(stored), -1)
@@ -143,18 +154,26 @@ fn count_stays(before: State, edit after: State, viewer: Viewer) {
     true
   })
 
-  for (cellar, holder), change in changes {
-    if change == 0 { continue }
-    key = (viewer.collector(), cellar, holder)
-    count = (after.stay_counts.get(key) else 0) + change
-    if count < 0 { panic("each stay that's removed was counted") }
-    if count == 0 { after.stay_counts.remove(key) } else { after.stay_counts.put(key, count) }
+  changes
+}
+
+fn add_stays(edit changes: StayChanges, holder: Str, bottle: Bottle, sign: Int) {
+  for stay in bottle.recorded_stays {
+    if stay.cellar != holder { changes.get_or_insert((stay.cellar, holder), 0) += sign }
   }
 }
 
-fn add_stays(edit counts: Map<(Text, Text), Int>, holder: Str, bottle: Bottle, sign: Int) {
-  for stay in bottle.recorded_stays {
-    if stay.cellar != holder { counts.get_or_insert((stay.cellar, holder), 0) += sign }
+fn count_stays(edit counts: store.Table<StayKey, Int>, collector: Str, changes: StayChanges) {
+  claim every key: StayKey {
+    key.0 == collector or counts.row(key) == (old counts).row(key)
+  }
+
+  for (cellar, holder), change in changes {
+    if change == 0 { continue }
+    key = (collector, cellar, holder)
+    count = (counts.get(key) else 0) + change
+    if count < 0 { panic("each stay that's removed was counted") }
+    if count == 0 { counts.remove(key) } else { counts.put(key, count) }
   }
 }
 
@@ -190,10 +209,20 @@ pub const database = saved_state.Database<State>.new()
 // Deletes a batch of the rows of a collector who has left, and returns whether there may be more.
 // The library calls it as that collector.
 pub fn State.remove_collector(edit self, edit tx: Tx, _id: Str) -> Bool {
+  claim logs_reach_holders(old self, self)
+
   // A new table won't compile until it's listed here.
   State { cellars: _, bottles: _, days: _, stay_counts: _, mail_times: _ } = self
-  if not @bottles.remove_range(:under(tx.user_id), limit: 1_000).is_empty() { return true }
-  if not @stay_counts.remove_range(:under(tx.user_id)).is_empty() { return true }
+
+  // A log can't go while any bottle has a stay in its cellar.
+  if @bottles.count_under(tx.user_id) > 0 or @stay_counts.count_under(tx.user_id) > 0 {
+    if @bottles.remove_range(:under(tx.user_id), limit: 1_000).is_empty() {
+      _ = @stay_counts.remove_range(:under(tx.user_id))
+    }
+
+    return true
+  }
+
   if not @days.remove_range(:under(tx.user_id), limit: 1_000).is_empty() { return true }
   _ = @cellars.remove_range(:under(tx.user_id))
   @mail_times.remove(tx.user_id)
@@ -205,7 +234,8 @@ pub State is saved_state.Stored {
   keeps_jobs = true
 
   fn add_to_change(before: State, edit after: State, edit tx: Tx) {
-    count_stays(before, edit after, access.writer_for(tx))
+    changes = stay_changes(before, after, access.writer_for(tx))
+    count_stays(edit after.stay_counts, tx.user_id, changes)
   }
 
   // This runs after every change, whichever route or job made it. If a rule is broken, nothing is
@@ -260,6 +290,10 @@ pub State is saved_state.Stored {
       "a change to the log of any bottle gives its cellar a new revision",
       logs_revise(before, after, viewer),
     )
+
+    if not tx.skips_proof {
+      proved require logs_reach_holders(before, after)
+    }
 
     revisions_rise = cellars.all_changes(before.cellars, (key, _, row) => {
       cellar = viewer.open(row else return true)
@@ -328,6 +362,25 @@ fn logs_revise(before: State, after: State, viewer: Viewer) -> Bool {
   }))
 }
 
+// The same rule, for its proof.
+spec fn logs_reach_holders(before: State, after: State) -> Bool {
+  every day: DayKey {
+    every holder: Text {
+      if not identical(after.days.row(day), before.days.row(day))
+          and before.is_holder(holder, (day.0, day.1)) {
+        is_revised(before, after, (day.0, holder))
+      }
+    }
+  }
+}
+
+pub spec fn is_revised(before: State, after: State, key: CellarKey) -> Bool {
+  before.cellar(key) is some(was)
+    and after.cellar(key) is some(cellar)
+    and cellar.revision > was.revision
+    and not cellar.is_up_to_date()
+}
+
 // These rules share one pass over the changed bottles, since each pass slows a recomputation by 6%.
 fn guard_bottles(before: State, after: State, viewer: Viewer, edit tx: Tx) {
   mail_time = after.mail_times.get(tx.user_id)
@@ -343,7 +396,7 @@ fn guard_bottles(before: State, after: State, viewer: Viewer, edit tx: Tx) {
     earlier: Forecast? = if was is some(stored) {
       viewer.open(stored).forecast
     } else {
-      viewer.find_bottle(before, key.2)?.1.forecast
+      forecast_of(before, viewer, key.2)
     }
 
     if bottle.forecast != earlier and viewer.cellar(before, key.1)?.is_up_to_date() != false {
@@ -367,6 +420,10 @@ fn guard_bottles(before: State, after: State, viewer: Viewer, edit tx: Tx) {
     "up to 20 stays lead from a bottle's bottling, through cellars, to where it is",
     are_placed,
   )
+}
+
+fn forecast_of(state: State, viewer: Viewer, bottle: Str) -> Forecast? {
+  viewer.bottle(state, try viewer.cellar_of(state, bottle), bottle)?.forecast
 }
 
 fn has_sound_stays(state: State, key: BottleKey, bottle: Bottle) -> Bool {

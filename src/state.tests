@@ -212,7 +212,8 @@ test "a cellar's holders are those that a look at every bottle finds" (
       state.bottles.put(("ann", "{last}", "{id}"), Private("ann", bottle))
     }
 
-    count_stays(before, edit state, viewer)
+    counted = stay_changes(before, state, viewer)
+    count_stays(edit state.stay_counts, "ann", counted)
     for cellar in ["0", "1", "2"] {
       found = state.bottles.all()
         .to_list()

@@ -1,17 +1,58 @@
 // Where a bottle has been kept, and how much that has aged it.
 import time { Date }
-import ./aging { Day, History, Tenths, effective_day, pace, reference, seconds_per_day }
+import ./aging { Day, History, Reading, Tenths, effective_day, pace, reference, seconds_per_day }
 
 pub const max_stays = 20
 
 // A stay runs from midnight UTC until the next one begins, and the last runs on.
 pub data Stay { cellar: Text, from: Date }
 
+pub spec fn are_in_order(stays: [Stay]) -> Bool {
+  every i in 1..stays.size { stays[i - 1].from.day_number() < stays[i].from.day_number() }
+}
+
+// Where the bottle was at a second, or none if its first stay hadn't begun.
+pub spec fn cellar_at(stays: [Stay], second: Int) -> Str? {
+  claim if result is some(cellar) {
+    any stay in stays { stay.cellar == cellar }
+  }
+
+  last = stays.last() else return none
+  if last.from.day_number() * seconds_per_day <= second {
+    last.cellar
+  } else {
+    cellar_at(stays[..stays.size - 1], second)
+  }
+}
+
+// Whether the bottle is where it was until the start of `on`, and from then on is in `to`, rather
+// than in the cellar of its last stay.
+pub spec fn is_move(before: [Stay], after: [Stay], to: Str, on: Date) -> Bool {
+  every second: Int {
+    if second < on.day_number() * seconds_per_day {
+      cellar_at(after, second) == cellar_at(before, second)
+    } else {
+      cellar_at(after, second) == to and cellar_at(before, second) == before.last()?.cellar
+    }
+  }
+}
+
 pub type Refusal = before_last_stay | too_many_stays
 
 // A bottle's stays after it's moved. A move on the day that the last stay began replaces that stay.
 pub fn moved(stays: [Stay], to: Str, on: Date) -> List<Stay> {
   require not stays.is_empty()
+  claim if succeeds { result.last()?.cellar == to and result.size <= max_stays }
+  claim if succeeds and are_in_order(stays) {
+    is_move(stays, result, to, on) and are_in_order(result)
+  }
+
+  // It's refused only if it's too early, or the bottle already has all the stays that it may.
+  claim if on.day_number() < stays[stays.size - 1].from.day_number() {
+    fails :before_last_stay
+  } else {
+    succeeds or stays.size >= max_stays
+  }
 
   days_there = time.days_between(stays[stays.size - 1].from, on)
   if days_there < 0 { fail Refusal.before_last_stay }
@@ -40,18 +81,14 @@ pub fn Storage.of(take stays: List<Stay>, logs: Frozen<Logs>) -> Storage? {
 
 // The temperature that a second counts at: that of the cellar where the bottle was then, or the
 // reference if its first stay hadn't begun.
-pub spec fn temperature_in(stays: [Stay], logs: Logs, second: Int) -> Tenths {
-  last = stays.last() else return reference
-  if second < last.from.day_number() * seconds_per_day {
-    return temperature_in(stays[..stays.size - 1], logs, second)
-  }
-
-  log = logs.get(last.cellar) else return reference
-  aging.temperature_at(log.readings, second)
+pub spec fn Storage.temperature_at(self, second: Int) -> Tenths {
+  cellar = cellar_at(@stays, second) else return reference
+  aging.temperature_at(@log_of(cellar), second)
 }
 
-pub spec fn Storage.temperature_at(self, second: Int) -> Tenths {
-  temperature_in(@stays, @logs, second)
+pub spec fn Storage.log_of(self, cellar: Str) -> [Reading] {
+  log = @logs.get(cellar) else return []
+  log.readings
 }
 
 // How much the wine ages between two times.
@@ -73,7 +110,7 @@ pub fn Storage.aging(self, from: Day, to: Day) -> Int {
     // The time from `end` on has been counted, and the time before it is in the earlier stays.
     invariant from <= end <= to and total == @aged(end * seconds_per_day, to * seconds_per_day)
     invariant every second in from * seconds_per_day..end * seconds_per_day {
-      @temperature_at(second) == temperature_in(@stays[..at], @logs, second)
+      cellar_at(@stays, second) == cellar_at(@stays[..at], second)
     }
 
     start = max(stay.from.day_number(), from)
@@ -123,22 +160,19 @@ pub proof fn reference_keeps_time(storage: Storage, from: Int, to: Int) {
   if from < to { reference_keeps_time(storage, from, to - 1) }
 }
 
-// Whether every reading in the cellars of these stays is at the reference.
-pub spec fn is_at_reference(stays: [Stay], logs: Logs) -> Bool {
-  every stay in stays {
-    if logs.get(stay.cellar) is some(log) {
-      every reading in log.readings { reading.tenths == reference }
-    }
+// Whether every reading in the cellars of its stays is at the reference.
+pub spec fn Storage.is_at_reference(self) -> Bool {
+  every stay in @stays {
+    every reading in @log_of(stay.cellar) { reading.tenths == reference }
   }
 }
 
-pub proof fn stays_at_reference(stays: [Stay], logs: Logs, second: Int) {
-  require is_at_reference(stays, logs)
-  claim temperature_in(stays, logs, second) == reference
+pub proof fn stays_at_reference(storage: Storage, second: Int) {
+  require storage.is_at_reference()
+  claim storage.temperature_at(second) == reference
 
-  if stays.last() is some(last) {
-    stays_at_reference(stays[..stays.size - 1], logs, second)
-    if logs.get(last.cellar) is some(log) { aging.stays_at_reference(log.readings, second) }
+  if cellar_at(storage.stays, second) is some(cellar) {
+    aging.stays_at_reference(storage.log_of(cellar), second)
   }
 }
 
@@ -156,4 +190,12 @@ pub proof fn warmer_ages_more(warm: Storage, cool: Storage, from: Int, to: Int) 
     warmer_ages_more(warm, cool, from, to - 1)
     aging.warmer_is_faster(cool.temperature_at(to - 1), warm.temperature_at(to - 1))
   }
+}
+
+pub proof fn same_temperatures_age_alike(one: Storage, other: Storage, from: Int, to: Int) {
+  require every second in from..to { one.temperature_at(second) == other.temperature_at(second) }
+  decreases max(to - from, 0)
+  claim one.aged(from, to) == other.aged(from, to)
+
+  if from < to { same_temperatures_age_alike(one, other, from, to - 1) }
 }

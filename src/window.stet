@@ -106,12 +106,12 @@ pub spec fn is_window(window: Window, wine: Wine, kept: Storage) -> Bool {
 
 pub proof fn effective_age_is_calendar_age_at_reference(wine: Wine, kept: Storage, day: Day) {
   require wine.bottled() <= day
-  require storage.is_at_reference(kept.stays, kept.logs)
+  require kept.is_at_reference()
   claim wine.effective_age(kept, day) == day - wine.born()
 
   (from, to) = (wine.bottled() * seconds_per_day, day * seconds_per_day)
   prove every second in from..to { kept.temperature_at(second) == aging.reference } by {
-    storage.stays_at_reference(kept.stays, kept.logs, second)
+    storage.stays_at_reference(kept, second)
   }
 
   storage.reference_keeps_time(kept, from, to)
@@ -125,6 +125,58 @@ pub proof fn warmer_is_never_later(wine: Wine, warm: Storage, cool: Storage) {
   (early, late) = (wine.window(warm), wine.window(cool))
   warmer_is_older(wine, warm, cool, early.opens_on.day_number() - 1, late.opens_on.day_number())
   warmer_is_older(wine, warm, cool, early.closes_on.day_number() - 1, late.closes_on.day_number())
+}
+
+// The same stays, in cellars that are each at least as warm at every second.
+pub proof fn warmer_logs_are_never_later(wine: Wine, warm: Storage, cool: Storage) {
+  require warm.stays == cool.stays
+  require every stay in warm.stays {
+    every second: Int {
+      aging.temperature_at(warm.log_of(stay.cellar), second)
+        >= aging.temperature_at(cool.log_of(stay.cellar), second)
+    }
+  }
+
+  claim wine.window(warm).opens_on.day_number() <= wine.window(cool).opens_on.day_number()
+  claim wine.window(warm).closes_on.day_number() <= wine.window(cool).closes_on.day_number()
+
+  warmer_is_never_later(wine, warm, cool)
+}
+
+pub proof fn a_move_keeps_the_past(
+  wine: Wine,
+  before: Storage,
+  after: Storage,
+  to: Text,
+  on: Date,
+  day: Day,
+) {
+  require storage.is_move(before.stays, after.stays, to, on), identical(before.logs, after.logs)
+  require wine.bottled() <= day <= on.day_number()
+  claim wine.effective_age(after, day) == wine.effective_age(before, day)
+
+  storage.same_temperatures_age_alike(
+    before,
+    after,
+    wine.bottled() * seconds_per_day,
+    day * seconds_per_day,
+  )
+}
+
+pub proof fn a_move_to_the_same_log_keeps_the_window(
+  wine: Wine,
+  before: Storage,
+  after: Storage,
+  to: Text,
+  on: Date,
+) {
+  require storage.is_move(before.stays, after.stays, to, on), identical(before.logs, after.logs)
+  require before.stays.last() is some(last) and before.log_of(last.cellar) == before.log_of(to)
+  claim wine.window(after).opens_on.day_number() == wine.window(before).opens_on.day_number()
+  claim wine.window(after).closes_on.day_number() == wine.window(before).closes_on.day_number()
+
+  warmer_is_never_later(wine, before, after)
+  warmer_is_never_later(wine, after, before)
 }
 
 // A wine that's kept warm is at least as old as it would have been, kept cool, on any earlier day.
