@@ -201,7 +201,6 @@ fn forecast_batch(state: State, viewer: Viewer, turn: Turn, today: Date) -> Batc
   survey = turn.survey else Frozen.of(take_survey(state, viewer, turn.id.cellar))
   var changed = List<(Text, Forecast)>()
   for at in turn.done..min(turn.done + turn.size, survey.ids.size) {
-    invariant are_right(changed, state, cellar, survey.logs)
     invariant every i in turn.done..at {
       is_covered(survey.ids[i], changed, state, cellar, survey.logs)
     }
@@ -234,9 +233,7 @@ fn stayed_in(state: State, viewer: Viewer, keys: [BottleKey]) -> Set<Text> {
   claim every key in keys { has_cellars_of(key, state, result) }
 
   var cellars = Set<Text>()
-  for done, key in keys {
-    invariant every earlier in keys[..done] { has_cellars_of(earlier, state, cellars) }
-
+  for key in keys {
     stored = state.bottles.get(key) else panic("its key was just found")
     for stay in viewer.open(stored).stays(key.1) { cellars.add(stay.cellar) }
   }

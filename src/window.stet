@@ -155,6 +155,7 @@ pub proof fn a_move_keeps_the_past(
   require wine.bottled() <= day <= on.day_number()
   claim wine.effective_age(after, day) == wine.effective_age(before, day)
 
+  // Until then, it's in the same cellar at every second.
   storage.same_temperatures_age_alike(
     before,
     after,
