@@ -32,19 +32,21 @@ None.
   settled, as README.md gives them.
 - A wine that's past its best before it may open gets a window of one day, on the first day allowed.
 - A bottle's first stay begins on `arrived_on`, which is from its bottling date to tomorrow in UTC.
-  If that's left out or null, or the bottle was saved before there were stays, it's the bottling date.
+  If that's left out or null, or the bottle was saved before there were stays, it's the bottling
+  date.
 - A vintage is from 1800 on. A bottling date can't be before its vintage year, or after tomorrow.
 - A cellar's or a producer's name is one line of up to 200 bytes, and isn't blank.
 - A bottle can't be edited, but for moving it. Remove it and add it again.
-- A move on the day that a bottle's last stay began replaces that stay, even if it's the only one. If
-  the stay before it is in the same cellar as the new one, that one runs on.
+- A move on the day that a bottle's last stay began replaces that stay, even if it's the only one.
+  If the stay before it is in the same cellar as the new one, that one runs on.
 - A move is refused with the first of 400, 404 and 409 that applies to any of its bottles. A 409
   names the first such bottle in the list.
+- A body of over 64 KiB gets 413, so a move that lists some 1,900 ids gets that and not 400.
 - A move puts only the cellar that it's to out of date. An upload or a thinning does that only to
   cellars that hold a bottle with a stay in its own, so an empty cellar stays up to date.
 - A cellar can be removed only once no bottle has a stay in it, and its log goes with it.
-- Only a form's files are read as logs. If a part with no file name, or an empty one, has a line that
-  would be a valid reading, the upload gets 400 and `bad_log`. Other such parts are ignored.
+- Only a form's files are read as logs. If a part with no file name, or an empty one, has a line
+  that would be a valid reading, the upload gets 400 and `bad_log`. Other such parts are ignored.
 - A line ends in LF or CR LF. A comment or a label with a reading behind a lone CR gets `bad_log`.
 - One bad line refuses a whole upload, and so does an upload with no readings.
 - A reading can't be from before 1970, or more than a day ahead. Fractions of a second are dropped.
@@ -60,9 +62,9 @@ None.
 - Only the last mail about a bottle counts, and it goes with the bottle when that's moved. A "ready"
   stands unless the opening moves to more than 30 days after the day of that mail, and is then due
   again from the new opening.
-- After a warning or a "past", mail is due again only if that has become wrong: the opening has moved
-  to after that mail, the close to more than 60 days after the warning, or a window that was past
-  has reopened. Nobody is told twice running that a bottle is past its window.
+- After a warning or a "past", mail is due again only if that has become wrong: the opening has
+  moved to after that mail, the close to more than 60 days after the warning, or a window that was
+  past has reopened. Nobody is told twice running that a bottle is past its window.
 - A mail that the relay refuses is tried again the next day, or sooner after a move or a new
   forecast. A crash just as a mail is sent can send it twice.
 - A collector may have 100 cellars, 50,000 bottles and 5,000,000 readings, on 200,000 days between

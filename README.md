@@ -1,8 +1,8 @@
 # Cellar Drinking Window Forecaster
 
 An HTTP service that forecasts when each stored bottle will be ready to drink, from its vintage, its
-style and its cellar's temperature logs. It mails the owner when a bottle enters its window, and 30
-days before it leaves.
+style and the temperature logs of the cellars that it has been in. It mails the owner when a bottle
+enters its window, and 30 days before it leaves.
 
 ## Running it
 
@@ -35,9 +35,10 @@ and `CELLAR` from the step before each.
 | `DELETE /me` | Deletes the account and its data. It takes `password`, unless you've just logged in |
 | `GET /styles` | Each style's minimum age and span |
 | `GET`, `POST /cellars` | Your cellars |
-| `GET`, `DELETE /cellars/:cellar` | `up_to_date` is false while its forecasts are being recomputed |
-| `GET`, `POST /cellars/:cellar/bottles` | For the next page, pass `next` as `?from=`. `limit` is 100, and may be up to 1,000 |
+| `GET`, `DELETE /cellars/:cellar` | `up_to_date` is false while its forecasts are being recomputed. It can't be removed while any bottle has a stay in it |
+| `GET`, `POST /cellars/:cellar/bottles` | A new bottle may have `arrived_on`. For the next page, pass `next` as `?from=`. `limit` is 100, and may be up to 1,000 |
 | `GET`, `DELETE /cellars/:cellar/bottles/:id` | `forecast` is null for a moment after a bottle is added |
+| `POST /cellars/:cellar/moves` | Moves 1 to 1,000 `bottles` to the cellar `to`, from the date `on` |
 | `POST /cellars/:cellar/logs` | A multipart form of up to 16 MiB, with one or more log files. After a 429, send it again later |
 | `POST /cellars/:cellar/logs/thin` | Makes room in a full log. It takes `before`, a date no later than today in UTC |
 
@@ -55,12 +56,34 @@ to the warmer. The answer is 202, and its `removed` is how much of the quota was
 can't be undone, and can move a forecast.** Later uploads may still add to or correct any hour, so
 keep your sensors' files if you may want the detail back.
 
+## Stays and moves
+
+Each bottle shows its `stays`, oldest first, as in `{"cellar": ID, "from": "2025-01-01"}`. A stay
+runs from midnight UTC until the next begins, and the last is where the bottle is now. The first
+begins on `arrived_on`, or on the bottling date if you leave that out.
+
+    curl 127.0.0.1:8080/cellars/$CELLAR/moves -H "Authorization: Bearer $TOKEN" \
+      --json '{"to": "'$OTHER_CELLAR'", "on": "2025-01-01", "bottles": ["'$BOTTLE'"]}'
+
+The answer is 202, with how many were `moved`. Each keeps its id and its last mail, and shows its
+old forecast until its new cellar is up to date. To correct or undo a move, move the bottle again
+with the same `on`, which replaces its last stay. All of the bottles move, or none does:
+
+| Status | If |
+|-|-|
+| 400 | A field is missing, `on` isn't a date up to tomorrow in UTC, `to` is the same cellar, or the list doesn't have 1 to 1,000 different ids |
+| 404 | Either cellar isn't yours, or a bottle isn't in the first |
+| 409 | `on` is before a bottle's last stay began, or it would have over 20 stays. The message has its id |
+
+An upload or a thinning reaches every bottle that has a stay in its cellar, wherever it is now.
+
 ## The forecast
 
 A day at 13.0 °C is one effective day. The pace doubles for every 10 °C warmer and halves for every
 10 °C colder, changing evenly in between. A reading holds until the next one, and the last holds
 from then on. A wine's age counts from the end of its vintage year, or from bottling if that's
-earlier. The time before bottling, or before the cellar's first reading, counts at 13.0 °C.
+earlier. The time before its first stay counts at 13.0 °C. A stay counts at its cellar's last
+reading, even one from before the bottle came, or at 13.0 °C until there is one.
 
 `opens_on` is the first day when the effective age has reached the style's minimum, and the wine has
 also spent that long in the bottle. `closes_on` is the first later day when it has reached the
@@ -84,15 +107,24 @@ The proofs cover calls that return, and take the store's word for its tables and
 
 ### Proved
 
-Of the forecast, for every wine and every list of readings in order of time:
+Of the forecast, for every wine, every list of stays and all logs that are in order of time:
 
 - No window opens before the bottling date plus the style's minimum age, and every window closes
   after it opens.
-- The two dates are the first days that reach those ages, when aging is added up second by second.
+- The two dates are the first days that reach those ages, when aging is added up second by second,
+  in the cellar where the bottle was then.
 - A gap counts at the last reading. If every reading is at the reference, effective age equals
   calendar age.
-- A warmer temperature always has a faster pace. If one log is at least as warm as another at every
-  moment, its window opens no later and closes no later.
+- A warmer temperature always has a faster pace. If a bottle is kept at least as warm at every
+  moment, by warmer logs or by other stays, its window opens no later and closes no later.
+
+Of a move, for a bottle whose stays are in order:
+
+- Up to the start of `on`, its effective age is what it was without the move. If the two cellars
+  have the same log, its window stays as it was.
+- If the move succeeds, each bottle that's listed has left the one cellar, and is in the other from
+  `on`, with its id, wine, forecast and last mail. No other bottle changes.
+- Checking the request, which status a refusal gets, and that it saves nothing, are only tested.
 
 Of the saved log:
 
@@ -114,11 +146,14 @@ Of thinning a saved log:
 
 Of `up_to_date`:
 
-- Whichever route adds a bottle, or changes the log of a cellar that has one, puts that cellar out
-  of date. The end of a job makes it up to date only if it's at the revision that the job covered,
-  and otherwise adds another job.
-- If no bottle or log comes while a job takes its turns, and nothing else writes the cellar's
-  forecasts, each bottle ends with the window that the saved log gives.
+- Whichever route adds a bottle or changes its stays puts its cellar out of date. Whichever changes
+  a log does so to its cellar, if that has a bottle, and to each cellar that's counted as holding a
+  bottle with a stay there. Keeping those counts is only tested.
+- The end of a job makes a cellar up to date only if it's at the revision that the job covered, and
+  otherwise adds another job.
+- If no bottle comes while a job takes its turns, no log of its bottles' stays changes, and nothing
+  else writes the cellar's forecasts, each bottle ends with the window that its stays and the saved
+  logs give.
 - That last proof is of the job's own steps, in a copy of its loop. It's only tested that the real
   loop notes the revision first and then takes those steps, and that nothing else writes a forecast
   or calls a cellar up to date.
@@ -147,8 +182,11 @@ going out of date. It also refuses one that breaks these, which aren't proved of
 
 - A bottle's window opens after its minimum age, and closes later.
 - A forecast changes only while its cellar is out of date.
-- A collector has at least as many jobs as cellars that are out of date, and no bottle or log
-  leaves them with over 200.
+- A bottle has up to 20 stays, in order from its bottling, each in one of its owner's cellars, and
+  the last where it is. No two of a collector's bottles have the same id.
+- A cellar is removed only if no stay is counted in it.
+- A collector has at least as many jobs as cellars that are out of date, and no bottle, move or
+  log leaves them with over 200.
 - A bottle with mail to come has a time to look for it, by the day that it's due or within a day.
 - The quotas on cellars, bottles and logged days hold. The upload route checks that on readings.
 
@@ -157,13 +195,15 @@ going out of date. It also refuses one that breaks these, which aren't proved of
 - The numbers in the pace and the styles, the day that age counts from, and how a forecast is shown.
 - That an upload that's accepted has had none of its logs left out. src/forms.tests tries every
   small form.
-- That a thinning is saved whole or not at all, whatever fails.
+- That a thinning or a move is saved whole or not at all, whatever fails.
 - That valid requests are accepted, and that a job always ends. src/model.tests compares the server
   with a plain model, with writes and crashes between a job's turns, and src/races.tests tries about
   1,000 orders of tasks.
-- That collectors take turns, even if a restaurant has many busy cellars or uploads without pause,
-  and that the allowance stops one from having a long log rewritten over and over.
-- That mail that's due is sent, to its owner alone, even if bottles change while it's on its way.
-  The relay is a fake.
+- That collectors take turns, even if a restaurant has many busy cellars, or uploads and moves
+  bottles without pause, and that the allowance stops one from having a long log rewritten over and
+  over.
+- That mail that's due is sent, to its owner alone, even if bottles change or move while it's on
+  its way. The relay is a fake.
 - Size: test/largest.py runs the built server with 50,000 bottles and 5,000,000 readings, and thins
-  a full log.
+  a full log. slow/restaurant.py has those bottles go through 20 of 100 cellars each, and times a
+  hobbyist meanwhile. It takes a few minutes, so run it by hand.

@@ -8,8 +8,8 @@ pub data Meanwhile { seen: State, saved_to: State, today: Date }
 // this. If those changes leave the cellar undisturbed, then after the last turn, each of its
 // bottles has the window that its stays and the saved logs give.
 //
-// A new bottle or log disturbs it, but then `State.rules` gives it a new revision, and `finish`
-// doesn't call it up to date.
+// A bottle that comes disturbs it, and so does a log of one of its bottles' stays. But then
+// `State.rules` gives it a new revision, and `finish` doesn't call it up to date.
 pub fn a_job_reaches_every_bottle(
   take start: State,
   viewer: Viewer,

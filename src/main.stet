@@ -1,6 +1,6 @@
-// Forecasts when each bottle in a cellar will be ready to drink. aging.stet, window.stet and
-// notice.stet have the rules, state.stet has the data, and access.stet says who may see it.
-// forecasts.stet and reminders.stet work in the background.
+// Forecasts when each bottle in a cellar will be ready to drink. aging.stet, storage.stet,
+// window.stet and notice.stet have the rules, state.stet has the data, and access.stet says who may
+// see it. forecasts.stet and reminders.stet work in the background.
 //
 // What must never happen (see NOTES.md), and what stops it:
 // - A window opens too soon, closes before it opens, or is put off by warmth. window.stet's claims
@@ -10,8 +10,11 @@
 // - A reading is lost or saved out of order. logs.stet's claims and `State.rules` rule that out.
 // - Thinning loses an hour's last reading, or touches what it wasn't asked to. The claims in
 //   thinning.stet and on `logs.thin_log` rule that out.
-// - A log is saved and never reaches the bottles. `State.rules` has that change put the cellar out
-//   of date and give it a job, and forecast_proofs.stet shows that the job leaves no bottle out.
+// - A log is saved and never reaches the bottles. `State.rules` has that change put each cellar
+//   that holds one out of date and give it a job, and forecast_proofs.stet shows that the job
+//   leaves no bottle out. `State.add_to_change` keeps track of which cellars those are.
+// - A move changes the past, or loses or copies a bottle. The claims in window.stet and on
+//   `moves.move_bottles` rule that out, and a unique index checks for copies again.
 // - A restaurant holds up a hobbyist. forecasts.stet gives collectors turns, and a claim below
 //   keeps their uploads and thinnings within the allowance in logs.stet.
 // - An owner is mailed over and over, or not warned. notice.stet's claims say when mail is due, and
