@@ -2,7 +2,15 @@
 
 ## Open questions
 
-None.
+- **May your own dates open a window before the bottling date plus the style's minimum age?** The
+  ticket says that `opens_on` is `drink_from`, and `closes_on` is `drink_by`. But SPEC.md says that
+  no window ever opens that early, and the ticket doesn't lift that, so rule 1 stands. Such dates
+  are accepted, kept and shown, but the window opens on the first day allowed. If `drink_by` isn't
+  after that day, it closes a day later.
+- **What should happen if you set one date, and the forecast for the other end is on the wrong side
+  of it?** The ticket leaves that end as forecast, but a window has to close after it opens (rule
+  2). For now your date stands and the other end gives way, which leaves a window of one day. It
+  isn't refused, since a later log or a move can bring this about too.
 
 ## Rules that must always hold
 
@@ -13,8 +21,9 @@ None.
 4. Warmer storage, in any stay, never makes a window open later or close later.
 5. An upload or a thinning that was accepted reaches every bottle that has a stay in its cellar,
    wherever that bottle is now, even after a crash. When a cellar is `up_to_date`, each of its
-   bottles has the window that its stays and the saved logs give. A restaurant doesn't hold up a
-   hobbyist, however often it moves its bottles, and however many cellars they've been through.
+   bottles has the window that its stays, the saved logs and my own dates give. A restaurant doesn't
+   hold up a hobbyist, however often it moves its bottles, and however many cellars they've been
+   through.
 6. I'm mailed when my bottle enters its window, unless I was told that it was ready in the 30 days
    before. I'm warned before it leaves, and I'm not mailed over and over.
 7. Nobody else can see or change my cellars, or is mailed about them.
@@ -25,6 +34,10 @@ None.
     was without the move. A move between two cellars with the same log never changes a window.
 11. No move loses or copies a bottle, or touches another collector's. All of its bottles move, or
     none does.
+12. My own dates for a bottle stay until I change them, through uploads, thinnings, moves and
+    crashes. They're the ends of its window, as far as rules 1 and 2 allow.
+13. Once I clear my dates, the bottle has the window that it would have had if I'd never set them.
+14. My dates never change a bottle's age or effective age, or any other bottle's window.
 
 ## Other rules
 
@@ -36,7 +49,11 @@ None.
   date.
 - A vintage is from 1800 on. A bottling date can't be before its vintage year, or after tomorrow.
 - A cellar's or a producer's name is one line of up to 200 bytes, and isn't blank.
-- A bottle can't be edited, but for moving it. Remove it and add it again.
+- A bottle can't be edited, but for moving it and setting its dates. Remove it and add it again.
+- A bottle's own dates show in its window at once, if it has a forecast yet. They don't put its
+  cellar out of date, or change the forecast's `as_of`.
+- Dates that are wrong get 400 even if the bottle isn't there. So does a body with any other field,
+  so a misspelled name can't clear a date.
 - A move on the day that a bottle's last stay began replaces that stay, even if it's the only one.
   If the stay before it is in the same cellar as the new one, that one runs on.
 - A move is refused with the first of 400, 404 and 409 that applies to any of its bottles. A 409
@@ -56,17 +73,18 @@ None.
 - Busy collectors take turns of 500 bottles. With over 256 busy at once, the rest wait for a place.
 - Mail goes to a collector's address with its ASCII letters in lower case, as their code did.
 - Mail is a digest of up to 2,000 bottles. It goes from midnight UTC, or five minutes after a new
-  bottle, a move or a log makes one due. It names the cellar where each bottle is now.
+  bottle, a move, a log or a change of dates makes one due. It names the cellar where each bottle is
+  now.
 - A bottle that's already in or past its window when it's added is in the next mail. So is one that
-  a late log puts past its window, unless its owner has had the warning.
+  a late log or its own dates put past its window, unless its owner has had the warning.
 - Only the last mail about a bottle counts, and it goes with the bottle when that's moved. A "ready"
   stands unless the opening moves to more than 30 days after the day of that mail, and is then due
   again from the new opening.
 - After a warning or a "past", mail is due again only if that has become wrong: the opening has
   moved to after that mail, the close to more than 60 days after the warning, or a window that was
   past has reopened. Nobody is told twice running that a bottle is past its window.
-- A mail that the relay refuses is tried again the next day, or sooner after a move or a new
-  forecast. A crash just as a mail is sent can send it twice.
+- A mail that the relay refuses is tried again the next day, or sooner after a move, a change of
+  dates or a new forecast. A crash just as a mail is sent can send it twice.
 - A collector may have 100 cellars, 50,000 bottles and 5,000,000 readings, on 200,000 days between
   their cellars. Past that, a write gets 409, which for readings points to thinning.
 - Thinning frees readings at once, but no days. If it removes none, nothing is recomputed.
