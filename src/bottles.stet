@@ -7,7 +7,8 @@ import server/private_rows { Private }
 import server/verbs { Verbs }
 import ./access
 import ./forecasts
-import ./state { Bottle, Forecast, Name, database }
+import ./own_dates { OwnDates }
+import ./state { Bottle, Name, database }
 import ./storage { Stay }
 import ./window { BottlingDate, Style, Vintage, Wine }
 
@@ -17,6 +18,7 @@ pub fn add_routes(edit router: http.Router<Text>) {
   router.write("POST /cellars/:cellar/bottles", create)
   router.read("GET /cellars/:cellar/bottles/:id", show)
   router.write("DELETE /cellars/:cellar/bottles/:id", delete)
+  router.write("PUT /cellars/:cellar/bottles/:id/dates", set_dates)
 }
 
 data StyleView is Json { name: Style, min_age_days: Int, span_days: Int }
@@ -40,12 +42,13 @@ data ForecastView {
   effective_age_days: Int,
 }
 
-fn forecast_view(wine: Wine, forecast: Forecast) -> ForecastView {
+fn forecast_view(bottle: Bottle) -> ForecastView? {
+  (forecast, shown) = (try bottle.forecast, try bottle.window())
   ForecastView {
-    opens_on: forecast.window.opens_on,
-    closes_on: forecast.window.closes_on,
+    opens_on: shown.opens_on,
+    closes_on: shown.closes_on,
     as_of: forecast.as_of,
-    age_days: forecast.as_of.day_number() - wine.born(),
+    age_days: forecast.as_of.day_number() - bottle.wine.born(),
     effective_age_days: forecast.effective_age,
   }
 }
@@ -57,6 +60,8 @@ data BottleView {
   style: Style,
   bottled_on: time.Date,
   stays: List<Stay>,
+  drink_from: time.Date?,
+  drink_by: time.Date?,
   forecast: ForecastView?,
 }
 
@@ -64,9 +69,17 @@ BottleView is Json { writes_null = true }
 
 fn view(cellar: Str, id: Str, bottle: Bottle) -> BottleView {
   Wine { vintage, style, bottled_on } = bottle.wine
-  forecast = bottle.forecast.map(it => forecast_view(bottle.wine, it))
-  stays = bottle.stays(cellar)
-  BottleView { id, producer: bottle.producer, vintage, style, bottled_on, stays, forecast }
+  BottleView {
+    id,
+    producer: bottle.producer,
+    vintage,
+    style,
+    bottled_on,
+    stays: bottle.stays(cellar),
+    drink_from: bottle.own_dates.drink_from,
+    drink_by: bottle.own_dates.drink_by,
+    forecast: forecast_view(bottle),
+  }
 }
 
 type PageSize = Int where 1 <= it <= 1_000
@@ -141,5 +154,21 @@ fn delete(caller: SignedIn<Text>, request: Request, cellar: Str, id: Str) -> Res
     _ = error.found(viewer.bottle(state, cellar, id))
     state.bottles.remove(viewer.bottle_key(cellar, id))
     http.empty(204)
+  })
+}
+
+// The saved forecast doesn't depend on these dates, so nothing has to be recomputed.
+fn set_dates(
+  caller: SignedIn<Text>,
+  request: Request,
+  cellar: Str,
+  id: Str,
+  dates: OwnDates,
+) -> Response {
+  database.write(request, caller, (state, tx) => {
+    viewer = access.writer_for(tx)
+    bottle = Bottle { ..error.found(viewer.bottle(state, cellar, id)), own_dates: dates }
+    state.bottles.put(viewer.bottle_key(cellar, id), Private(tx.user_id, bottle))
+    http.json_of(202, view(cellar, id, bottle))
   })
 }

@@ -195,3 +195,11 @@ pub fn move(client: TestClient, bottle: Str, to: Str, on: Str) -> Text {
   expect reply.status() == 202 and reply.body == `{"moved":1}`
   "{to}/bottles/{id_of(bottle)}"
 }
+
+// An empty date is left out.
+pub fn put_dates(client: TestClient, bottle: Str, drink_from: Str, drink_by: Str) -> Reply {
+  var body = json.object()
+  if not drink_from.is_empty() { body = body.put("drink_from", drink_from) }
+  if not drink_by.is_empty() { body = body.put("drink_by", drink_by) }
+  client.put("{bottle}/dates", body.finish())
+}

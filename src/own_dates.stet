@@ -1,4 +1,5 @@
 // The drinking dates that an owner sets for a bottle, and the window that they give it.
+import json { Json }
 import time { Date }
 import ./window { Window, Wine }
 
@@ -6,6 +7,8 @@ pub type DrinkingDate = Date where 1800 <= it.year <= 2499
 
 pub data OwnDates { drink_from: DrinkingDate? = none, drink_by: DrinkingDate? = none }
   where is_before(drink_from, drink_by), "`drink_by` must be after `drink_from`"
+
+pub OwnDates is Json
 
 fn is_before(first: Date?, second: Date?) -> Bool {
   time.days_between(first else return true, second else return true) > 0

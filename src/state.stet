@@ -7,6 +7,7 @@ import ./access { Viewer }
 import ./aging { Reading, Second, is_in_order, reading_at, seconds_per_day }
 import ./forecasts
 import ./notice { Told }
+import ./own_dates { OwnDates }
 import ./storage { Stay, max_stays }
 import ./window { Window, Wine }
 
@@ -45,7 +46,8 @@ pub spec fn is_log_of(readings: [Reading], day: Int) -> Bool {
   is_in_order(readings) and every reading in readings { reading.at / seconds_per_day == day }
 }
 
-// `effective_age` is in days, at the start of the day `as_of`.
+// What a bottle's stays and logs give, whatever dates its owner has set. `effective_age` is in
+// days, at the start of the day `as_of`.
 pub data Forecast { window: Window, as_of: time.Date, effective_age: Int }
 
 pub data Bottle {
@@ -56,6 +58,7 @@ pub data Bottle {
 
   // This is empty if it has always been in its cellar, as has any from before there were stays.
   recorded_stays: List<Stay> = [],
+  own_dates: OwnDates = OwnDates {},
 }
 
 // Where it has been, oldest first, given the cellar that it's in.
@@ -66,6 +69,9 @@ pub fn Bottle.stays(self, cellar: Str) -> List<Stay> {
     @recorded_stays
   }
 }
+
+// The window that its owner sees, or none until it has a forecast.
+pub fn Bottle.window(self) -> Window? { @own_dates.window(@wine, try @forecast?.window) }
 
 pub fn Bottle.mail_due(self) -> time.Date? { notice.next_due(try @forecast?.window, @told) }
 
