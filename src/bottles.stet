@@ -8,6 +8,7 @@ import server/verbs { Verbs }
 import ./access
 import ./forecasts
 import ./own_dates { OwnDates }
+import ./reminders
 import ./state { Bottle, Name, database }
 import ./storage { Stay }
 import ./window { BottlingDate, Style, Vintage, Wine }
@@ -169,6 +170,7 @@ fn set_dates(
     viewer = access.writer_for(tx)
     bottle = Bottle { ..error.found(viewer.bottle(state, cellar, id)), own_dates: dates }
     state.bottles.put(viewer.bottle_key(cellar, id), Private(tx.user_id, bottle))
+    reminders.schedule(edit state, tx)
     http.json_of(202, view(cellar, id, bottle))
   })
 }

@@ -88,7 +88,7 @@ fn due_items(state: State, viewer: Viewer, today: Date) -> List<Item> {
   due = state.bottles.all_by(it => it.mail_due).under(collector).through((collector, today))
   due.limit(max_bottles_per_mail).to_list().map(((key, stored)) => {
     bottle = viewer.open(stored)
-    window = bottle.forecast?.window else panic("a bottle that's due has a forecast")
+    window = bottle.window() else panic("a bottle that's due has a forecast")
     news = notice.notice_on(window, today) else panic("no mail is due before a window opens")
     cellar = viewer.cellar(state, key.1) else panic("every bottle is in a cellar")
     Item {

@@ -5,7 +5,7 @@ import server/scenarios {
 }
 import ./helpers {
   add_bottle, add_cellar, mailed_code, post_bottle, post_join, post_logs, set_date, settle, sign_up,
-  with_server, with_server_on, Cellars, move, with_three_cellars,
+  with_server, with_server_on, Cellars, log_in, move, put_dates, with_three_cellars,
 }
 
 with scenarios
@@ -392,4 +392,67 @@ test "a move that brings the close near is warned of in the next mail" {
       "1 bottle to drink soon:|  1 x Domaine ann 2024 (rose) in Room: opens 2025-05-30, closes 2027-01-10",
     ]
   })
+}
+
+test "a date that brings the close near is warned of in the next mail" {
+  with_three_cellars((ann, Cellars { rack, .. }) => {
+    since = checkpoint()
+    rose = add_rose(ann, rack)
+    skip_days(0)
+    expect subjects(since, "ann") == ["1 bottle ready to drink"]
+    _ = put_dates(ann, rose, "", "2027-01-20")
+    skip_days(0)
+    expect bodies(since, "ann")[1..] == [
+      "1 bottle to drink soon:|  1 x Domaine ann 2024 (rose) in Rack: opens 2025-05-30, closes 2027-01-20",
+    ]
+
+    // That's when the forecast's own warning would have been due.
+    skip_to("2027-03-02")
+    expect subjects(since, "ann").size == 2
+  })
+}
+
+test "a bottle is ready on the day that I set, or on the forecast's if I clear that" {
+  is_cleared = each(false, true)
+  with_three_cellars((ann, Cellars { rack, .. }) => {
+    since = checkpoint()
+    red = "{rack}/bottles/{post_bottle(ann, rack, 2022, "light_red", "2023-06-01").text_at("id")}"
+    _ = put_dates(ann, red, "2027-03-01", "")
+    for date in ["2027-01-07", "2027-02-28"] { skip_to(date) }
+    expect subjects(since, "ann") == []
+
+    if is_cleared { expect put_dates(log_in("ann"), red, "", "").status() == 202 }
+    skip_days(if is_cleared { 0 } else { 1 })
+    opens = if is_cleared { "2024-05-31" } else { "2027-03-01" }
+    expect bodies(since, "ann") == [
+      "1 bottle ready to drink:|  1 x Domaine ann 2022 (light red) in Rack: opens {opens}, closes 2029-12-30",
+    ]
+  })
+}
+
+test "a bottle that was past is ready again once I give it longer, and that's said once" {
+  with_three_cellars((ann, Cellars { rack, .. }) => {
+    since = checkpoint()
+    id = post_bottle(ann, rack, 2008, "sparkling", "2019-06-01").text_at("id")
+    skip_days(0)
+    for by in ["2026-01-01", "2032-01-01", "2032-01-01", "2033-01-01"] {
+      _ = put_dates(ann, "{rack}/bottles/{id}", "", by)
+      skip_days(0)
+    }
+
+    skip_to("2032-12-01")
+    expect subjects(since, "ann") == ["1 bottle past the window", "1 bottle ready to drink"]
+    skip_days(1)
+    expect subjects(since, "ann")[2..] == ["1 bottle to drink soon"]
+  })
+}
+
+test "dates that are set while a digest is being sent are kept, and get their own mail" {
+  during_digest(
+    (ann, _, bottle) => _ = put_dates(ann, bottle, "", "2027-03-20"),
+    (ann, bottle, since) => {
+      expect ann.get(bottle).text_at("drink_by") == "2027-03-20"
+      expect subjects(since, "ann") == ["1 bottle ready to drink", "1 bottle to drink soon"]
+    },
+  )
 }

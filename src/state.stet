@@ -73,7 +73,7 @@ pub fn Bottle.stays(self, cellar: Str) -> List<Stay> {
 // The window that its owner sees, or none until it has a forecast.
 pub fn Bottle.window(self) -> Window? { @own_dates.window(@wine, try @forecast?.window) }
 
-pub fn Bottle.mail_due(self) -> time.Date? { notice.next_due(try @forecast?.window, @told) }
+pub fn Bottle.mail_due(self) -> time.Date? { notice.next_due(try @window(), @told) }
 
 // Whether the two would get the same forecast in the same cellar.
 fn Bottle.ages_like(self, other: Bottle) -> Bool {
