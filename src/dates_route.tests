@@ -1,5 +1,8 @@
 // PUT /cellars/:cellar/bottles/:id/dates
-import server/scenarios { Reply, TestClient, anonymous, day, kill, move_clock, start, stored_rows }
+import tasks
+import server/scenarios {
+  Reply, TestClient, anonymous, day, kill, move_clock, start, stored_rows, wait,
+}
 import ./helpers {
   Cellars, add_cellar, add_red, forecast_of, hour_of_three, id_of, move, post_bottle, post_logs,
   post_thin, put_dates, settle, sign_up, with_three_cellars,
@@ -145,5 +148,57 @@ test "dates that are refused change nothing" {
     expect dates_in(ann.get(red)) == `"2029-01-01" "2035-06-01"`
     expect window_of(ann, red) == "2029-01-01 to 2035-06-01"
     expect put_dates(ann, red, "1800-01-01", "2499-12-31").status() == 202
+  })
+}
+
+test "two sets of dates and a log that come at the same time leave one set, and the log's forecast" {
+  with_three_cellars((ann, Cellars { room, .. }) => {
+    red = add_red(ann, room)
+    statuses = simulate(
+      only: [],
+      () => tasks.all(
+        () => put_dates(ann, red, "2030-01-01", "").status(),
+        () => put_dates(ann, red, "", "2042-01-01").status(),
+        () => post_logs(ann, room, ["2007-01-01T00:00:00Z 130"]).status(),
+      ),
+    )
+
+    expect statuses == (202, 202, 202)
+    expect "{dates_in(ann.get(red))}: {window_of(ann, red)}" is `"2030-01-01" null: 2030-01-01 to 2045-12-26`
+      | `null "2042-01-01": 2027-05-31 to 2042-01-01`
+  })
+}
+
+test "dates that race a move go with the bottle, unless they're refused" {
+  with_three_cellars((ann, Cellars { room, cave, .. }) => {
+    red = add_red(ann, room)
+    (status, moved) = simulate(
+      only: [],
+      () => tasks.all(
+        () => put_dates(ann, red, "2030-01-01", "").status(),
+        () => move(ann, red, cave, "2025-01-01"),
+      ),
+    )
+
+    expect (status, window_of(ann, moved)) is (202, "2030-01-01 to 2046-11-18")
+      | (404, "2027-05-31 to 2046-11-18")
+    expect stored_rows("bottles").size == 1
+  })
+}
+
+test "whatever fails, both dates are saved or neither is" {
+  with_three_cellars((ann, Cellars { room, .. }) => {
+    red = add_red(ann, room)
+    settle(ann, room)
+    reply = simulate(() => {
+      sent = put_dates(ann, red, "2029-01-01", "2035-06-01")
+      wait(1s)
+      sent
+    })
+
+    is_saved = dates_in(ann.get(red)) != "null null"
+    if reply.end is :status(202) { expect is_saved }
+    expect window_of(ann, red)
+      == if is_saved { "2029-01-01 to 2035-06-01" } else { "2027-05-31 to 2038-02-17" }
   })
 }

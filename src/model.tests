@@ -3,7 +3,7 @@ import json
 import time { Date }
 import server/scenarios { TestClient, kill, power_loss, set_disk_fault, start, wait }
 import ./helpers {
-  add_bottle, add_cellar, id_of, post_move, post_logs, post_thin, settle, sign_up,
+  add_bottle, add_cellar, id_of, post_move, post_logs, post_thin, put_dates, settle, sign_up,
   with_small_batches,
 }
 
@@ -28,6 +28,15 @@ table When   | date: Str    | second: Int {
 
 fn When.at(self) -> Int { date(@date).day_number() * 86_400 + @second }
 
+// The dates that an owner may set, in order. The first is too soon for most bottles to open. Each
+// of the rest may be on either side of a forecast's end, depending on the logs.
+table Own  | date: Str {
+  too_soon | "2021-12-03"
+  soon     | "2022-03-01"
+  middle   | "2025-06-01"
+  far      | "2030-01-01"
+}
+
 type Place = cave | kitchen | attic
 
 type Action =
@@ -36,6 +45,7 @@ type Action =
   | add(Place)
   | remove(Place, u8)
   | move(Place, u8, Place, When)
+  | set_dates(Place, u8, Own?, Own?)
   | pause
   | crash
   | power_cut
@@ -43,7 +53,13 @@ type Action =
 type Actions = List<Action> where it.size <= 12
 
 // Each stay is a place and the date that it began.
-data ModelBottle { id: Text, bottled_on: Text, stays: List<(Place, Text)> }
+data ModelBottle {
+  id: Text,
+  bottled_on: Text,
+  stays: List<(Place, Text)>,
+  drink_from: Own? = none,
+  drink_by: Own? = none,
+}
 
 data ModelCellar {
   place: Place,
@@ -61,7 +77,7 @@ fn pace(tenths: Int) -> Int {
 
 // Ages a light red, which opens at 365 days and closes at 2,555, from one reading or midnight to
 // the next.
-fn ModelBottle.window(self, cellars: [ModelCellar]) -> Text {
+fn ModelBottle.forecast(self, cellars: [ModelCellar]) -> (Int, Int) {
   logs = cellars.map(cellar => When.all.filter_map(when => (when.at(), try cellar.log.get(when))))
   starts = @stays.map(((place, from)) => (place, date(from).day_number()))
   (bottled, one_day) = (date(@bottled_on).day_number(), pace(130) * 86_400)
@@ -77,8 +93,31 @@ fn ModelBottle.window(self, cellars: [ModelCellar]) -> Text {
     }
   }
 
-  "{Date.from_day_number(opens else panic("it has opened"))} to {Date.from_day_number(day)}"
+  (opens else panic("it has opened"), day)
 }
+
+fn ModelBottle.window(self, cellars: [ModelCellar]) -> Text {
+  var (opens, closes) = @forecast(cellars)
+  if @drink_from is some(own) { opens = date(own.date).day_number() }
+  if @drink_by is some(own) { closes = date(own.date).day_number() }
+  while @drink_from is none and opens >= closes { opens -= 1 }
+  while opens - date(@bottled_on).day_number() < 365 { opens += 1 }
+  while closes <= opens { closes += 1 }
+  "{Date.from_day_number(opens)} to {Date.from_day_number(closes)}"
+}
+
+fn ModelCellar.set_dates(edit self, client: TestClient, which: Int, from: Own?, by: Own?) {
+  if @bottles.is_empty() { return }
+  edit bottle = @bottles[which % @bottles.size]
+  reply = put_dates(client, "{@path}/bottles/{bottle.id}", from?.date else "", by?.date else "")
+  is_backward = from is some(first) and by is some(last) and last.date <= first.date
+  expect reply.status() == if is_backward { 400 } else { 202 }
+  if is_backward { return }
+  bottle.drink_from = from
+  bottle.drink_by = by
+}
+
+fn json_of(own: Own?) -> Text { json.quote(own?.date else return "null") }
 
 // Only one hour can have more than two readings. Returns how many were removed.
 fn ModelCellar.thin(edit self, before: Str) -> Int {
@@ -137,6 +176,8 @@ fn ModelCellar.check(self, client: TestClient, cellars: [ModelCellar]) {
     })
 
     expect listed.json_at("bottles.{i}.stays") == "[{stays.join(",")}]"
+    expect listed.json_at("bottles.{i}.drink_from") == json_of(bottle.drink_from)
+    expect listed.json_at("bottles.{i}.drink_by") == json_of(bottle.drink_by)
     if shown.json_at("up_to_date") == "false" { continue }
     at = "bottles.{i}.forecast"
     expect "{listed.text_at("{at}.opens_on")} to {listed.text_at("{at}.closes_on")}"
@@ -177,6 +218,7 @@ fn play(actions: [Action]) {
           expect ann.delete("{cellar.path}/bottles/{gone.id}").status() == 204
         }
         :move(from, which, to, on) => move(edit cellars, ann, from, which, to, on.date)
+        :set_dates(place, which, from, by) => cellars[Int(place)].set_dates(ann, which, from, by)
         :pause => wait(1s)
         :crash | :power_cut => {
           if action is :crash { kill() } else { power_loss() }
@@ -194,7 +236,7 @@ fn play(actions: [Action]) {
   })
 }
 
-test "a cellar that's up to date has the windows of its stays and logs" (actions: Actions) {
+test "a cellar that's up to date has the windows of its stays, logs and dates" (actions: Actions) {
   play(actions)
 }
 
@@ -229,6 +271,19 @@ test "a bottle isn't missed, at whichever step of a recomputation it moves or it
     [:move(:cave, 4, :attic, :late), :upload(:cave, :noon, :cold, :late, :cold)],
     [:move(:cave, 3, :attic, :morning), :move(:attic, 0, :cave, :late)],
     [:move(:cave, 4, :attic, :late), :power_cut],
+  )
+  play(first + List.filled(each(0..5), Action.pause) + interruption)
+}
+
+test "dates that are set or cleared at any step of a recomputation are kept, and so is its forecast" {
+  first: List<Action> = [
+    :set_dates(:cave, 2, :too_soon, :far),
+    :upload(:cave, :early, :warm, :morning, :warm),
+  ]
+  interruption: List<Action> = each(
+    [:set_dates(:cave, 2, none, none)],
+    [:set_dates(:cave, 4, :middle, none), :power_cut],
+    [:set_dates(:cave, 3, none, :soon), :move(:cave, 3, :attic, :morning)],
   )
   play(first + List.filled(each(0..5), Action.pause) + interruption)
 }
