@@ -25,6 +25,16 @@ def fill_with_bottles(client, cellar):
         list(pool.map(add_share, range(16)))
 
 
+def set_dates(client, cellar, bottles, dates):
+    def set_share(first):
+        own = Client(client.token)
+        for bottle in bottles[first::16]:
+            own.call("PUT", f"{cellar}/bottles/{bottle['id']}/dates", dates, 202)
+
+    with ThreadPoolExecutor(16) as pool:
+        list(pool.map(set_share, range(16)))
+
+
 def usual_time_while_uploading(client, cellar, log, action):
     """Times an action again and again, while four senders upload a log without pause."""
     end, form = time.monotonic() + 8, form_with(log)
@@ -78,6 +88,9 @@ try:
     bottles = timed("listing them", lambda: bistro.bottles(cave))
     assert len(bottles) == MAX_BOTTLES and all(bottle["forecast"] for bottle in bottles)
     check_windows(bottles[::499] + bottles[-1:], logged)
+
+    dates = {"drink_from": "2040-01-01", "drink_by": "2050-01-01"}
+    timed("setting the dates of one in ten", lambda: set_dates(bistro, cave, bottles[::10], dates))
 
     # One small upload can touch every day that has a reading.
     midnights = "".join(f"{day}T00:00:00Z {tenths}\n" for day, tenths in logged.items())
@@ -136,6 +149,12 @@ try:
     # The restart renewed the allowances. These logs have the most days, and the most hours.
     assert timed("thinning 20,000 days", lambda: merchant.thin(stores[0], date.today())) == 20_000 * 23
     assert timed("thinning the restaurant's", lambda: bistro.thin(cave, date.today())) == MAX_READINGS - 8_000 * 48
+
+    # The restaurant's dates have been through uploads, a kill and a thinning.
+    bistro.settle(cave)
+    windows = [(bottle["forecast"]["opens_on"], bottle["forecast"]["closes_on"]) for bottle in bistro.bottles(cave)]
+    own = (dates["drink_from"], dates["drink_by"])
+    assert [i for i, window in enumerate(windows) if window == own] == list(range(0, MAX_BOTTLES, 10))
 
     bistro.call("DELETE", "/me", {"password": "a long password"}, 204)
     server.terminate()
