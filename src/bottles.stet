@@ -5,13 +5,13 @@ import time
 import server/http { Created, Reply, Request, Response, SignedIn }
 import server/private_rows { Private }
 import server/verbs { Verbs }
-import ./access
+import ./access { Viewer }
 import ./forecasts
 import ./own_dates { OwnDates }
 import ./reminders
-import ./state { Bottle, Name, database }
+import ./state { Bottle, Name, State, database }
 import ./storage { Stay }
-import ./window { BottlingDate, Style, Vintage, Wine }
+import ./window { BottlingDate, Style, Vintage, Window, Wine }
 
 pub fn add_routes(edit router: http.Router<Text>) {
   router.read("GET /styles", list_styles)
@@ -44,6 +44,14 @@ data ForecastView {
 }
 
 fn forecast_view(bottle: Bottle) -> ForecastView? {
+  claim (result is none) == (bottle.forecast is none)
+  claim if result is some(seen) and bottle.forecast is some(saved) {
+    Window { opens_on: seen.opens_on, closes_on: seen.closes_on }
+        == bottle.own_dates.window(bottle.wine, saved.window)
+      and seen.age_days == saved.as_of.day_number() - bottle.wine.born()
+      and seen.effective_age_days == saved.effective_age
+  }
+
   (forecast, shown) = (try bottle.forecast, try bottle.window())
   ForecastView {
     opens_on: shown.opens_on,
@@ -167,10 +175,23 @@ fn set_dates(
   dates: OwnDates,
 ) -> Response {
   database.write(request, caller, (state, tx) => {
-    viewer = access.writer_for(tx)
-    bottle = Bottle { ..error.found(viewer.bottle(state, cellar, id)), own_dates: dates }
-    state.bottles.put(viewer.bottle_key(cellar, id), Private(tx.user_id, bottle))
+    bottle = save_dates(edit state, access.writer_for(tx), cellar, id, dates)
     reminders.schedule(edit state, tx)
     http.json_of(202, view(cellar, id, bottle))
   })
+}
+
+fn save_dates(edit state: State, viewer: Viewer, cellar: Str, id: Str, dates: OwnDates) -> Bottle {
+  spec key = viewer.bottle_key(cellar, id)
+  claim if (old state).bottle(key) is some(was) {
+    succeeds and result == Bottle { ..was, own_dates: dates } and state.bottle(key) == result
+  } else {
+    fails and identical(state, old state)
+  }
+
+  claim state.bottles.differs_only_at((old state).bottles, key)
+
+  bottle = Bottle { ..error.found(viewer.bottle(state, cellar, id)), own_dates: dates }
+  state.bottles.put(viewer.bottle_key(cellar, id), Private(viewer.collector(), bottle))
+  bottle
 }

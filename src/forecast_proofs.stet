@@ -68,8 +68,8 @@ spec fn has_all_windows(state: State, cellar: CellarKey, logs: Frozen<Logs>) -> 
 }
 
 // Whether no bottle has come into the cellar or been given another wine, stay or forecast, and the
-// logs of its bottles' stays are the same. Bottles may have left or been mailed about, and other
-// cellars and logs may have changed.
+// logs of its bottles' stays are the same. Bottles may have left, been given dates or been mailed
+// about, and other cellars and logs may have changed.
 spec fn is_undisturbed(before: State, after: State, cellar: CellarKey) -> Bool {
   every id: Text {
     if after.bottle((cellar.0, cellar.1, id)) is some(bottle) {
@@ -131,6 +131,7 @@ spec fn keeps_wines(before: State, after: State) -> Bool {
   every key: BottleKey {
     after.bottle(key)?.wine == before.bottle(key)?.wine
       and after.bottle(key)?.recorded_stays == before.bottle(key)?.recorded_stays
+      and after.bottle(key)?.own_dates == before.bottle(key)?.own_dates
       and after.bottle(key)?.told == before.bottle(key)?.told
   }
 }

@@ -152,6 +152,9 @@ pub fn add_readings(edit state: State, viewer: Viewer, id: Str, readings: [Readi
     (key.0, key.1) == viewer.key(id) or identical(state.days.row(key), (old state).days.row(key))
   }
 
+  // Each bottle keeps its own dates.
+  claim identical(state.bottles, (old state).bottles)
+
   var cellar = error.found(viewer.cellar(state, id)), added = 0
   runs = readings.chunks_by(reading => reading.at / seconds_per_day)
   for done, sent in runs {
@@ -270,6 +273,9 @@ pub fn thin_log(edit state: State, viewer: Viewer, id: Str, before: time.Date) -
   claim if succeeds and result <= 0 {
     every day: DayKey { identical(state.days.row(day), (old state).days.row(day)) }
   }
+
+  // Each bottle keeps its own dates.
+  claim identical(state.bottles, (old state).bottles)
 
   var cellar = error.found(viewer.cellar(state, id)), removed = 0
   days = days_before(state, viewer, id, before)

@@ -90,7 +90,8 @@ spec fn has_moved(ids: [Text], before: State, after: State, from: CellarKey, wan
   }
 }
 
-// It keeps its forecast and its last mail. `State.rules` sees that saved stays are in order.
+// It keeps its forecast, its own dates and its last mail. `State.rules` sees that saved stays are
+// in order.
 spec fn is_moved(was: Bottle, bottle: Bottle, from: Str, wanted: Move) -> Bool {
   bottle == Bottle { ..was, recorded_stays: bottle.recorded_stays }
     and (not storage.are_in_order(was.stays(from))

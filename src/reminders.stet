@@ -136,7 +136,7 @@ fn body(items: [Item]) -> Text {
 }
 
 fn record_digest(edit state: State, tx: Tx, sent: [Item]) {
-  // A forecast or a move that was saved while the mail was on its way isn't undone.
+  // A forecast, a move or a date that was saved while the mail was on its way isn't undone.
   claim keeps_bottles(old state, state)
 
   viewer = access.writer_for(tx)
@@ -158,6 +158,7 @@ spec fn keeps_bottles(before: State, after: State) -> Bool {
   every key: BottleKey {
     after.bottle(key)?.wine == before.bottle(key)?.wine
       and after.bottle(key)?.recorded_stays == before.bottle(key)?.recorded_stays
+      and after.bottle(key)?.own_dates == before.bottle(key)?.own_dates
       and after.bottle(key)?.forecast == before.bottle(key)?.forecast
   }
 }
