@@ -291,6 +291,7 @@ pub fn thin_log(edit state: State, viewer: Viewer, id: Str, before: time.Date) -
       every day in days[..done] { has_thinned(old state, state, day) }
     }
 
+    // A log that's thin already loses nothing.
     invariant if every day in days { thinning.is_thin(log_on(old state, day)) } { removed == 0 }
 
     removed += thin_day(edit state, viewer, next)

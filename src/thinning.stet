@@ -25,8 +25,9 @@ pub fn thin(readings: [Reading]) -> List<Reading> {
     invariant 0 <= first <= last and (last < readings.size or first == last)
     invariant first == readings.size
       or (last < readings.size and hour_of(readings[first]) == hour_of(readings[last]))
-    invariant if first + 2 <= last { hour_of(readings[first]) == hour_of(readings[first + 2]) }
     invariant kept.size < first or kept == readings[..first]
+
+    // Readings that are thin already are only copied.
     invariant if is_thin(readings) { kept == readings[..first] }
     invariant if is_in_order(readings) { is_in_order(kept) and is_thin(kept) }
     invariant if is_in_order(readings) and first < readings.size {
