@@ -38,6 +38,7 @@ and `CELLAR` from the step before each.
 | `GET`, `DELETE /cellars/:cellar` | `up_to_date` is false while its forecasts are being recomputed. It can't be removed while any bottle has a stay in it |
 | `GET`, `POST /cellars/:cellar/bottles` | A new bottle may have `arrived_on`. For the next page, pass `next` as `?from=`. `limit` is 100, and may be up to 1,000 |
 | `GET`, `DELETE /cellars/:cellar/bottles/:id` | `forecast` is null for a moment after a bottle is added |
+| `PUT /cellars/:cellar/bottles/:id/dates` | Replaces the bottle's own `drink_from` and `drink_by` |
 | `POST /cellars/:cellar/moves` | Moves 1 to 1,000 `bottles` to the cellar `to`, from the date `on` |
 | `POST /cellars/:cellar/logs` | A multipart form of up to 16 MiB, with one or more log files. After a 429, send it again later |
 | `POST /cellars/:cellar/logs/thin` | Makes room in a full log. It takes `before`, a date no later than today in UTC |
@@ -65,9 +66,10 @@ begins on `arrived_on`, or on the bottling date if you leave that out.
     curl 127.0.0.1:8080/cellars/$CELLAR/moves -H "Authorization: Bearer $TOKEN" \
       --json '{"to": "'$OTHER_CELLAR'", "on": "2025-01-01", "bottles": ["'$BOTTLE'"]}'
 
-The answer is 202, with how many were `moved`. Each keeps its id and its last mail, and shows its
-old forecast until its new cellar is up to date. To correct or undo a move, move the bottle again
-with the same `on`, which replaces its last stay. All of the bottles move, or none does:
+The answer is 202, with how many were `moved`. Each keeps its id, its own dates and its last
+mail, and shows its old forecast until its new cellar is up to date. To correct or undo a move, move
+the bottle again with the same `on`, which replaces its last stay. All of the bottles move, or none
+does:
 
 | Status | If |
 |-|-|
@@ -101,13 +103,35 @@ minimum plus the span. Days are in UTC, and a year here is 365 of them.
 | `sweet` | 5 years | 25 |
 | `fortified` | 10 years | 40 |
 
+## Your own dates
+
+If you know better than the forecast, set either end of a bottle's window, or both. Each bottle
+shows its `drink_from` and `drink_by`, which are null until you do.
+
+    curl -X PUT 127.0.0.1:8080/cellars/$CELLAR/bottles/$BOTTLE/dates -H "Authorization: Bearer $TOKEN" \
+      --json '{"drink_from": "2029-01-01", "drink_by": "2035-06-01"}'
+
+The answer is 202, with the bottle. It replaces both dates, so one that's null or left out is
+cleared. You get 400 for a date that isn't real or isn't in the years 1800 to 2499, or a `drink_by`
+that isn't after `drink_from`, and 404 if the bottle isn't in that cellar of yours.
+
+`opens_on` is then `drink_from`, and `closes_on` is `drink_by`, even if they're in the past. An end
+that you haven't set is forecast as above, and mail follows the window that's shown. There are two
+exceptions:
+
+- A window never opens before the bottling date plus the style's minimum age. With an earlier
+  `drink_from`, it opens on that day. If `drink_by` isn't after that day, it closes a day later.
+- A window closes after it opens. If you set one end and the forecast for the other would leave no
+  window, that end gives way, and leaves a window of one day.
+
 ## What's proved, and what's tested
 
 The proofs cover calls that return, and take the store's word for its tables and transactions.
 
 ### Proved
 
-Of the forecast, for every wine, every list of stays and all logs that are in order of time:
+Of the forecast, for every wine, every list of stays and all logs that are in order of time,
+before any dates of your own are applied:
 
 - No window opens before the bottling date plus the style's minimum age, and every window closes
   after it opens.
@@ -118,12 +142,24 @@ Of the forecast, for every wine, every list of stays and all logs that are in or
 - A warmer temperature always has a faster pace. If a bottle is kept at least as warm at every
   moment, by warmer logs or by other stays, its window opens no later and closes no later.
 
+Of your own dates, whatever they are:
+
+- The window still opens no sooner than the minimum age, and closes after it opens. Warmer storage
+  still never makes it open or close later.
+- Each date that's set is its end of the window, and an end that isn't set is as forecast, with just
+  the two exceptions above. With neither set, the window is the forecast's.
+- Saving them changes nothing else about the bottle, including its saved forecast, and no other
+  bottle. The forecast that's shown has that window, and ages that don't depend on your dates.
+- Merging readings, thinning, moving, saving forecasts and recording a mail each keep them.
+- Checking the request, that nothing else changes them, that they outlast a crash, and that mail
+  goes by that window, are only tested.
+
 Of a move, for a bottle whose stays are in order:
 
 - Up to the start of `on`, its effective age is what it was without the move. If the two cellars
   have the same log, its window stays as it was.
 - If the move succeeds, each bottle that's listed has left the one cellar, and is in the other from
-  `on`, with its id, wine, forecast and last mail. No other bottle changes.
+  `on`, with its id, wine, forecast, own dates and last mail. No other bottle changes.
 - Checking the request, which status a refusal gets, and that it saves nothing, are only tested.
 
 Of the saved log:
@@ -152,8 +188,8 @@ Of `up_to_date`:
 - The end of a job makes a cellar up to date only if it's at the revision that the job covered, and
   otherwise adds another job.
 - If no bottle comes while a job takes its turns, no log of its bottles' stays changes, and nothing
-  else writes the cellar's forecasts, each bottle ends with the window that its stays and the saved
-  logs give.
+  else writes the cellar's forecasts, each bottle ends with the window that its stays
+  and the saved logs give. Your own dates are applied to that.
 - That last proof is of the job's own steps, in a copy of its loop. It's only tested that the real
   loop notes the revision first and then takes those steps, and that nothing else writes a forecast
   or calls a cellar up to date.
@@ -180,8 +216,8 @@ refusal.
 `State.rules` checks each change again for a log's order, a row's owner and cellar, and a cellar's
 going out of date. It also refuses one that breaks these, which aren't proved of every route:
 
-- A bottle's window opens after its minimum age, and closes later.
-- A forecast changes only while its cellar is out of date.
+- A saved forecast's window opens after the bottle's minimum age, and closes later.
+- A saved forecast changes only while its cellar is out of date.
 - A bottle has up to 20 stays, in order from its bottling, each in one of its owner's cellars, and
   the last where it is. No two of a collector's bottles have the same id.
 - A cellar is removed only if no stay is counted in it.
@@ -192,10 +228,10 @@ going out of date. It also refuses one that breaks these, which aren't proved of
 
 ### Only tested
 
-- The numbers in the pace and the styles, the day that age counts from, and how a forecast is shown.
+- The numbers in the pace and the styles, the day that age counts from, and a bottle's JSON.
 - That an upload that's accepted has had none of its logs left out. src/forms.tests tries every
   small form.
-- That a thinning or a move is saved whole or not at all, whatever fails.
+- That a thinning, a move or a pair of dates is saved whole or not at all, whatever fails.
 - That valid requests are accepted, and that a job always ends. src/model.tests compares the server
   with a plain model, with writes and crashes between a job's turns, and src/races.tests tries about
   1,000 orders of tasks.
@@ -204,6 +240,6 @@ going out of date. It also refuses one that breaks these, which aren't proved of
   over.
 - That mail that's due is sent, to its owner alone, even if bottles change or move while it's on
   its way. The relay is a fake.
-- Size: test/largest.py runs the built server with 50,000 bottles and 5,000,000 readings, and thins
-  a full log. slow/restaurant.py has those bottles go through 20 of 100 cellars each, and times a
-  hobbyist meanwhile. It takes a few minutes, so run it by hand.
+- Size: test/largest.py runs the built server with 50,000 bottles and 5,000,000 readings, sets
+  some of their dates, and thins a full log. slow/restaurant.py has those bottles go through 20 of
+  100 cellars each, and times a hobbyist meanwhile. It takes a few minutes, so run it by hand.

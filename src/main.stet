@@ -1,10 +1,13 @@
 // Forecasts when each bottle in a cellar will be ready to drink. aging.stet, storage.stet,
-// window.stet and notice.stet have the rules, state.stet has the data, and access.stet says who may
-// see it. forecasts.stet and reminders.stet work in the background.
+// window.stet, own_dates.stet and notice.stet have the rules, state.stet has the data, and
+// access.stet says who may see it. forecasts.stet and reminders.stet work in the background.
 //
 // What must never happen (see NOTES.md), and what stops it:
 // - A window opens too soon, closes before it opens, or is put off by warmth. window.stet's claims
-//   rule those out, and `State.rules` checks the first two again.
+//   rule those out, and `State.rules` checks the first two again. own_dates.stet's claims rule
+//   them out whatever dates an owner sets.
+// - An owner's dates are lost, or leave a trace in a forecast. They're saved beside it, and only
+//   `Bottle.window` puts the two together. Each function that edits a bottle claims what it keeps.
 // - An upload is accepted without one of its logs. logs.stet refuses a form that has a reading
 //   outside its files, and forms.tests tries every small form.
 // - A reading is lost or saved out of order. logs.stet's claims and `State.rules` rule that out.
