@@ -126,104 +126,110 @@ exceptions:
 
 ## What's proved, and what's tested
 
-The proofs cover calls that return, and take the store's word for its tables and transactions.
+The proofs say nothing of a call that crashes or never ends, and they trust the store to save what
+it's given. Reading and checking a request, and choosing the status of a refusal, are only tested.
 
 ### Proved
 
-Of the forecast, for every wine, every list of stays and all logs that are in order of time,
-before any dates of your own are applied:
+Of the forecast, for any wine, stays and logs, before any dates of your own are applied:
 
 - No window opens before the bottling date plus the style's minimum age, and every window closes
   after it opens.
-- The two dates are the first days that reach those ages, when aging is added up second by second,
-  in the cellar where the bottle was then.
+- `opens_on` and `closes_on` are the days that "The forecast" describes, when aging is added up
+  second by second, in the cellar where the bottle was then.
 - A gap counts at the last reading. If every reading is at the reference, effective age equals
   calendar age.
 - A warmer temperature always has a faster pace. If a bottle is kept at least as warm at every
   moment, by warmer logs or by other stays, its window opens no later and closes no later.
+- That a bottle shows the right `age_days` and `effective_age_days` for its `as_of` day is only
+  tested. The proofs under `up_to_date` cover just its window.
 
 Of your own dates, whatever they are:
 
 - The window still opens no sooner than the minimum age, and closes after it opens. Warmer storage
   still never makes it open or close later.
-- Each date that's set is its end of the window, and an end that isn't set is as forecast, with just
-  the two exceptions above. With neither set, the window is the forecast's.
-- Saving them changes nothing else about the bottle, including its saved forecast, and no other
-  bottle. The forecast that's shown has that window, and ages that don't depend on your dates.
-- Merging readings, thinning, moving, saving forecasts and recording a mail each keep them.
-- Checking the request, that nothing else changes them, that they outlast a crash, and that mail
-  goes by that window, are only tested.
+- The window that's shown has each date that you've set, and the forecast's for an end that you
+  haven't, with just the two exceptions under "Your own dates".
+- Saving them changes nothing else about the bottle, and no other bottle. Its ages don't depend on
+  them, and once they're cleared its window is the forecast's again.
+- The steps that save an upload, a thinning, a move, a forecast or a mail leave them as they are.
+- That nothing else changes them, that they outlast a crash, and that mail goes by them, are only
+  tested.
 
-Of a move, for a bottle whose stays are in order:
+Of a move:
 
-- Up to the start of `on`, its effective age is what it was without the move. If the two cellars
-  have the same log, its window stays as it was.
+- Up to the start of `on`, a bottle's effective age is what it was without the move. If the two
+  cellars have the same log, its window stays as it was.
 - If the move succeeds, each bottle that's listed has left the one cellar, and is in the other from
   `on`, with its id, wine, forecast, own dates and last mail. No other bottle changes.
-- Checking the request, which status a refusal gets, and that it saves nothing, are only tested.
+- That a refused move saves nothing is only tested.
 
 Of the saved log:
 
 - When readings are merged into a log, each second gets the last reading that was sent for it, or
   keeps the one that it had, and no other cellar's log changes. Reading the uploaded files, and
   counting how many readings were new, are only tested.
-- No route or job saves a reading out of order or under the wrong day. So what a recomputation reads
-  is the whole log, in order of time, as the proofs above need.
-- Nothing merges or thins readings until a rate limit has let it. That it's the collector's own
-  allowance, and that they're charged the right amount, are only tested.
+- A saved log is always in order of time, and a recomputation reads all of it.
+- An upload or a thinning passes a rate limit before it rewrites a log. That the right collector is
+  charged, and the right amount, is only tested.
 
 Of thinning a saved log:
 
-- Each hour before the date ends up as described above, and so keeps its last reading. The log from
-  that date on stays as it was, and so does every other cellar's.
-- Thinning it again removes nothing and changes no log. Only the thinning route thins.
-- Checking the date, passing on the cellar and the date that were asked for, and counting how many
-  readings were removed, are only tested.
+- Each hour before the date ends up as "Running it" describes, and so keeps its last reading. The
+  log from that date on stays as it was, and so does every other cellar's.
+- Thinning it again removes nothing and changes no log.
+- Only the thinning route's handler thins. That it runs only when you ask, for the cellar and the
+  date that you gave, and that `removed` is right, are only tested.
 
 Of `up_to_date`:
 
-- Whichever route adds a bottle or changes its stays puts its cellar out of date. Whichever changes
-  a log does so to its cellar, if that has a bottle, and to each cellar that's counted as holding a
-  bottle with a stay there. Keeping those counts is only tested.
-- The end of a job makes a cellar up to date only if it's at the revision that the job covered, and
-  otherwise adds another job.
-- If no bottle comes while a job takes its turns, no log of its bottles' stays changes, and nothing
-  else writes the cellar's forecasts, each bottle ends with the window that its stays
-  and the saved logs give. Your own dates are applied to that.
-- That last proof is of the job's own steps, in a copy of its loop. It's only tested that the real
-  loop notes the revision first and then takes those steps, and that nothing else writes a forecast
-  or calls a cellar up to date.
+- A cellar goes out of date when a bottle is added or moved to it, or its log changes while it has a
+  bottle. So does each cellar that's on record as holding a bottle with a stay in that log's cellar.
+  Keeping that record is only tested.
+- A recomputation makes a cellar up to date only if no such change has come since it began.
+  Otherwise another one follows.
+- A recomputation that no such change disturbs leaves each bottle with the window that its stays and
+  the saved logs give. This is proved of a copy of its loop, which calls the real steps.
+- It's only tested that the real loop matches that copy, that it notes when it began before it reads
+  anything, and that nothing else writes a forecast or calls a cellar up to date.
 
 Of when mail is due, however a window has moved since the last mail:
 
 - None is due before a window opens, and the first is due on the day that it does.
-- On any day in a window, a mail is due, or the owner has been warned since it opened, or was told
-  that it's ready no more than 30 days before it opened. In its last 30 days, that's a warning from
-  no more than 60 days before it closes. This supposes that the clock hasn't been set back to before
-  the last mail.
-- Once a window is over, a mail is due, or the last one was a warning or said so.
-- A mail is repeated only as NOTES.md says. "Ready" is said twice running only over 30 days apart,
-  and so is the warning, unless the opening has moved. "Past the window" never is.
-- Finding the bottles that are due, and sending and recording their mail, are only tested.
+- While a bottle is in its window, a mail is due unless you've had a warning since it opened, or a
+  "ready" from 30 days before the opening or later. So if a bottle leaves its window after a warning
+  and then comes back, no new "ready" is promised.
+- In its last 30 days, a warning is due unless you've had one from 60 days before the close or
+  later. These two rules suppose that the clock hasn't been set back to before the last mail.
+- Once a window is over, a mail is due unless the last one was a warning or said "past the window".
+  So no mail is promised when a close comes sooner than its warning said.
+- A mail is due again only as NOTES.md says. Two "ready" mails in a row are over 30 days apart, and
+  so are two warnings, unless the opening has moved. "Past the window" is never due twice in a row.
+- Finding the bottles that are due, and sending and recording their mail, are only tested. A crash
+  just as a mail is sent can send it twice.
 
-Of privacy: a row is opened only for its own collector, no route or job changes another collector's
-rows, and every bottle and log is in a cellar. This trusts sign-in, and that each job names the
-right collector. It's only tested that nobody can learn of another's cellars from a count or a
-refusal.
+Of privacy:
+
+- No request or background job changes another collector's data, and every bottle and log is in one
+  of its owner's cellars. That a cellar, a bottle or a log is read only for its owner is checked on
+  every read.
+- This trusts sign-in, and that each background job names the right collector. It's only tested that
+  nobody can learn of another's cellars from a count or a refusal.
 
 ### Checked as it runs
 
-`State.rules` checks each change again for a log's order, a row's owner and cellar, and a cellar's
-going out of date. It also refuses one that breaks these, which aren't proved of every route:
+Before a change is saved, it's checked again that logs are in order, that data stays with its owner
+and in a cellar, and that cellars go out of date. It's also refused if it breaks one of these rules,
+which aren't proved of every route:
 
 - A saved forecast's window opens after the bottle's minimum age, and closes later.
 - A saved forecast changes only while its cellar is out of date.
 - A bottle has up to 20 stays, in order from its bottling, each in one of its owner's cellars, and
   the last where it is. No two of a collector's bottles have the same id.
-- A cellar is removed only if no stay is counted in it.
-- A collector has at least as many jobs as cellars that are out of date, and no bottle, move or
-  log leaves them with over 200.
-- A bottle with mail to come has a time to look for it, by the day that it's due or within a day.
+- A cellar is removed only if no bottle is on record as having a stay in it.
+- A collector has at least as many recomputations waiting as cellars that are out of date, and no
+  bottle, move or log leaves them with over 200.
+- The service will look for a bottle's next mail by the day that it's due, or within a day.
 - The quotas on cellars, bottles and logged days hold. The upload route checks that on readings.
 
 ### Only tested
@@ -232,9 +238,9 @@ going out of date. It also refuses one that breaks these, which aren't proved of
 - That an upload that's accepted has had none of its logs left out. src/forms.tests tries every
   small form.
 - That a thinning, a move or a pair of dates is saved whole or not at all, whatever fails.
-- That valid requests are accepted, and that a job always ends. src/model.tests compares the server
-  with a plain model, with writes and crashes between a job's turns, and src/races.tests tries about
-  1,000 orders of tasks.
+- That valid requests are accepted, and that a recomputation always ends. src/model.tests compares
+  the server with a plain model, with writes and crashes during recomputations, and src/races.tests
+  tries about 1,000 orders of tasks.
 - That collectors take turns, even if a restaurant has many busy cellars, or uploads and moves
   bottles without pause, and that the allowance stops one from having a long log rewritten over and
   over.
