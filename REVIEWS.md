@@ -61,3 +61,59 @@ bottled on 2022-06-01, which at 13.0 °C runs from 2027-05-31 to 2045-12-26.
    a valid reading before the form's first boundary or after its last. Only `received` shows it.
 9. **Should a bottle's ages keep up with the calendar?** With no new log, one that was added on
    2027-01-07 still shows that day's `age_days` and `as_of` in 2029. Its window is right.
+
+## 2027-01-07, second review, of 7bc5956
+
+The code is still that of ff33fbd, so this looked where the first review didn't. **No bug was
+found.** The nine questions above stand, and five more follow.
+
+### What was tried
+
+On the built server, except for the wrong clock, which ran in a scene that isn't committed:
+
+- **Mail over SMTP,** to a relay written for this review, with STARTTLS and a login. Accents, emoji
+  and dots in names came through whole, and 2,500 bottles came as mails of 2,000 and 500. Digests
+  went to the mailbox that got the code, even for addresses that look like others. Behind 80
+  addresses that were deferred, refused or left hanging, a good one's mail was 84 s late. A relay
+  that took 90 s to confirm got one copy.
+- **Data from four older builds** (7fcda85, f0daf37, e8fb6dd and 8c9079c), each alone and all in
+  turn, killed just after an upload. Every bottle kept its window, and none was mailed twice. A
+  build that would have dropped stays or own dates refused to start.
+- **A damaged data folder,** in 166 ways: each file removed, emptied, cut short, zeroed or with a
+  bit changed. The server had all its data or refused to start, but for one case. If the journal
+  loses its end after a kill, it starts without those writes, and its log says that it was torn.
+- **Writes to disk that fail,** before and during a mail. The mail went once.
+- **400 collectors busy at once,** with 208,000 bottles and a kill. All had the right window within
+  3 s, and a hobbyist waited under a second. The wait was as short beside 3,000 connections of
+  queued uploads, 600 stalled ones, and a full account that was being deleted, with a kill.
+- A collector at both quotas in 512 MB, cursors from another cellar or collector, repeated
+  idempotency keys, dates sent with no body or as a form, and signing up again after leaving.
+
+A hosted mail provider and restoring a backup weren't tried.
+
+### For the owner to decide
+
+Each of these was seen, and the ones that matter most come first.
+
+10. **Should a collector be able to have over 20 sensors signed in?** They may have 100 cellars, but
+    only 20 sessions, which neither README.md nor NOTES.md says. After 25 sensors had each logged in
+    and uploaded, the first five got 401, and so did the owner's own token. A sensor that doesn't
+    log in again leaves its last reading to hold, and its cellar still shows `up_to_date`. Sharing
+    one token avoids it.
+11. **Should mail recover from a clock that was wrong?** README.md names this gap. A 2020 `full_red`
+    (bottled 2022-06-01) and a 2022 `light_red` (2023-06-01) are in a cellar with no log. The clock
+    reads 2037-01-07 for 11 minutes, and a mail calls them ready and past. It's then put right. No
+    "ready" comes when the first opens on 2027-05-31, and no mail at all before or after the second
+    closes on 2029-12-30.
+12. **Should there be a limit on copies of a mail that the relay doesn't confirm?** README.md and
+    NOTES.md say only that a crash can send one twice. A relay that took each mail, and hung up
+    before it answered, got nine copies of one digest in under five minutes. Each had to be retried,
+    since it might have been lost, but rule 6 says "I'm not mailed over and over".
+13. **Should there be a limit on collectors?** Quotas are for each one, and anyone may sign up. With
+    `STET_MEMORY=100M`, three new accounts filled the server with 116,000 bottles in 35 s. Their
+    forecasts then stopped, and another collector's digest of 1,900 bottles ran out of memory on all
+    nine tries in five minutes, which only the log showed. With the same limit and no such accounts,
+    that digest went on time.
+14. **Should a relay with no TLS be allowed on the same machine?** README.md asks just for its
+    HOST:PORT. With one that has no STARTTLS, the server starts and `POST /codes` gets 202, but no
+    code is sent, so nobody can sign up. Only the log says why.
