@@ -38,6 +38,8 @@
     crashes. They're the ends of its window, as far as rules 1 and 2 allow.
 13. Once I clear my dates, the bottle has the window that it would have had if I'd never set them.
 14. My dates never change a bottle's age or effective age, or any other bottle's window.
+15. A token ends only at logout, after 30 days unused, ten years after login, or to keep me within
+    20 sessions.
 
 ## Other rules
 
@@ -98,4 +100,5 @@
 - Thinning costs the same allowance 50 for each logged day before its date, and the readings saved
   on those days, even if they're thin already. It gets the same 429.
 - A cellar takes one upload or thinning at a time. One that has waited 20 seconds gets 429.
+- A token from a build whose tokens lasted 30 days keeps that end, and isn't counted among the 20.
 - A forgotten password can't be reset.

@@ -43,6 +43,10 @@ and `CELLAR` from the step before each.
 | `POST /cellars/:cellar/logs` | A multipart form of up to 16 MiB, with one or more log files. After a 429, send it again later |
 | `POST /cellars/:cellar/logs/thin` | Makes room in a full log. It takes `before`, a date no later than today in UTC |
 
+A token ends at logout, after 30 days unused, or ten years (3,650 days) after its login. A collector
+may have 20 at once, and a further login ends the one that was used longest ago. Sensors can share
+one.
+
 Each line of a log is an RFC 3339 time, a space, and the temperature in tenths of a degree Celsius,
 from -400 to 850. Blank lines and lines that begin with `#` are skipped. A log needs a file
 name: if a part without one has a reading in it, the whole upload gets 400 and `bad_log`.

@@ -11,6 +11,14 @@ import server/verbs { Verbs }
 import ./mailer { Mailer }
 import ./state { database, State }
 
+// A sensor logs in once, and then uploads for years with nobody watching it.
+pub const options = members.Options {
+  names: :confirmed_emails,
+  lifetime: 24h * 3_650,
+  idle_timeout: 24h * 30,
+  max_sessions_per_member: 20,
+}
+
 pub fn add_routes(edit router: http.Router<Text>, mailer: Mailer) {
   from mailer
 

@@ -22,6 +22,8 @@
 //   keeps their uploads and thinnings within the allowance in logs.stet.
 // - An owner is mailed over and over, or not warned. notice.stet's claims say when mail is due, and
 //   `State.rules` keeps a time to look for it.
+// - A sensor is shut out while it's at work. `accounts.options` says when a token ends, and
+//   tokens.tests draws sequences of uploads, pauses, logouts and crashes.
 // - Someone reads or changes another collector's rows. access.stet's claims and `State.rules`
 //   refuse that, whichever route tries.
 // - A collector's rows are kept after they leave. `State.remove_collector` won't compile until it
@@ -102,7 +104,7 @@ pub fn serve(batch_size: BatchSize, allowance: rate.Rate) {
   // Check the settings first, since opening the data may upgrade it, and that can't be undone.
   http_config.validate(host)
   _ = mailer.from_settings()  // Each core makes its own below.
-  options = saved_state.Options { members: members.Options { names: :confirmed_emails } }
+  options = saved_state.Options { members: accounts.options }
   with saved_state.Store = database.open(options),
       forecasts.Turns = work_queue.new(forecasts.max_jobs, reserve: 0) {
     cores.each(config.core_count(port), _ => {
