@@ -119,6 +119,10 @@ pub fn post_thin(client: TestClient, cellar: Str, before: Str) -> Reply {
   client.post("{cellar}/logs/thin", json.object().put("before", before).finish())
 }
 
+pub fn post_removal(client: TestClient, cellar: Str, from: Str, before: Str) -> Reply {
+  client.post("{cellar}/logs/remove", json.object().put("from", from).put("before", before).finish())
+}
+
 // Waits until the cellar's forecasts cover all that it has been sent.
 pub fn settle(client: TestClient, cellar: Str) {
   expect becomes_true(15m, () => client.get(cellar).json_at("up_to_date") == "true")
