@@ -3,8 +3,8 @@ import json
 import time { Date }
 import server/scenarios { TestClient, kill, power_loss, set_disk_fault, start, wait }
 import ./helpers {
-  add_bottle, add_cellar, id_of, post_move, post_logs, post_thin, put_dates, settle, sign_up,
-  with_small_batches,
+  add_bottle, add_cellar, id_of, post_move, post_logs, post_removal, post_thin, put_dates, settle,
+  sign_up, with_small_batches,
 }
 
 with scenarios
@@ -28,6 +28,16 @@ table When   | date: Str    | second: Int {
 
 fn When.at(self) -> Int { date(@date).day_number() * 86_400 + @second }
 
+// The ends that a removal may have, in order. Each begins or ends a day that may have a reading.
+table Midnight | date: Str {
+  before_early | "2020-01-01"
+  before_noon  | "2021-06-01"
+  after_noon   | "2021-06-02"
+  before_hour  | "2022-01-01"
+  after_hour   | "2022-01-02"
+  after_late   | "2023-01-02"
+}
+
 // The dates that an owner may set, in order. The first is too soon for most bottles to open. Each
 // of the rest may be on either side of a forecast's end, depending on the logs.
 table Own  | date: Str {
@@ -42,6 +52,7 @@ type Place = cave | kitchen | attic
 type Action =
   | upload(Place, When, Heat, When, Heat)
   | thin(Place, When)
+  | remove_readings(Place, Midnight, Midnight)
   | add(Place)
   | remove(Place, u8)
   | move(Place, u8, Place, When)
@@ -128,6 +139,16 @@ fn ModelCellar.thin(edit self, before: Str) -> Int {
   1
 }
 
+// The log is left as if those readings had never been sent.
+fn ModelCellar.remove_readings(edit self, client: TestClient, from: Str, before: Str) {
+  reply = post_removal(client, @path, from, before)
+  expect reply.status() == if from < before { 202 } else { 400 }
+  if before <= from { return }
+  had = @log.size
+  @log.retain((when, _) => when.date < from or before <= when.date)
+  expect reply.int_at("removed") == had - @log.size
+}
+
 fn ModelCellar.add(edit self, client: TestClient) {
   bottled_on = "2020-12-{(1 + @bottles.size).zero_pad(2)}"
   id = id_of(add_bottle(client, @path, bottled_on))
@@ -210,6 +231,9 @@ fn play(actions: [Action]) {
           expect post_thin(ann, cellar.path, before.date).int_at("removed")
             == cellar.thin(before.date)
         }
+        :remove_readings(place, from, before) => {
+          cellars[Int(place)].remove_readings(ann, from.date, before.date)
+        }
         :add(place) => cellars[Int(place)].add(ann)
         :remove(place, which) => {
           edit cellar = cellars[Int(place)]
@@ -258,6 +282,17 @@ test "a thinning isn't missed, at whichever step of a recomputation it comes, or
   play(
     first + List.filled(each(0..5), Action.pause) + [:thin(:cave, :late), each(:pause, :power_cut)]
   )
+}
+
+test "a removal isn't missed, at whichever step of a recomputation it comes, or if the power fails" {
+  first: List<Action> = [
+    :move(:cave, 4, :attic, :late),
+    :upload(:attic, :morning, :cold, :noon, :cold),
+    :upload(:cave, :early, :cold, :hour_start, :mild),
+    :upload(:cave, :morning, :warm, :noon, :warm),
+  ]
+  removal = Action.remove_readings(:cave, :before_noon, :before_hour)
+  play(first + List.filled(each(0..5), Action.pause) + [removal, each(:pause, :power_cut)])
 }
 
 test "a bottle isn't missed, at whichever step of a recomputation it moves or its old cellar's log comes" {
