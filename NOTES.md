@@ -19,11 +19,11 @@
 3. At the reference temperature, a wine's effective age is its calendar age, and a gap in a log
    counts at the last reading.
 4. Warmer storage, in any stay, never makes a window open later or close later.
-5. An upload or a thinning that was accepted reaches every bottle that has a stay in its cellar,
-   wherever that bottle is now, even after a crash. When a cellar is `up_to_date`, each of its
-   bottles has the window that its stays, the saved logs and my own dates give. A restaurant doesn't
-   hold up a hobbyist, however often it moves its bottles, and however many cellars they've been
-   through.
+5. An upload, thinning or removal that was accepted reaches every bottle that has a stay in its
+   cellar, wherever that bottle is now, even after a crash. When a cellar is `up_to_date`, each of
+   its bottles has the window that its stays, the saved logs and my own dates give. A restaurant
+   doesn't hold up a hobbyist, however often it moves its bottles, and however many cellars they've
+   been through.
 6. I'm mailed when my bottle enters its window, unless I was told that it was ready in the 30 days
    before. I'm warned before it leaves, and I'm not mailed over and over.
 7. Nobody else can see or change my cellars, or is mailed about them.
@@ -34,12 +34,14 @@
     was without the move. A move between two cellars with the same log never changes a window.
 11. No move loses or copies a bottle, or touches another collector's. All of its bottles move, or
     none does.
-12. My own dates for a bottle stay until I change them, through uploads, thinnings, moves and
-    crashes. They're the ends of its window, as far as rules 1 and 2 allow.
+12. My own dates for a bottle stay until I change them, through uploads, thinnings, removals, moves
+    and crashes. They're the ends of its window, as far as rules 1 and 2 allow.
 13. Once I clear my dates, the bottle has the window that it would have had if I'd never set them.
 14. My dates never change a bottle's age or effective age, or any other bottle's window.
 15. A token ends only at logout, after 30 days unused, ten years after login, or to keep me within
     20 sessions.
+16. A removal takes every reading on the days that I named, and no other, in any cellar. Each window
+    is then what it would be had they never been sent.
 
 ## Other rules
 
@@ -89,16 +91,20 @@
   dates or a new forecast. A crash just as a mail is sent can send it twice.
 - A collector may have 100 cellars, 50,000 bottles and 5,000,000 readings, on 200,000 days between
   their cellars. Past that, a write gets 409, which for readings points to thinning.
-- Thinning frees readings at once, but no days. If it removes none, nothing is recomputed.
-- An upload or a thinning is saved whole or not at all. Other writes wait for it, so a hobbyist may
-  wait half a second for a very large one.
+- Thinning frees readings at once, but no days. If a thinning or a removal takes no readings,
+  nothing is recomputed.
+- A removal's dates may be before 1970 or in the future. Wrong ones get 400 even if the cellar isn't
+  there.
+- An upload, thinning or removal is saved whole or not at all. Other writes wait for it, so a
+  hobbyist may wait half a second for a very large one.
 - A new cellar gets 429 while over 100 of its collector's recomputations are waiting, which takes
   removing cellars that were out of date.
 - An upload costs the readings that it sends, those already saved on the days that it touches, and
   50 for each of those days. A collector may spend 16,000,000 at once, and gets back 100,000 a
   second. Past that, an upload saves nothing and gets 429, with `Retry-After`.
 - Thinning costs the same allowance 50 for each logged day before its date, and the readings saved
-  on those days, even if they're thin already. It gets the same 429.
-- A cellar takes one upload or thinning at a time. One that has waited 20 seconds gets 429.
+  on those days, even if they're thin already. A removal costs the same for the logged days that it
+  covers. Both get the same 429.
+- A cellar takes one upload, thinning or removal at a time. One that has waited 20 seconds gets 429.
 - A token from a build whose tokens lasted 30 days keeps that end, and isn't counted among the 20.
 - A forgotten password can't be reset.

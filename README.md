@@ -42,6 +42,7 @@ and `CELLAR` from the step before each.
 | `POST /cellars/:cellar/moves` | Moves 1 to 1,000 `bottles` to the cellar `to`, from the date `on` |
 | `POST /cellars/:cellar/logs` | A multipart form of up to 16 MiB, with one or more log files. After a 429, send it again later |
 | `POST /cellars/:cellar/logs/thin` | Makes room in a full log. It takes `before`, a date no later than today in UTC |
+| `POST /cellars/:cellar/logs/remove` | Removes the readings between the dates `from` and `before` |
 
 A token ends at logout, after 30 days unused, or ten years (3,650 days) after its login. A collector
 may have 20 at once, and a further login ends the one that was used longest ago. Sensors can share
@@ -50,6 +51,10 @@ one.
 Each line of a log is an RFC 3339 time, a space, and the temperature in tenths of a degree Celsius,
 from -400 to 850. Blank lines and lines that begin with `#` are skipped. A log needs a file
 name: if a part without one has a reading in it, the whole upload gets 400 and `bad_log`.
+
+**A file that's cut short is still accepted,** if its last line is still a reading. When `130` has
+become `13`, it can't be told from a whole file, and counts as 1.3 °C until the next reading. Send
+the whole file again to correct it.
 
 A collector may keep 5,000,000 readings. To make room, thin a cellar's old ones:
 
@@ -60,6 +65,17 @@ one, at the time of the earliest, with their mean temperature to the nearest ten
 to the warmer. The answer is 202, and its `removed` is how much of the quota was freed. **Thinning
 can't be undone, and can move a forecast.** Later uploads may still add to or correct any hour, so
 keep your sensors' files if you may want the detail back.
+
+To get rid of wrong readings, such as those from a sensor whose clock wasn't set, remove their days:
+
+    curl 127.0.0.1:8080/cellars/$CELLAR/logs/remove -H "Authorization: Bearer $TOKEN" \
+      --json '{"from": "1970-01-01", "before": "2023-01-01"}'
+
+That takes the cellar's readings from midnight UTC on `from` up to, but not including, midnight on
+`before`, and frees them and their days from your quotas. The answer is 202, with how many were
+`removed`. You get 400 unless both are real dates and `from` is earlier, 404 if the cellar isn't
+yours, and 429 if you should try again later. **A removal can't be undone,** except by sending those
+readings again.
 
 ## Stays and moves
 
@@ -81,7 +97,8 @@ does:
 | 404 | Either cellar isn't yours, or a bottle isn't in the first |
 | 409 | `on` is before a bottle's last stay began, or it would have over 20 stays. The message has its id |
 
-An upload or a thinning reaches every bottle that has a stay in its cellar, wherever it is now.
+An upload, a thinning or a removal reaches every bottle that has a stay in its cellar, wherever it
+is now.
 
 ## The forecast
 

@@ -2,7 +2,7 @@
 import tasks
 import server/rate
 import server/scenarios { TestClient, set_disk_fault, wait }
-import ./helpers { add_cellar, mail_settings, post_logs, post_thin, sign_up }
+import ./helpers { add_cellar, mail_settings, post_logs, post_removal, post_thin, sign_up }
 import ./main as service
 
 with scenarios
@@ -143,7 +143,8 @@ test "a thinning past the allowance removes nothing, even just behind the upload
   })
 }
 
-test "a thinning that has waited 20 seconds for an upload gets 429" {
+test "a thinning or a removal that has waited 20 seconds for an upload gets 429" {
+  is_removal = each(false, true)
   with_small_allowance(() => {
     ann = sign_up("ann")
     cellar = add_cellar(ann)
@@ -152,10 +153,28 @@ test "a thinning that has waited 20 seconds for an upload gets 429" {
       () => post_logs(ann, cellar, [log_of(1, 3)]),
       () => {
         wait(500ms)
+        if is_removal { return post_removal(ann, cellar, "1970-01-01", "1970-01-02") }
         post_thin(ann, cellar, "1970-01-02")
       },
     )
 
     expect refused.status() == 429 and refused.text_at("error") == "busy"
+  })
+}
+
+test "a removal costs the logged days that it covers, and past the allowance removes nothing" {
+  with_small_allowance(() => {
+    ann = sign_up("ann")
+    cellar = add_cellar(ann)
+
+    // Each day costs a fifth of the allowance, to upload or to remove.
+    expect post_logs(ann, cellar, [log_of(4, 950)]).status() == 202
+    expect post_removal(ann, cellar, "1970-01-04", "2027-01-01").int_at("removed") == 950
+    expect post_logs(ann, cellar, ["2026-01-01T00:00:00Z 130"]).status() == 429
+
+    refused = post_removal(ann, cellar, "1970-01-01", "1970-01-03")
+    expect refused.status() == 429 and ann.get(cellar).int_at("readings") == 3 * 950
+    wait(1s * (refused.header("retry-after").to_int() else panic("it's in seconds")))
+    expect post_removal(ann, cellar, "1970-01-01", "1970-01-03").int_at("removed") == 2 * 950
   })
 }

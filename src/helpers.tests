@@ -4,7 +4,7 @@ import multipart
 import time
 import server/scenarios {
   Reply, TestClient, anonymous, as_user, becomes_true, checkpoint, last_as_reply,
-  mail_relay_address, day, move_clock, start,
+  mail_relay_address, day, move_clock, start, stored_rows,
 }
 import ./logs
 import ./main as service
@@ -120,7 +120,20 @@ pub fn post_thin(client: TestClient, cellar: Str, before: Str) -> Reply {
 }
 
 pub fn post_removal(client: TestClient, cellar: Str, from: Str, before: Str) -> Reply {
-  client.post("{cellar}/logs/remove", json.object().put("from", from).put("before", before).finish())
+  client.post(
+    "{cellar}/logs/remove",
+    json.object().put("from", from).put("before", before).finish(),
+  )
+}
+
+// A cellar's saved log, a line for each reading.
+pub fn saved_log(cellar: Str) -> List<Text> {
+  rows = stored_rows("days").filter(row => row.key.contains(cellar.trim_prefix("/cellars/")))
+  rows.flat_map(row => {
+    json.parse(row.value).at("row").at("readings").items().map(it => {
+      "{Moment.from_seconds(it.at("at").int())} {it.at("tenths").int()}".replace(".000", "")
+    })
+  })
 }
 
 // Waits until the cellar's forecasts cover all that it has been sent.

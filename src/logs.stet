@@ -1,4 +1,4 @@
-// The routes that receive temperature logs, and thin them.
+// The routes that receive temperature logs, thin them and remove readings from them.
 import error
 import json { Json }
 import multipart
@@ -49,11 +49,18 @@ pub fn add_routes(edit router: http.Router<Text>, allowance: rate.Rate) {
         thin(caller, request, cellar, wanted.before, allowance)
       },
     )
+
+    group.write(
+      "POST /cellars/:cellar/logs/remove",
+      (caller: SignedIn<Text>, request: Request, cellar: Str, wanted: Removal) => {
+        remove(caller, request, cellar, wanted, allowance)
+      },
+    )
   })
 }
 
-// A cellar takes one upload or thinning at a time, so that its log can't grow once the work has
-// been counted.
+// A cellar takes one upload, thinning or removal at a time, so that its log can't grow once the
+// work has been counted.
 fn in_turn(
   caller: SignedIn<Text>,
   cellar: Str,
@@ -201,7 +208,7 @@ fn add_to_day(edit state: State, viewer: Viewer, id: Str, day: Int, sent: [Readi
 }
 
 data Thinning is Json { before: time.Date }
-data Thinned is Json { removed: Int }
+data Freed is Json { removed: Int }
 
 fn thin(
   caller: SignedIn<Text>,
@@ -221,7 +228,7 @@ fn thin(
     database.write(request, caller, (state, tx) => {
       removed = thin_log(edit state, access.writer_for(tx), cellar, before)
       if removed > 0 { forecasts.request_for_log(edit state, edit tx, cellar) }
-      http.json_of(202, Thinned { removed })
+      http.json_of(202, Freed { removed })
     })
   })
 }
@@ -344,4 +351,51 @@ spec fn has_thinned(before: State, after: State, day: DayKey) -> Bool {
   thinning.is_thinning_of(log_on(before, day), log_on(after, day))
     and thinning.keeps_last_of_each_hour(log_on(before, day), log_on(after, day))
     and thinning.is_thin(log_on(after, day))
+}
+
+pub data Removal { from: time.Date, before: time.Date }
+  where time.days_between(from, before) > 0, "`from` must be earlier than `before`"
+
+pub Removal is Json
+
+fn remove(
+  caller: SignedIn<Text>,
+  request: Request,
+  cellar: Str,
+  wanted: Removal,
+  allowance: rate.Rate,
+) -> Response {
+  in_turn(caller, cellar, () => {
+    work = database.read(request, state => {
+      viewer = access.viewer_for(caller)
+      days_to_remove(state, viewer, cellar, wanted).sum(day => work_to_touch(state, viewer, day))
+    })
+
+    rate.enforce(allowance, caller.id, work)
+    database.write(request, caller, (state, tx) => {
+      removed = remove_readings(edit state, access.writer_for(tx), cellar, wanted)
+      if removed > 0 { forecasts.request_for_log(edit state, edit tx, cellar) }
+      http.json_of(202, Freed { removed })
+    })
+  })
+}
+
+fn days_to_remove(state: State, viewer: Viewer, id: Str, wanted: Removal) -> List<DayKey> {
+  first = (viewer.collector(), id, wanted.from.day_number())
+  end = (viewer.collector(), id, wanted.before.day_number())
+  state.days.keys_in(:between(first, end))
+}
+
+// Removes some days from a cellar's log. Returns how many readings they had.
+pub fn remove_readings(edit state: State, viewer: Viewer, id: Str, wanted: Removal) -> Int {
+  var cellar = error.found(viewer.cellar(state, id)), removed = 0
+  for day in days_to_remove(state, viewer, id, wanted) {
+    stored = state.days.get(day) else panic("its key was just found")
+    removed += viewer.open(stored).readings.size
+    state.days.remove(day)
+  }
+
+  cellar.reading_count -= removed
+  state.cellars.put(viewer.key(id), Private(viewer.collector(), cellar))
+  removed
 }

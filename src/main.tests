@@ -6,7 +6,7 @@ import server/scenarios { Reply, TestClient, anonymous, as_user, day, wait }
 import server/two_worlds
 import ./helpers {
   add_bottle, add_cellar, log_in, mailed_code, post_bottle, post_join, post_logs, post_thin,
-  post_move, hour_of_three, put_dates, sign_up, with_server,
+  post_move, post_removal, hour_of_three, put_dates, sign_up, with_server,
 }
 
 with scenarios
@@ -58,6 +58,8 @@ fn set_up_customer(name: Str) -> Customer {
   _ = post_logs(owner, cellar, [hour_of_three("2025-06-01")])
   _ = post_thin(owner, cellar, "2025-06-02")
   _ = post_logs(owner, cellar, [hour_of_three("2025-06-01")])  // There's more to thin.
+  _ = post_removal(owner, cellar, "2026-01-01", "2026-01-02")
+  _ = post_logs(owner, cellar, ["2026-01-01T00:00:00Z 150"])  // And more to remove.
   _ = post_move(owner, [add_bottle(owner, cellar, "2024-12-01")], add_cellar(owner), "2025-01-01")
   _ = owner.delete(add_cellar(owner))
   _ = add_cellar(owner)  // Only an empty one can be removed.
@@ -86,6 +88,7 @@ test "nobody else can tell that Ann has a cellar, a bottle or a log" {
       _ = post_logs(ann, add_cellar(ann), [log])
       _ = post_logs(ann, cellar, [log, hour_of_three("2025-06-01")])
       _ = post_thin(ann, cellar, "2026-01-02")
+      _ = post_removal(ann, cellar, "2026-01-01", "2026-01-02")
       _ = put_dates(ann, bottle, "2026-06-01", "2030-01-01")
       _ = post_move(ann, [bottle], other, "2025-01-01")
       post_bottle(ann, cellar, 2024, "rose", "2025-03-01")
@@ -94,6 +97,7 @@ test "nobody else can tell that Ann has a cellar, a bottle or a log" {
     for outsider in [bo, anonymous()] {
       _ = post_logs(outsider, cellar, [log])
       _ = post_thin(outsider, cellar, "2026-01-02")
+      _ = post_removal(outsider, cellar, "2025-01-01", "2026-01-02")
       _ = put_dates(outsider, bottle, "", "2031-01-01")
       _ = post_move(outsider, [bottle], theirs, "2025-01-01")
       _ = outsider.delete(cellar)

@@ -1,24 +1,14 @@
 // POST /cellars/:cellar/logs/thin
-import json
 import tasks
 import server/scenarios { anonymous, stored_rows }
 import ./helpers {
-  add_cellar, add_red, hour_of_three, post_logs, post_thin, settle, sign_up, with_server_on,
+  add_cellar, add_red, hour_of_three, post_logs, post_thin, saved_log, settle, sign_up,
+  with_server_on,
 }
 
 with scenarios
 
 fn with_server(scene: fn()) { with_server_on("2027-01-07", scene) }
-
-// A cellar's saved log, a line for each reading.
-fn saved_log(cellar: Str) -> List<Text> {
-  rows = stored_rows("days").filter(row => row.key.contains(cellar.trim_prefix("/cellars/")))
-  rows.flat_map(row => {
-    json.parse(row.value).at("row").at("readings").items().map(it => {
-      "{Moment.from_seconds(it.at("at").int())} {it.at("tenths").int()}".replace(".000", "")
-    })
-  })
-}
 
 test "only the crowded hours before the date are thinned, in that cellar, and only once" {
   with_server(() => {

@@ -54,6 +54,9 @@ class Client:
     def thin(self, cellar, before):
         return self.call("POST", f"{cellar}/logs/thin", {"before": str(before)}, 202)["removed"]
 
+    def remove(self, cellar, first, before):
+        return self.call("POST", f"{cellar}/logs/remove", {"from": str(first), "before": str(before)}, 202)["removed"]
+
     def settle(self, cellar):
         wait_for(lambda: self.call("GET", cellar)["up_to_date"])
 

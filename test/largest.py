@@ -156,6 +156,23 @@ try:
     own = (dates["drink_from"], dates["drink_by"])
     assert [i for i, window in enumerate(windows) if window == own] == list(range(0, MAX_BOTTLES, 10))
 
+    # Thinning freed none of the merchant's days, but a removal does.
+    assert "200,000 days" in merchant.upload(stores[1], latest, status=409)["message"]
+    assert merchant.remove(stores[2], EPOCH, EPOCH + timedelta(1)) == 25
+    assert merchant.upload(stores[1], latest)["added"] == 1
+
+    # The largest removal has every reading that's allowed, on nearly every day since 1970.
+    archivist = sign_up("archivist@example.com")
+    archive = archivist.add_cellar()
+    archivist.call("POST", f"{archive}/bottles", red, 201)
+    for log in full_uploads({EPOCH + timedelta(i): 220 for i in range(20_000)}, times_of_day(250, 60)):
+        archivist.upload(archive, log)
+    archivist.upload(archive, latest, status=409)
+    assert timed("removing a full log", lambda: archivist.remove(archive, EPOCH, date.today())) == MAX_READINGS
+    archivist.settle(archive)
+    check_windows(archivist.bottles(archive), {})
+    assert archivist.upload(archive, latest)["added"] == 1
+
     bistro.call("DELETE", "/me", {"password": "a long password"}, 204)
     server.terminate()
     assert server.wait(30) == 0
