@@ -173,7 +173,7 @@ Of your own dates, whatever they are:
   haven't, with just the two exceptions under "Your own dates".
 - Saving them changes nothing else about the bottle, and no other bottle. Its ages don't depend on
   them, and once they're cleared its window is the forecast's again.
-- The steps that save an upload, a thinning, a move, a forecast or a mail leave them as they are.
+- The steps that save an upload, thinning, removal, move, forecast or mail leave them as they are.
 - That nothing else changes them, that they outlast a crash, and that mail goes by them, are only
   tested.
 
@@ -191,8 +191,8 @@ Of the saved log:
   keeps the one that it had, and no other cellar's log changes. Reading the uploaded files, and
   counting how many readings were new, are only tested.
 - A saved log is always in order of time, and a recomputation reads all of it.
-- An upload or a thinning passes a rate limit before it rewrites a log. That the right collector is
-  charged, and the right amount, is only tested.
+- An upload, thinning or removal passes a rate limit before it changes a log. That the right
+  collector is charged, and the right amount, is only tested.
 
 Of thinning a saved log:
 
@@ -201,6 +201,14 @@ Of thinning a saved log:
 - Thinning it again removes nothing and changes no log.
 - Only the thinning route's handler thins. That it runs only when you ask, for the cellar and the
   date that you gave, and that `removed` is right, are only tested.
+
+Of removing readings:
+
+- No reading is left from the one midnight up to the other, and those days are freed. The rest of
+  that log stays as it was, and so does every other cellar's. Windows then follow the log that's
+  left, as under `up_to_date`.
+- Only the removal route's handler calls that step. That it does so for the cellar and the dates
+  that you gave, and that `removed` and the cellar's count are right, are only tested.
 
 Of `up_to_date`:
 
@@ -258,7 +266,7 @@ which aren't proved of every route:
 - The numbers in the pace and the styles, the day that age counts from, and a bottle's JSON.
 - That an upload that's accepted has had none of its logs left out. src/forms.tests tries every
   small form.
-- That a thinning, a move or a pair of dates is saved whole or not at all, whatever fails.
+- That a thinning, a removal, a move or a pair of dates is saved whole or not at all, whatever fails.
 - That valid requests are accepted, and that a recomputation always ends. src/model.tests compares
   the server with a plain model, with writes and crashes during recomputations, and src/races.tests
   tries about 1,000 orders of tasks.
@@ -268,5 +276,6 @@ which aren't proved of every route:
 - That mail that's due is sent, to its owner alone, even if bottles change or move while it's on
   its way. The relay is a fake.
 - Size: test/largest.py runs the built server with 50,000 bottles and 5,000,000 readings, sets
-  some of their dates, and thins a full log. slow/restaurant.py has those bottles go through 20 of
-  100 cellars each, and times a hobbyist meanwhile. It takes a few minutes, so run it by hand.
+  some of their dates, thins one full log and removes another. slow/restaurant.py has those bottles
+  go through 20 of 100 cellars each, and times a hobbyist meanwhile. It takes a few minutes, so run
+  it by hand.

@@ -358,6 +358,10 @@ pub data Removal { from: time.Date, before: time.Date }
 
 pub Removal is Json
 
+spec fn Removal.covers(self, cellar: CellarKey, day: DayKey) -> Bool {
+  (day.0, day.1) == cellar and @from.day_number() <= day.2 < @before.day_number()
+}
+
 fn remove(
   caller: SignedIn<Text>,
   request: Request,
@@ -381,17 +385,61 @@ fn remove(
 }
 
 fn days_to_remove(state: State, viewer: Viewer, id: Str, wanted: Removal) -> List<DayKey> {
-  first = (viewer.collector(), id, wanted.from.day_number())
-  end = (viewer.collector(), id, wanted.before.day_number())
-  state.days.keys_in(:between(first, end))
+  claim every day: DayKey {
+    result.has(day) == (wanted.covers(viewer.key(id), day) and state.days.row(day) is not none)
+  }
+
+  (first, end) = (wanted.from.day_number(), wanted.before.day_number())
+  state.days.keys_in(:under(viewer.key(id))).filter(key => first <= key.2 < end)
 }
 
 // Removes some days from a cellar's log. Returns how many readings they had.
 pub fn remove_readings(edit state: State, viewer: Viewer, id: Str, wanted: Removal) -> Int {
+  spec key = viewer.key(id)
+
+  // No second between the two midnights has a reading, and each other has the one that it had.
+  claim if succeeds {
+    every second: Second {
+      if wanted.from.day_number() * seconds_per_day
+          <= second
+          < wanted.before.day_number() * seconds_per_day {
+        state.logged_at(key, second) is none
+      } else {
+        state.logged_at(key, second) == (old state).logged_at(key, second)
+      }
+    }
+  }
+
+  // Those days are freed, and no other day changes, in any cellar.
+  claim every day: DayKey {
+    if succeeds and wanted.covers(key, day) {
+      state.days.row(day) is none
+    } else {
+      identical(state.days.row(day), (old state).days.row(day))
+    }
+  }
+
+  claim if (old state).cellar(key) is some(was) {
+    succeeds
+      and state.cellar(key) == Cellar { ..was, reading_count: was.reading_count - result }
+      and state.cellars.differs_only_at((old state).cellars, key)
+  } else {
+    fails
+  }
+
+  claim if succeeds and result <= 0 {
+    every day: DayKey { identical(state.days.row(day), (old state).days.row(day)) }
+  }
+
+  // Each bottle keeps its own dates.
+  claim identical(state.bottles, (old state).bottles)
+
   var cellar = error.found(viewer.cellar(state, id)), removed = 0
   for day in days_to_remove(state, viewer, id, wanted) {
     stored = state.days.get(day) else panic("its key was just found")
-    removed += viewer.open(stored).readings.size
+    count = viewer.open(stored).readings.size
+    if count == 0 { panic("a day is only saved with a reading") }
+    removed += count
     state.days.remove(day)
   }
 

@@ -13,13 +13,15 @@
 // - A reading is lost or saved out of order. logs.stet's claims and `State.rules` rule that out.
 // - Thinning loses an hour's last reading, or touches what it wasn't asked to. The claims in
 //   thinning.stet and on `logs.thin_log` rule that out.
+// - A removal leaves a reading on its days, or takes any other. The claims on
+//   `logs.remove_readings` rule that out.
 // - A log is saved and never reaches the bottles. `State.rules` has that change put each cellar
 //   that holds one out of date and give it a job, and forecast_proofs.stet shows that the job
 //   leaves no bottle out. `State.add_to_change` keeps track of which cellars those are.
 // - A move changes the past, or loses or copies a bottle. The claims in window.stet and on
 //   `moves.move_bottles` rule that out, and a unique index checks for copies again.
 // - A restaurant holds up a hobbyist. forecasts.stet gives collectors turns, and a claim below
-//   keeps their uploads and thinnings within the allowance in logs.stet.
+//   keeps their uploads, thinnings and removals within the allowance in logs.stet.
 // - An owner is mailed over and over, or not warned. notice.stet's claims say when mail is due, and
 //   `State.rules` keeps a time to look for it.
 // - A sensor is shut out while it's at work. `accounts.options` says when a token ends, and
@@ -60,13 +62,14 @@ claim never uses private_rows.read_as except [
   access.viewer_for_job,
 ]
 
-// Whichever route or job merges readings into a log or thins one, it has first been charged for the
-// work.
+// Whichever route or job adds, thins or removes readings, it has first been charged for the work.
 claim before logs.add_readings { rate.enforce returned _ }
 claim before logs.thin_log { rate.enforce returned _ }
+claim before logs.remove_readings { rate.enforce returned _ }
 
-// Nothing is thinned unless its owner asks.
+// Nothing is thinned or removed unless its owner asks.
 claim never uses thinning.thin except [logs.thin]
+claim never uses logs.remove_readings except [logs.remove]
 
 fn add_routes(
   edit router: http.Router<Text>,
