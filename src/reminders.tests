@@ -456,3 +456,42 @@ test "dates that are set while a digest is being sent are kept, and get their ow
     },
   )
 }
+
+// It's 2027-03-02, and Ann has just been warned that the rose in her cellar closes on 2027-04-01.
+fn after_warning(afterward: fn(TestClient, Str, Str, Checkpoint)) {
+  with_server_on("2027-01-07", () => {
+    ann = sign_up("ann")
+    cellar = add_cellar(ann)
+    first = checkpoint()
+    rose = add_rose(ann, cellar)
+    for date in ["2027-01-07", "2027-03-02"] { skip_to(date) }
+    expect bodies(first, "ann")[1..] == [rose_mail(:closing, "2027-04-01")]
+    afterward(log_in("ann"), cellar, rose, checkpoint())
+  })
+}
+
+fn rose_mail(news: Notice, closes: Str) -> Text {
+  "1 bottle {phrase(news)}:|  1 x Domaine ann 2024 (rose) in ann's cellar: opens 2025-05-30, closes {closes}"
+}
+
+test "a warning is corrected, once, if a log brings the close much sooner" {
+  after_warning((ann, cellar, _, since) => {
+    _ = post_logs(ann, cellar, ["2027-02-01T00:00:00Z 220"])
+    skip_days(0)
+    expect bodies(since, "ann") == [rose_mail(:closing, "2027-03-05")]
+    for date in ["2027-03-03", "2027-03-05", "2027-04-01", "2028-01-01"] { skip_to(date) }
+    expect subjects(since, "ann").size == 1
+  })
+}
+
+test "a warning stands until the close is over seven days before the date that it gave" {
+  after_warning((ann, _, rose, since) => {
+    for by in ["2027-03-25", "2027-03-24", "2027-03-17", "2027-03-01"] {
+      _ = put_dates(ann, rose, "", by)
+      skip_days(0)
+    }
+
+    expect bodies(since, "ann")
+      == [rose_mail(:closing, "2027-03-24"), rose_mail(:past, "2027-03-01")]
+  })
+}
