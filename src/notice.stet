@@ -15,7 +15,16 @@ const ready_lasts_days = 30
 pub type Notice = ready | closing | past
 
 // The last mail about a bottle, and the last day that there was cause to send it.
-pub data Told { notice: Notice, on: Date }
+pub data Told {
+  notice: Notice,
+  on: Date,
+  closes_on: Date? = none,  // The close that it gave, which older builds didn't save.
+}
+
+// What a mail would say today, or none if the window hasn't opened.
+pub fn told_on(window: Window, today: Date) -> Told? {
+  Told { notice: try notice_on(window, today), on: today, closes_on: window.closes_on }
+}
 
 pub fn notice_on(window: Window, today: Date) -> Notice? {
   claim (result is none) == (today.day_number() < window.opens_on.day_number())
@@ -130,4 +139,24 @@ pub proof fn owner_hears_of_a_missed_window(window: Window, told: Told?, today: 
   require window.opens_on.day_number() < window.closes_on.day_number() <= today.day_number()
   claim mail_on(window, told, today) == some(:past)
     or (told is some(last) and last.notice is not :ready)
+}
+
+// Until the date that my warning gave, I'm told if the close is over a week before it.
+pub proof fn wrong_warning_is_corrected(warned: Window, on: Date, window: Window, today: Date) {
+  require notice_on(warned, on) == some(:closing)
+  require on.day_number() - 1 <= today.day_number() < warned.closes_on.day_number()
+  require window.opens_on.day_number() <= today.day_number()
+  require window.opens_on.day_number() < window.closes_on.day_number()
+  claim if window.closes_on.day_number() < warned.closes_on.day_number() - 7 {
+    mail_on(window, told_on(warned, on), today)
+      == some(if today.day_number() < window.closes_on.day_number() { :closing } else { :past })
+  }
+}
+
+// A close that stays within a week of that date brings no mail, on any day.
+pub proof fn wobble_brings_no_mail(warned: Window, on: Date, closes_on: Date, today: Date) {
+  require notice_on(warned, on) == some(:closing), on.day_number() - 1 <= today.day_number()
+  claim if -7 <= closes_on.day_number() - warned.closes_on.day_number() <= 7 {
+    mail_on(Window { ..warned, closes_on }, told_on(warned, on), today) is none
+  }
 }

@@ -89,11 +89,10 @@ fn due_items(state: State, viewer: Viewer, today: Date) -> List<Item> {
   due.limit(max_bottles_per_mail).to_list().map(((key, stored)) => {
     bottle = viewer.open(stored)
     window = bottle.window() else panic("a bottle that's due has a forecast")
-    news = notice.notice_on(window, today) else panic("no mail is due before a window opens")
     cellar = viewer.cellar(state, key.1) else panic("every bottle is in a cellar")
     Item {
       id: key.2,
-      told: Told { notice: news, on: today },
+      told: notice.told_on(window, today) else panic("no mail is due before a window opens"),
       is_news: notice.mail_on(window, bottle.told, today) is not none,
       line: describe(bottle, window, cellar.name),
     }
