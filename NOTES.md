@@ -42,6 +42,7 @@
     20 sessions.
 16. A removal takes every reading on the days that I named, and no other, in any cellar. Each window
     is then what it would be had they never been sent.
+17. A close that only wobbles within one week never brings a second warning.
 
 ## Other rules
 
@@ -87,6 +88,9 @@
 - After a warning or a "past", mail is due again only if that has become wrong: the opening has
   moved to after that mail, the close to more than 60 days after the warning, or a window that was
   past has reopened. Nobody is told twice running that a bottle is past its window.
+- A warning is also wrong if the close is over 7 days before the date that it gave. That brings
+  another, or a "past", up to the day before that date. A warning from a build that didn't save its
+  date isn't corrected.
 - A mail that the relay refuses is tried again the next day, or sooner after a move, a change of
   dates or a new forecast. A crash just as a mail is sent can send it twice.
 - A collector may have 100 cellars, 50,000 bottles and 5,000,000 readings, on 200,000 days between

@@ -12,17 +12,29 @@ const warning_lasts_days = 60
 // In the same way, a "ready" mail stands unless the opening ends up more than this long after it.
 const ready_lasts_days = 30
 
+// A warning is corrected if the close ends up more than this long before the date that it gave.
+const warning_leeway_days = 7
+
 pub type Notice = ready | closing | past
 
-// The last mail about a bottle, and the last day that there was cause to send it.
+// The last mail about a bottle.
 pub data Told {
   notice: Notice,
   on: Date,
-  closes_on: Date? = none,  // The close that it gave, which older builds didn't save.
+  closes_on: Date? = none,   // The close that it gave, which older builds didn't save.
+  checked_on: Date? = none,  // The last day when it was found to stand.
+}
+
+// Some news is only news until a certain day. This leaves out any that's over by `today`.
+fn Told.as_of(self, today: Date) -> Told { Told { ..self, checked_on: today } }
+
+// Whether `day` was still to come when this mail was sent, and when it was last checked.
+fn Told.is_before(self, day: Date) -> Bool {
+  time.days_between(@on, day) > 0 and time.days_between(@checked_on else @on, day) > 0
 }
 
 // What a mail would say today, or none if the window hasn't opened.
-pub fn told_on(window: Window, today: Date) -> Told? {
+fn told_on(window: Window, today: Date) -> Told? {
   Told { notice: try notice_on(window, today), on: today, closes_on: window.closes_on }
 }
 
@@ -51,17 +63,22 @@ pub fn next_due(window: Window, told: Told?) -> Date? {
   }
 
   last = told else return window.opens_on
-
-  // The opening may have moved to after the last mail.
-  leeway = if last.notice is :ready { ready_lasts_days } else { 0 }
-  if time.days_between(last.on, window.opens_on) > leeway { return window.opens_on }
-
-  days_left = time.days_between(last.on, window.closes_on)
+  days_to_open = time.days_between(last.on, window.opens_on)
   match last.notice {
-    :ready => warning_date(window)
-    :closing => if days_left > warning_lasts_days { warning_date(window) } else { none }
-    :past => if days_left > 0 { window.opens_on } else { none }  // A later log has reopened it.
+    :ready => if days_to_open > ready_lasts_days { window.opens_on } else { warning_date(window) }
+    :closing => if days_to_open > 0 { window.opens_on } else { due_after_warning(window, last) }
+    :past => if last.is_before(window.closes_on) { window.opens_on } else { none }
   }
+}
+
+fn due_after_warning(window: Window, warning: Told) -> Date? {
+  if time.days_between(warning.on, window.closes_on) > warning_lasts_days {
+    return warning_date(window)
+  }
+
+  given = try warning.closes_on
+  is_wrong = time.days_between(window.closes_on, given) > warning_leeway_days
+  if is_wrong and warning.is_before(given) { warning_date(window) } else { none }
 }
 
 fn warning_date(window: Window) -> Date {
@@ -74,17 +91,31 @@ fn warning_date(window: Window) -> Date {
 pub fn mail_on(window: Window, told: Told?, today: Date) -> Notice? {
   claim result is none or result == notice_on(window, today)
 
-  if time.days_between(try next_due(window, told), today) < 0 { return none }
-  notice = try notice_on(window, today)
+  due = try next_due(window, told?.as_of(today))
+  if time.days_between(due, today) < 0 { none } else { notice_on(window, today) }
+}
 
-  // A late log can move a close that's over to another day that's over, which isn't news.
-  if notice is :past and told?.notice == :past { none } else { notice }
+// What to save once today's mail has gone, or there has turned out to be none.
+pub fn told_after(window: Window, told: Told?, today: Date) -> Told? {
+  // Only a mail that's sent takes the place of the last.
+  claim if mail_on(window, told, today) is some(notice) {
+    result == some(Told { notice, on: today, closes_on: window.closes_on })
+  } else {
+    result?.notice == told?.notice
+      and result?.on == told?.on
+      and result?.closes_on == told?.closes_on
+  }
+
+  // The bottle doesn't come up again today.
+  claim if next_due(window, result) is some(due) { due.day_number() > today.day_number() }
+
+  if mail_on(window, told, today) is none { told?.as_of(today) } else { told_on(window, today) }
 }
 
 // While a window stays put, the only mail that can follow another is the one for its last 30 days.
 pub proof fn mail_is_not_repeated(window: Window, today: Date, notice: Notice) {
   require notice_on(window, today) == some(notice)
-  claim if next_due(window, Told { notice, on: today }) is some(due) {
+  claim if next_due(window, told_on(window, today)) is some(due) {
     notice is :ready
       and due.day_number() > today.day_number()
       and due.day_number() == window.closes_on.day_number() - 30
@@ -92,6 +123,13 @@ pub proof fn mail_is_not_repeated(window: Window, today: Date, notice: Notice) {
 }
 
 // The rest hold for any window and any last mail, so however the window has moved since.
+
+// Whether a warning gave a date that's still to come, and is over a week after the close.
+spec fn gave_late_date(last: Told, window: Window, today: Date) -> Bool {
+  last.notice is :closing
+    and last.closes_on is some(given)
+    and given.day_number() > max(today.day_number(), window.closes_on.day_number() + 7)
+}
 
 // This is the rule in NOTES.md. A warning, or the news that it's too late for one, isn't a repeat.
 pub proof fn mail_is_repeated_only_if_wrong(window: Window, last: Told, today: Date) {
@@ -102,17 +140,19 @@ pub proof fn mail_is_repeated_only_if_wrong(window: Window, last: Told, today: D
       or opens > last.on.day_number() + 30
       or (last.notice is not :ready and opens > last.on.day_number())
       or (last.notice is :closing and closes > last.on.day_number() + 60)
+      or gave_late_date(last, window, today)
       or (last.notice is :past and opens <= today.day_number() < closes)
   }
 }
 
 // If I'm told the same thing twice running, that's over 30 days apart, unless it's a warning and
-// the opening has moved. I'm never told twice running that it's past.
+// the opening has moved or its date was wrong. I'm never told twice running that it's past.
 pub proof fn owner_is_not_nagged(window: Window, last: Told, today: Date) {
   claim if mail_on(window, last, today) == some(last.notice) {
     last.notice is not :past
       and (today.day_number() > last.on.day_number() + 30
-        or (last.notice is :closing and window.opens_on.day_number() > last.on.day_number()))
+        or (last.notice is :closing and window.opens_on.day_number() > last.on.day_number())
+        or gave_late_date(last, window, today))
   }
 }
 

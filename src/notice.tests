@@ -10,9 +10,8 @@ fn mails(window_on: fn(Int) -> Window) -> List<(Int, Notice)> {
   for today in 0..400 {
     window = window_on(today)
     if next_due(window, told) is some(due) and due <= day(today) {
-      notice = notice_on(window, day(today)) else panic("mail is due, so the window has opened")
       if mail_on(window, told, day(today)) is some(news) { sent.push((today, news)) }
-      told = Told { notice, on: day(today) }
+      told = told_after(window, told, day(today))
     }
   }
 
@@ -71,4 +70,20 @@ test "a warning doesn't stand if the opening is put off at all" {
 
 test "a close that's put off, but is still over, isn't announced again" {
   expect mails(today => open_between(-100, if today < 50 { -10 } else { 20 })) == [(0, :past)]
+}
+
+test "a warning is corrected until the date that it gave, and not from then on" {
+  expect mails(today => open_between(10, if today < 199 { 200 } else { 192 }))
+    == [(10, :ready), (170, :closing), (199, :past)]
+  expect mails(today => open_between(10, if today < 200 { 200 } else { 192 }))
+    == [(10, :ready), (170, :closing)]
+}
+
+test "those seven days count from the date that the last warning gave, however the close creeps" {
+  expect mails(today => open_between(10, 200 - (today - 170).clamp(0, 15)))
+    == [(10, :ready), (170, :closing), (178, :closing)]
+}
+
+test "a warning whose date wasn't saved isn't corrected" {
+  expect next_due(open_between(10, 175), Told { notice: :closing, on: day(170) }) is none
 }

@@ -92,7 +92,8 @@ fn due_items(state: State, viewer: Viewer, today: Date) -> List<Item> {
     cellar = viewer.cellar(state, key.1) else panic("every bottle is in a cellar")
     Item {
       id: key.2,
-      told: notice.told_on(window, today) else panic("no mail is due before a window opens"),
+      told: notice.told_after(window, bottle.told, today)
+        else panic("no mail is due before a window opens"),
       is_news: notice.mail_on(window, bottle.told, today) is not none,
       line: describe(bottle, window, cellar.name),
     }

@@ -495,3 +495,32 @@ test "a warning stands until the close is over seven days before the date that i
       == [rose_mail(:closing, "2027-03-24"), rose_mail(:past, "2027-03-01")]
   })
 }
+
+test "once a warning's date has come, it isn't corrected, and it's still the last mail" {
+  after_warning((_, _, rose, since) => {
+    skip_to("2027-04-01")
+
+    // After a "past the window", the second of these would bring a mail.
+    for by in ["2027-03-01", "2027-04-20"] {
+      expect put_dates(log_in("ann"), rose, "", by).status() == 202
+      skip_days(0)
+      expect subjects(since, "ann") == [] and stored_rows("mail_times").is_empty()
+    }
+  })
+}
+
+test "a warning is corrected if the close moves while it's being sent" {
+  with_server(() => {
+    ann = sign_up("ann")
+    rose = add_rose(ann, add_cellar(ann))
+    skip_days(0)
+    since = checkpoint()
+    set_peer("smtp", :slow(20s))
+    move_clock(day)
+    wait(5s)
+    expect put_dates(ann, rose, "", "2027-03-10").status() == 202 and is_sending()
+    wait(10m)
+    expect bodies(since, "ann")
+      == [rose_mail(:closing, "2027-04-01"), rose_mail(:closing, "2027-03-10")]
+  })
+}
