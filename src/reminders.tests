@@ -524,3 +524,30 @@ test "a warning is corrected if the close moves while it's being sent" {
       == [rose_mail(:closing, "2027-04-01"), rose_mail(:closing, "2027-03-10")]
   })
 }
+
+test "a bottle that a log reopens after its warning is ready again that day" {
+  after_warning((_, cellar, _, since) => {
+    skip_to("2027-06-01")
+    _ = post_logs(log_in("ann"), cellar, ["2025-03-01T00:00:00Z 30"])
+    skip_days(0)
+    expect bodies(since, "ann") == [rose_mail(:ready, "2029-05-01")]
+    skip_to("2029-03-31")
+    expect subjects(since, "ann").size == 1
+    skip_days(1)
+    expect bodies(since, "ann")[1..] == [rose_mail(:closing, "2029-05-01")]
+  })
+}
+
+test "a bottle that I give longer is ready 30 days after its warning, if over 30 are then left" {
+  by = each("2030-01-01", "2027-05-01")
+  after_warning((ann, _, rose, since) => {
+    skip_to("2027-03-10")
+    expect put_dates(ann, rose, "", by).status() == 202
+    for date in ["2027-03-10", "2027-03-31"] { skip_to(date) }
+    expect subjects(since, "ann") == []
+    for date in ["2027-04-01", "2027-04-30", "2027-06-01"] {
+      skip_to(date)
+      expect bodies(since, "ann") == if by == "2030-01-01" { [rose_mail(:ready, by)] } else { [] }
+    }
+  })
+}
