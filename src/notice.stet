@@ -156,15 +156,19 @@ pub proof fn owner_is_not_nagged(window: Window, last: Told, today: Date) {
   }
 }
 
-// On any day that my bottle is in its window, I'm mailed, or I've been warned since it opened, or
-// told that it's ready no more than 30 days before it did. In its last 30 days, that's a warning,
-// from no more than 60 days before it closes.
+// On any day that my bottle is in its window, I'm mailed, or I've been told that it's ready no more
+// than 30 days before it opened, or I've been warned since it did. But a warning will do only for
+// 30 days, or in the bottle's last 30. In those, nothing else will, and it has to be from no more
+// than 60 days before the close.
 pub proof fn owner_is_not_left_unaware(window: Window, told: Told?, today: Date) {
   require window.opens_on.day_number() <= today.day_number() < window.closes_on.day_number()
   require told is not some(last) or last.on.day_number() <= today.day_number()
   claim mail_on(window, told, today) is not none
     or (told is some(last)
-      and ((last.notice is :closing and last.on.day_number() >= window.opens_on.day_number())
+      and ((last.notice is :closing
+          and last.on.day_number() >= window.opens_on.day_number()
+          and (today.day_number() - last.on.day_number() < 30
+            or window.closes_on.day_number() - today.day_number() <= 30))
         or (last.notice is :ready and last.on.day_number() >= window.opens_on.day_number() - 30)))
   claim if window.closes_on.day_number() - today.day_number() <= 30 {
     mail_on(window, told, today) == some(:closing)
