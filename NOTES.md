@@ -88,6 +88,8 @@
 - After a warning or a "past", mail is due again only if that has become wrong: the opening has
   moved to after that mail, the close to more than 60 days after the warning, or a window that was
   past has reopened. Nobody is told twice running that a bottle is past its window.
+- From 30 days after a warning, "ready" is due whenever the bottle is in its window with over 30
+  days left, even if it never left.
 - A warning is also wrong if the close is over 7 days before the date that it gave. That brings
   another, or a "past", up to the day before that date. A warning from a build that didn't save its
   date isn't corrected.

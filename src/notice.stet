@@ -72,8 +72,9 @@ pub fn next_due(window: Window, told: Told?) -> Date? {
 }
 
 fn due_after_warning(window: Window, warning: Told) -> Date? {
+  // On the day that this returns, over 30 are still left, so the bottle is ready again.
   if time.days_between(warning.on, window.closes_on) > warning_lasts_days {
-    return warning_date(window)
+    return Date.from_day_number(warning.on.day_number() + warning_days)
   }
 
   given = try warning.closes_on
@@ -139,7 +140,9 @@ pub proof fn mail_is_repeated_only_if_wrong(window: Window, last: Told, today: D
     (last.notice is :ready and notice is not :ready)
       or opens > last.on.day_number() + 30
       or (last.notice is not :ready and opens > last.on.day_number())
-      or (last.notice is :closing and closes > last.on.day_number() + 60)
+      or (last.notice is :closing
+        and closes > last.on.day_number() + 60
+        and today.day_number() >= last.on.day_number() + 30)
       or gave_late_date(last, window, today)
       or (last.notice is :past and opens <= today.day_number() < closes)
   }

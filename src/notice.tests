@@ -33,7 +33,7 @@ test "a close that wobbles from day to day is warned of once" {
 
 test "a false alarm doesn't use up the real warning" {
   expect mails(today => open_between(10, if today == 50 { 60 } else { 300 }))
-    == [(10, :ready), (50, :closing), (270, :closing)]
+    == [(10, :ready), (50, :closing), (80, :ready), (270, :closing)]
 }
 
 test "an owner hears if a late log shuts a window, and if a correction reopens it" {
@@ -86,4 +86,18 @@ test "those seven days count from the date that the last warning gave, however t
 
 test "a warning whose date wasn't saved isn't corrected" {
   expect next_due(open_between(10, 175), Told { notice: :closing, on: day(170) }) is none
+}
+
+test "a bottle that comes back after its warning is ready, unless it has 30 days or fewer left" {
+  for (closes, afterward) in [(331, Notice.ready), (330, Notice.closing)] {
+    expect mails(today => open_between(10, if today < 300 { 200 } else { closes }))[2]
+      == (300, afterward)
+  }
+}
+
+test "a warning stands if the close is put off to 60 days after it, but not to 61" {
+  expect mails(today => open_between(10, if today < 175 { 200 } else { 230 }))
+    == [(10, :ready), (170, :closing)]
+  expect mails(today => open_between(10, if today < 175 { 200 } else { 231 }))
+    == [(10, :ready), (170, :closing), (200, :ready), (201, :closing)]
 }
