@@ -3,8 +3,8 @@ import json
 import multipart
 import time
 import server/scenarios {
-  Reply, TestClient, anonymous, as_user, becomes_true, checkpoint, last_as_reply,
-  mail_relay_address, day, move_clock, start, stored_rows,
+  Checkpoint, Reply, TestClient, anonymous, as_user, becomes_true, checkpoint, last_as_reply,
+  mail_relay_address, day, move_clock, start, stored_rows, wait,
 }
 import ./logs
 import ./main as service
@@ -219,4 +219,29 @@ pub fn put_dates(client: TestClient, bottle: Str, drink_from: Str, drink_by: Str
   if not drink_from.is_empty() { body = body.put("drink_from", drink_from) }
   if not drink_by.is_empty() { body = body.put("drink_by", drink_by) }
   client.put("{bottle}/dates", body.finish())
+}
+
+pub fn subjects(since: Checkpoint, name: Str) -> List<Text> {
+  since.outgoing_calls("MAIL {name}@example.com").map(call => Text(call.header("subject")))
+}
+
+// Moves the date on, and leaves time for any mail that's then due.
+pub fn skip_days(count: Int) {
+  move_clock(day * count)
+  wait(11m, jumps: 10)
+}
+
+pub fn skip_to(date: Str) {
+  set_date(date)
+  skip_days(0)
+}
+
+pub fn bodies(since: Checkpoint, name: Str) -> List<Text> {
+  since.outgoing_calls("MAIL {name}@example.com")
+    .map(call => Text(call.body.trim().lines().join("|")))
+}
+
+// At the reference, it runs from 2025-05-30 to 2027-04-01.
+pub fn add_rose(client: TestClient, cellar: Str) -> Text {
+  "{cellar}/bottles/{post_bottle(client, cellar, 2024, "rose", "2025-03-01").text_at("id")}"
 }

@@ -5,25 +5,11 @@ import server/scenarios {
 }
 import ./helpers {
   add_bottle, add_cellar, mailed_code, post_bottle, post_join, post_logs, set_date, settle, sign_up,
-  with_server, with_server_on, Cellars, log_in, move, put_dates, with_three_cellars,
+  with_server, with_server_on, Cellars, log_in, move, put_dates, with_three_cellars, add_rose,
+  bodies, skip_days, skip_to, subjects,
 }
 
 with scenarios
-
-fn subjects(since: Checkpoint, name: Str) -> List<Text> {
-  since.outgoing_calls("MAIL {name}@example.com").map(call => Text(call.header("subject")))
-}
-
-// Moves the date on, and leaves time for any mail that's then due.
-fn skip_days(count: Int) {
-  move_clock(day * count)
-  wait(11m, jumps: 10)
-}
-
-fn skip_to(date: Str) {
-  set_date(date)
-  skip_days(0)
-}
 
 test "an owner is mailed on the day that a window opens, and 30 days before it closes" {
   with_server(() => {
@@ -228,11 +214,6 @@ test "whatever fails, the owner is mailed" {
   })
 }
 
-fn bodies(since: Checkpoint, name: Str) -> List<Text> {
-  since.outgoing_calls("MAIL {name}@example.com")
-    .map(call => Text(call.body.trim().lines().join("|")))
-}
-
 test "collectors whose mail is due at once each hear only of their own bottles" {
   with_server(() => {
     names = ["ann", "bo", "cy"]
@@ -351,11 +332,6 @@ test "a mail that the relay refuses is tried again the next day" {
     skip_days(1)
     expect subjects(since, "ann") == ["1 bottle ready to drink"]
   })
-}
-
-// It's ready, and in Rack it closes on 2027-04-01.
-fn add_rose(client: TestClient, cellar: Str) -> Text {
-  "{cellar}/bottles/{post_bottle(client, cellar, 2024, "rose", "2025-03-01").text_at("id")}"
 }
 
 test "a bottle's last mail goes with it, even if it's moved while that's being sent" {

@@ -1,0 +1,59 @@
+// Mail recovers from whatever the server's clock has read.
+import server/scenarios { checkpoint, day, move_clock, wait }
+import ./helpers {
+  add_cellar, add_red, bodies, post_bottle, set_date, settle, sign_up, skip_days, skip_to, subjects,
+  with_server_on,
+}
+
+with scenarios
+
+const red = "1 x Domaine ann 2020 (full red) in ann's cellar: opens 2027-05-31, closes 2045-12-26"
+
+const light_red =
+  "1 x Domaine ann 2022 (light red) in ann's cellar: opens 2024-05-31, closes 2029-12-30"
+
+test "a mail from a clock that was years ahead counts as never sent" {
+  with_server_on("2027-01-07", () => {
+    ann = sign_up("ann")
+    cellar = add_cellar(ann)
+    first = checkpoint()
+    _ = add_red(ann, cellar)
+    _ = post_bottle(ann, cellar, 2022, "light_red", "2023-06-01")
+    for date in ["2027-01-07", "2037-01-07"] { skip_to(date) }
+    expect subjects(first, "ann")
+      == ["1 bottle ready to drink", "1 bottle ready to drink, 1 bottle past the window"]
+
+    since = checkpoint()
+    set_date("2027-01-07")
+    wait(day)
+    expect bodies(since, "ann") == ["1 bottle ready to drink:|  {light_red}"]
+
+    for (eve, mail) in [
+      ("2027-05-30", "1 bottle ready to drink:|  {red}"),
+      ("2029-11-29", "1 bottle to drink soon:|  {light_red}"),
+    ] {
+      next = checkpoint()
+      skip_to(eve)
+      expect bodies(next, "ann") == []
+      skip_days(1)
+      expect bodies(next, "ann") == [mail]
+    }
+  })
+}
+
+test "a mail isn't sent again if the clock is only put back across midnight" {
+  with_server_on("2027-05-30", () => {
+    ann = sign_up("ann")
+    cellar = add_cellar(ann)
+    _ = add_red(ann, cellar)
+    settle(ann, cellar)
+    since = checkpoint()
+    move_clock(15h)
+    wait(20m)
+    expect subjects(since, "ann") == ["1 bottle ready to drink"]
+    move_clock(-30m)  // It's 23:50.
+    wait(10m)
+    wait(day * 2)
+    expect subjects(since, "ann").size == 1
+  })
+}
