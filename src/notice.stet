@@ -162,10 +162,11 @@ pub proof fn owner_is_not_nagged(window: Window, last: Told, today: Date) {
 // On any day that my bottle is in its window, I'm mailed, or I've been told that it's ready no more
 // than 30 days before it opened, or I've been warned since it did. But a warning will do only for
 // 30 days, or in the bottle's last 30. In those, nothing else will, and it has to be from no more
-// than 60 days before the close.
+// than 60 days before the close. Whatever the clock read before, none from after tomorrow counts.
 pub proof fn owner_is_not_left_unaware(window: Window, told: Told?, today: Date) {
   require window.opens_on.day_number() <= today.day_number() < window.closes_on.day_number()
-  require told is not some(last) or last.on.day_number() <= today.day_number()
+  claim mail_on(window, told, today) is not none
+    or (told is some(last) and last.on.day_number() <= today.day_number() + 1)
   claim mail_on(window, told, today) is not none
     or (told is some(last)
       and ((last.notice is :closing
@@ -185,7 +186,7 @@ pub proof fn owner_is_not_left_unaware(window: Window, told: Told?, today: Date)
 pub proof fn owner_hears_of_a_missed_window(window: Window, told: Told?, today: Date) {
   require window.opens_on.day_number() < window.closes_on.day_number() <= today.day_number()
   claim mail_on(window, told, today) == some(:past)
-    or (told is some(last) and last.notice is not :ready)
+    or (told is some(last) and last.notice is not :ready and last.on.day_number() <= today.day_number() + 1)
 }
 
 // Until the date that my warning gave, I'm told if the close is over a week before it.

@@ -1,8 +1,8 @@
 // Mail recovers from whatever the server's clock has read.
-import server/scenarios { checkpoint, day, move_clock, wait }
+import server/scenarios { checkpoint, day, kill, move_clock, set_disk_fault, set_peer, start, wait }
 import ./helpers {
-  add_cellar, add_red, bodies, post_bottle, set_date, settle, sign_up, skip_days, skip_to, subjects,
-  with_server_on,
+  add_bottle, add_cellar, add_red, bodies, post_bottle, set_date, settle, sign_up, skip_days,
+  skip_to, subjects, with_server_on,
 }
 
 with scenarios
@@ -55,5 +55,62 @@ test "a mail isn't sent again if the clock is only put back across midnight" {
     wait(10m)
     wait(day * 2)
     expect subjects(since, "ann").size == 1
+  })
+}
+
+test "a mail that didn't count still doesn't when its date really comes" {
+  with_server_on("2027-01-07", () => {
+    ann = sign_up("ann")
+    _ = add_red(ann, add_cellar(ann))
+    since = checkpoint()
+    for date in ["2027-05-31", "2027-01-07", "2027-05-30"] { skip_to(date) }
+    expect subjects(since, "ann").size == 1
+    skip_days(1)
+    expect bodies(since, "ann")[1..] == ["1 bottle ready to drink:|  {red}"]
+  })
+}
+
+type Stage = forecasting | gathering | retrying | sending
+
+test "a mail that's on its way when the clock is put right still comes" {
+  (stage, is_restarted) = (each(Stage.all), each(false, true))
+  with_server_on("2037-01-07", () => {
+    ann = sign_up("ann")
+    cellar = add_cellar(ann)
+    if stage is :forecasting { set_disk_fault(:slow(1s)) }
+    set_peer("smtp", if stage is :retrying { :down } else { :slow(20s) })
+    _ = post_bottle(ann, cellar, 2022, "light_red", "2023-06-01")
+    match stage {
+      :forecasting => {}
+      :gathering => wait(5s)
+      :retrying | :sending => wait(5m + 10s)
+    }
+
+    since = checkpoint()
+    if is_restarted { kill() }
+    set_date("2027-01-07")
+    if is_restarted { start([]) }
+    set_peer("smtp", :ok)
+    wait(30m, jumps: 30)
+    expect bodies(since, "ann").count(it => it == "1 bottle ready to drink:|  {light_red}") == 1
+  })
+}
+
+test "every collector's mail recovers, whatever fails meanwhile" {
+  with_server_on("2037-01-07", () => {
+    names = ["ann", "bo"]
+    for name in names {
+      client = sign_up(name)
+      _ = add_bottle(client, add_cellar(client), "2025-01-01")
+    }
+
+    skip_days(0)
+    since = checkpoint()
+    kill()
+    set_date("2027-01-07")
+    start([])
+    simulate(() => wait(65s))
+    wait(30m, jumps: 10)
+    for name in names { expect subjects(since, name) == ["1 bottle ready to drink"] }
   })
 }
