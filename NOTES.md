@@ -24,8 +24,9 @@
    its bottles has the window that its stays, the saved logs and my own dates give. A restaurant
    doesn't hold up a hobbyist, however often it moves its bottles, and however many cellars they've
    been through.
-6. I'm mailed when my bottle enters its window, unless I was told that it was ready in the 30 days
-   before. I'm warned before it leaves, and I'm not mailed over and over.
+6. With the clock right, I'm mailed when my bottle enters its window and before it leaves, unless a
+   recent mail still stands under the rules below. That's so whatever the clock read before. I'm not
+   mailed over and over.
 7. Nobody else can see or change my cellars, or is mailed about them.
 8. An upload that's accepted has had none of its logs left out.
 9. Thinning keeps the last reading of every hour and everything from its date on, touches no other
@@ -93,6 +94,8 @@
 - A warning is also wrong if the close is over 7 days before the date that it gave. That brings
   another, or a "past", up to the day before that date. A warning from a build that didn't save its
   date isn't corrected.
+- A bottle's last mail is forgotten within a minute if it's dated after tomorrow. The bottle then
+  counts as never mailed, even once that date comes. A mail that's dated tomorrow stands.
 - A mail that the relay refuses is tried again the next day, or sooner after a move, a change of
   dates or a new forecast. A crash just as a mail is sent can send it twice.
 - A collector may have 100 cellars, 50,000 bottles and 5,000,000 readings, on 200,000 days between

@@ -24,6 +24,8 @@
 //   keeps their uploads, thinnings and removals within the allowance in logs.stet.
 // - An owner is mailed over and over, or not warned. notice.stet's claims say when mail is due, and
 //   `State.rules` keeps a time to look for it.
+// - A wrong clock silences mail. `reminders.watch_clock` mends what it left, and mail_model.tests
+//   draws moves of the clock.
 // - A sensor is shut out while it's at work. `accounts.options` says when a token ends, and
 //   tokens.tests draws sequences of uploads, pauses, logouts and crashes.
 // - Someone reads or changes another collector's rows. access.stet's claims and `State.rules`

@@ -25,8 +25,16 @@ pub data Told {
   checked_on: Date? = none,  // The last day when it was found to stand.
 }
 
-// Some news is only news until a certain day. This leaves out any that's over by `today`.
-fn Told.as_of(self, today: Date) -> Told { Told { ..self, checked_on: today } }
+// A mail that's dated after tomorrow came from a wrong clock, and counts as never sent. Any other
+// is marked as checked, which rules out news that's over by `today`.
+pub fn Told.as_of(self, today: Date) -> Told? {
+  claim if result is some(kept) { kept.earliest_today() <= today.day_number() }
+
+  if time.days_between(today, @on) > 1 { none } else { Told { ..self, checked_on: today } }
+}
+
+// The number of the first day on which this can be trusted. Before that, it needs `as_of` again.
+pub fn Told.earliest_today(self) -> Int { @checked_on?.day_number() else (@on.day_number() - 1) }
 
 // Whether `day` was still to come when this mail was sent, and when it was last checked.
 fn Told.is_before(self, day: Date) -> Bool {
@@ -101,6 +109,8 @@ pub fn told_after(window: Window, told: Told?, today: Date) -> Told? {
   // Only a mail that's sent takes the place of the last.
   claim if mail_on(window, told, today) is some(notice) {
     result == some(Told { notice, on: today, closes_on: window.closes_on })
+  } else if told is some(last) and last.on.day_number() > today.day_number() + 1 {
+    result is none
   } else {
     result?.notice == told?.notice
       and result?.on == told?.on
@@ -137,7 +147,8 @@ pub proof fn mail_is_repeated_only_if_wrong(window: Window, last: Told, today: D
   spec opens = window.opens_on.day_number()
   spec closes = window.closes_on.day_number()
   claim if mail_on(window, last, today) is some(notice) {
-    (last.notice is :ready and notice is not :ready)
+    last.on.day_number() > today.day_number() + 1
+      or (last.notice is :ready and notice is not :ready)
       or opens > last.on.day_number() + 30
       or (last.notice is not :ready and opens > last.on.day_number())
       or (last.notice is :closing
@@ -149,8 +160,10 @@ pub proof fn mail_is_repeated_only_if_wrong(window: Window, last: Told, today: D
 }
 
 // If I'm told the same thing twice running, that's over 30 days apart, unless it's a warning and
-// the opening has moved or its date was wrong. I'm never told twice running that it's past.
+// the opening has moved or its date was wrong. I'm never told twice running that it's past. A mail
+// from after tomorrow isn't counted.
 pub proof fn owner_is_not_nagged(window: Window, last: Told, today: Date) {
+  require last.on.day_number() <= today.day_number() + 1
   claim if mail_on(window, last, today) == some(last.notice) {
     last.notice is not :past
       and (today.day_number() > last.on.day_number() + 30
@@ -165,6 +178,12 @@ pub proof fn owner_is_not_nagged(window: Window, last: Told, today: Date) {
 // than 60 days before the close. Whatever the clock read before, none from after tomorrow counts.
 pub proof fn owner_is_not_left_unaware(window: Window, told: Told?, today: Date) {
   require window.opens_on.day_number() <= today.day_number() < window.closes_on.day_number()
+
+  // On its last day, a "past" also stands if the clock has just been put back across midnight.
+  require not (told is some(last)
+    and last.notice is :past
+    and last.on.day_number() == today.day_number() + 1
+    and last.on.day_number() == window.closes_on.day_number())
   claim mail_on(window, told, today) is not none
     or (told is some(last) and last.on.day_number() <= today.day_number() + 1)
   claim mail_on(window, told, today) is not none
@@ -186,7 +205,9 @@ pub proof fn owner_is_not_left_unaware(window: Window, told: Told?, today: Date)
 pub proof fn owner_hears_of_a_missed_window(window: Window, told: Told?, today: Date) {
   require window.opens_on.day_number() < window.closes_on.day_number() <= today.day_number()
   claim mail_on(window, told, today) == some(:past)
-    or (told is some(last) and last.notice is not :ready and last.on.day_number() <= today.day_number() + 1)
+    or (told is some(last)
+      and last.notice is not :ready
+      and last.on.day_number() <= today.day_number() + 1)
 }
 
 // Until the date that my warning gave, I'm told if the close is over a week before it.

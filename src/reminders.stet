@@ -2,11 +2,15 @@
 //
 // Each collector has one time for their next mail. When it comes, a job sends a digest of the
 // bottles that are due, so a case of wine is one mail and not twelve.
+import cores
+import error
 import smtp
+import tasks
 import time { Date }
 import server/http
 import server/jobs
 import server/private_rows { Private }
+import server/rules
 import server/saved_state { Operator, Tx }
 import ./access { Viewer }
 import ./mailer { Mailer }
@@ -17,6 +21,9 @@ import ./window { Window }
 // A mail waits this long, so that it covers a whole recomputation or a batch of new bottles.
 const gathering_time = 5m
 const max_bottles_per_mail = 2_000
+
+const clock_check_interval = 1m
+const max_bottles_per_replan = 500
 
 // A job holds the collector's id, and reads their bottles afresh on each try.
 type Digests {}
@@ -48,6 +55,8 @@ pub fn add_background_work(edit router: http.Router<Text>, mailer: Mailer) {
       jobs.Options { max_concurrent_per_owner: 1 },
     )
   })
+
+  database.background(edit router, operator => watch_clock(operator))
 }
 
 // Sets the time of the next mail. Call it in each change that may make a bottle due sooner.
@@ -152,6 +161,61 @@ fn record_digest(edit state: State, tx: Tx, sent: [Item]) {
 
   state.mail_times.remove(tx.user_id)
   schedule(edit state, tx)
+}
+
+// Undoes what a clock that was ahead has done to mail. This sleeps by the steady clock, since a job
+// would wait for a date that the wrong one had given it.
+fn watch_clock(operator: Operator) {
+  while tasks.sleep(clock_check_interval) is :woke {
+    for collector in collectors_ahead(operator) {
+      var has_more = true
+      while has_more {
+        has_more = database.change(rules.no_caller(), (state, tx) => {
+          tx.act_for(operator, collector)
+          replan(edit state, tx)
+        })
+      }
+    }
+  }
+}
+
+// The collectors whose last mails, or time for the next, are too late for what the clock now reads.
+fn collectors_ahead(operator: Operator) -> List<Text> {
+  state = database.state()
+  now = Clock.now()
+  found = cores.compute(() => {
+    var collectors = state.cellars.all().keys().map(key => key.0)
+    collectors.dedup()
+    collectors.filter(collector => {
+      viewer = access.viewer_for_job(operator, collector)
+      not state.plans_mail(viewer, now) or not bottles_ahead(state, collector, now).is_empty()
+    })
+  })
+
+  found else fail error.unavailable("the server is stopping")
+}
+
+fn bottles_ahead(state: State, collector: Str, now: Moment) -> List<BottleKey> {
+  own = state.bottles.all_by(it => it.earliest_today).under(collector)
+  own.after((collector, time.date(now).day_number())).limit(max_bottles_per_replan).keys()
+}
+
+// Brings a batch of a collector's last mails back to today. Returns whether there may be more.
+fn replan(edit state: State, tx: Tx) -> Bool {
+  claim keeps_bottles(old state, state)
+
+  viewer = access.writer_for(tx)
+  keys = bottles_ahead(state, tx.user_id, tx.now)
+  for (_, cellar, id) in keys {
+    invariant keeps_bottles(old state, state)
+
+    var bottle = viewer.bottle(state, cellar, id) else panic("it was just found")
+    bottle.told = bottle.told?.as_of(time.date(tx.now))
+    state.bottles.put(viewer.bottle_key(cellar, id), Private(tx.user_id, bottle))
+  }
+
+  schedule(edit state, tx)
+  keys.size == max_bottles_per_replan
 }
 
 spec fn keeps_bottles(before: State, after: State) -> Bool {

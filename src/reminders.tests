@@ -485,6 +485,16 @@ test "once a warning's date has come, it isn't corrected, and it's still the las
   })
 }
 
+test "a correction isn't lost if a wrong clock made it seem too late" {
+  after_warning((ann, _, rose, since) => {
+    _ = put_dates(ann, rose, "", "2027-03-10")
+    skip_to("2037-03-02")
+    expect subjects(since, "ann") == []
+    skip_to("2027-03-02")
+    expect bodies(since, "ann") == [rose_mail(:closing, "2027-03-10")]
+  })
+}
+
 test "a warning is corrected if the close moves while it's being sent" {
   with_server(() => {
     ann = sign_up("ann")

@@ -93,12 +93,16 @@ pub type StayKey = (Text, Text, Text)    // the same, and a cellar that bottles 
 pub data BottleIndexes {
   id: store.Index<(Text, Text)>,  // the collector and the bottle, wherever it is
   mail_due: store.Index<(Text, time.Date)>,
+  earliest_today: store.Index<(Text, Int)>,
 }
 
 pub BottleIndexes is store.Indexes<BottleKey, Private<Bottle>> {
   fn add_keys(edit self, key: BottleKey, stored: Private<Bottle>) {
     @id.add_unique((key.0, key.2))
     if stored.read_for_index(@mail_due).mail_due() is some(date) { @mail_due.add((key.0, date)) }
+    if stored.read_for_index(@earliest_today).told is some(told) {
+      @earliest_today.add((key.0, told.earliest_today()))
+    }
   }
 }
 
@@ -412,10 +416,8 @@ fn guard_bottles(before: State, after: State, viewer: Viewer, edit tx: Tx) {
     true
   })
 
-  if mail_time != before.mail_times.get(tx.user_id) {
-    for stored in after.bottles.all_by(it => it.mail_due).under(tx.user_id).limit(1).values() {
-      if not is_mailed_in_time(viewer.open(stored), mail_time, tx.now) { is_mail_planned = false }
-    }
+  if mail_time != before.mail_times.get(tx.user_id) and not after.plans_mail(viewer, tx.now) {
+    is_mail_planned = false
   }
 
   // The first is proved of `Wine.window`. Here it's checked that a window went to the right bottle.
@@ -448,6 +450,13 @@ fn is_own(tx: Tx, key_owner: Str, row_owner: Str?) -> Bool {
 
 fn revision_of(cellars: store.Table<CellarKey, Private<Cellar>>, viewer: Viewer, id: Str) -> Int {
   viewer.open(cellars.get(viewer.key(id)) else return 0).revision
+}
+
+// Whether a collector's next mail will be looked for when it's due, or within a day.
+pub fn State.plans_mail(self, viewer: Viewer, now: Moment) -> Bool {
+  rows = @bottles.all_by(it => it.mail_due).under(viewer.collector()).limit(1).values()
+  first = viewer.open(rows.first() else return true)
+  is_mailed_in_time(first, @mail_times.get(viewer.collector()), now)
 }
 
 fn is_mailed_in_time(bottle: Bottle, mail_time: Moment?, now: Moment) -> Bool {

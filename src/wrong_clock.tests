@@ -1,4 +1,5 @@
 // Mail recovers from whatever the server's clock has read.
+import tasks
 import server/scenarios { checkpoint, day, kill, move_clock, set_disk_fault, set_peer, start, wait }
 import ./helpers {
   add_bottle, add_cellar, add_red, bodies, post_bottle, set_date, settle, sign_up, skip_days,
@@ -70,27 +71,33 @@ test "a mail that didn't count still doesn't when its date really comes" {
   })
 }
 
-type Stage = forecasting | gathering | retrying | sending
+table Stage   | reached_after: Duration {
+  forecasting | 0s
+  gathering   | 5s
+  retrying    | 310s
+  sending     | 310s
+}
 
 test "a mail that's on its way when the clock is put right still comes" {
   (stage, is_restarted) = (each(Stage.all), each(false, true))
   with_server_on("2037-01-07", () => {
     ann = sign_up("ann")
     cellar = add_cellar(ann)
-    if stage is :forecasting { set_disk_fault(:slow(1s)) }
-    set_peer("smtp", if stage is :retrying { :down } else { :slow(20s) })
-    _ = post_bottle(ann, cellar, 2022, "light_red", "2023-06-01")
     match stage {
-      :forecasting => {}
-      :gathering => wait(5s)
-      :retrying | :sending => wait(5m + 10s)
+      :forecasting => set_disk_fault(:slow(1s))
+      :gathering => {}
+      :retrying => set_peer("smtp", :down)
+      :sending => set_peer("smtp", :slow(20s))
     }
 
+    _ = post_bottle(ann, cellar, 2022, "light_red", "2023-06-01")
+    wait(stage.reached_after)
     since = checkpoint()
     if is_restarted { kill() }
     set_date("2027-01-07")
     if is_restarted { start([]) }
     set_peer("smtp", :ok)
+    set_disk_fault(:ok)
     wait(30m, jumps: 30)
     expect bodies(since, "ann").count(it => it == "1 bottle ready to drink:|  {light_red}") == 1
   })
@@ -112,5 +119,16 @@ test "every collector's mail recovers, whatever fails meanwhile" {
     simulate(() => wait(65s))
     wait(30m, jumps: 10)
     for name in names { expect subjects(since, name) == ["1 bottle ready to drink"] }
+  })
+}
+
+test "more bottles than one change takes all recover, in one mail" {
+  with_server_on("2037-01-07", () => {
+    ann = sign_up("ann")
+    cellar = add_cellar(ann)
+    since = checkpoint()
+    _ = tasks.map_index(501, max_tasks: 50, _ => add_bottle(ann, cellar, "2025-01-01"))
+    for date in ["2037-01-07", "2027-01-07"] { skip_to(date) }
+    expect subjects(since, "ann") == ["501 bottles past the window", "501 bottles ready to drink"]
   })
 }
