@@ -2,15 +2,12 @@
 
 ## Open questions
 
-- **May your own dates open a window before the bottling date plus the style's minimum age?** The
-  ticket says that `opens_on` is `drink_from`, and `closes_on` is `drink_by`. But SPEC.md says that
-  no window ever opens that early, and the ticket doesn't lift that, so rule 1 stands. Such dates
-  are accepted, kept and shown, but the window opens on the first day allowed. If `drink_by` isn't
-  after that day, it closes a day later.
-- **What should happen if you set one date, and the forecast for the other end is on the wrong side
-  of it?** The ticket leaves that end as forecast, but a window has to close after it opens (rule
-  2). For now your date stands and the other end gives way, which leaves a window of one day. It
-  isn't refused, since a later log or a move can bring this about too.
+- **Should a clock that's wrongly behind make mail repeat?** The server can't tell it from one that
+  has just been put right, so it forgets the real mails that then seem to be from after tomorrow.
+  Once the clock is right, each of those bottles is mailed again, which can be a second warning or
+  "past". For now that's accepted, since rule 6 makes a repeat better than silence.
+- **Should a token outlast a wrong clock?** One that reads over 30 days ahead makes every token seem
+  unused, and they stay ended once it's put right. For now, sensors then have to log in again.
 
 ## Rules that must always hold
 
@@ -49,6 +46,8 @@
 
 - How the vintage counts, the pace, the styles, and the future's counting at the last reading are
   settled, as README.md gives them.
+- So is how your own dates count: the minimum age outranks them, and a lone date stands while the
+  other end gives way.
 - A wine that's past its best before it may open gets a window of one day, on the first day allowed.
 - A bottle's first stay begins on `arrived_on`, which is from its bottling date to tomorrow in UTC.
   If that's left out or null, or the bottle was saved before there were stays, it's the bottling
@@ -65,8 +64,8 @@
 - A move is refused with the first of 400, 404 and 409 that applies to any of its bottles. A 409
   names the first such bottle in the list.
 - A body of over 64 KiB gets 413, so a move that lists some 1,900 ids gets that and not 400.
-- A move puts only the cellar that it's to out of date. An upload or a thinning does that only to
-  cellars that hold a bottle with a stay in its own, so an empty cellar stays up to date.
+- A move puts only the cellar that it's to out of date. A change to a log does that only to
+  cellars that hold a bottle with a stay in the log's, so an empty cellar stays up to date.
 - A cellar can be removed only once no bottle has a stay in it, and its log goes with it.
 - Only a form's files are read as logs. If a part with no file name, or an empty one, has a line
   that would be a valid reading, the upload gets 400 and `bad_log`. Other such parts are ignored.

@@ -2,7 +2,7 @@
 
 An HTTP service that forecasts when each stored bottle will be ready to drink, from its vintage, its
 style and the temperature logs of the cellars that it has been in. It mails the owner when a bottle
-enters its window, and 30 days before it leaves.
+enters its window, and 30 days before it leaves, and again if the close then moves a long way.
 
 ## Running it
 
@@ -225,17 +225,22 @@ Of `up_to_date`:
 Of when mail is due, however a window has moved since the last mail:
 
 - None is due before a window opens, and the first is due on the day that it does.
-- While a bottle is in its window, a mail is due unless you've had a warning since it opened, or a
-  "ready" from 30 days before the opening or later. So if a bottle leaves its window after a warning
-  and then comes back, no new "ready" is promised.
+- A last mail that's dated after tomorrow doesn't count in any of the rules below.
+- While a bottle is in its window with over 30 days left, "ready" is due unless you've had one from
+  30 days before the opening or later, or a warning since it opened that's under 30 days old.
 - In its last 30 days, a warning is due unless you've had one from 60 days before the close or
-  later. These two rules suppose that the clock hasn't been set back to before the last mail.
+  later. On the very last, a "past the window" that's dated tomorrow also stands.
+- Before the date that the last warning gave, a close that's over 7 days sooner makes another due,
+  or "past the window" if it has closed. That's once the window has opened, and not for a warning
+  from a build that didn't save its date.
+- If only the close moves, and stays within 7 days of the warning's date, no mail is due.
 - Once a window is over, a mail is due unless the last one was a warning or said "past the window".
-  So no mail is promised when a close comes sooner than its warning said.
 - A mail is due again only as NOTES.md says. Two "ready" mails in a row are over 30 days apart, and
-  so are two warnings, unless the opening has moved. "Past the window" is never due twice in a row.
-- Finding the bottles that are due, and sending and recording their mail, are only tested. A crash
-  just as a mail is sent can send it twice.
+  so are two warnings, unless the opening has moved or the second is such a correction. "Past the
+  window" is never due twice in a row.
+- Finding the bottles that are due, and sending and recording their mail, are only tested. So is
+  recovering from a wrong clock. A crash just as a mail is sent can send it twice, and so can a
+  clock that's days behind for a while.
 
 Of privacy:
 
@@ -274,7 +279,10 @@ which aren't proved of every route:
   bottles without pause, and that the allowance stops one from having a long log rewritten over and
   over.
 - That mail that's due is sent, to its owner alone, even if bottles change or move while it's on
-  its way. The relay is a fake.
+  its way. The relay is a fake. src/mail_model.tests compares it with a plain model, while the
+  window and the clock move both ways.
+- That mail goes by itself once a wrong clock is put right, with or without a restart.
+- When a token ends.
 - Size: test/largest.py runs the built server with 50,000 bottles and 5,000,000 readings, sets
   some of their dates, thins one full log and removes another. slow/restaurant.py has those bottles
   go through 20 of 100 cellars each, and times a hobbyist meanwhile. It takes a few minutes, so run
