@@ -22,13 +22,19 @@ pub fn thin(readings: [Reading]) -> List<Reading> {
   for last, reading in readings {
     // The hour that's under way begins at `first`, and `kept` has all the earlier ones, thinned.
     invariant if is_in_order(readings) { is_thinning_of(readings[..first], kept) }
+
+    // No hour is left under way at the end.
     invariant 0 <= first <= last and (last < readings.size or first == last)
+
+    // Until then, this reading is in that hour.
     invariant first == readings.size
       or (last < readings.size and hour_of(readings[first]) == hour_of(readings[last]))
     invariant kept.size < first or kept == readings[..first]
 
     // Readings that are thin already are only copied.
     invariant if is_thin(readings) { kept == readings[..first] }
+
+    // What's kept is in order and thin, and all from earlier hours.
     invariant if is_in_order(readings) { is_in_order(kept) and is_thin(kept) }
     invariant if is_in_order(readings) and first < readings.size {
       (every it in kept { hour_of(it) < hour_of(readings[first]) })
