@@ -271,7 +271,7 @@ which aren't proved of every route:
 - The numbers in the pace and the styles, the day that age counts from, and a bottle's JSON.
 - That an upload that's accepted has had none of its logs left out. src/forms.tests tries every
   small form.
-- That a thinning, a removal, a move or a pair of dates is saved whole or not at all, whatever fails.
+- That a thinning, removal, move or pair of dates is saved whole or not at all, whatever fails.
 - That valid requests are accepted, and that a recomputation always ends. src/model.tests compares
   the server with a plain model, with writes and crashes during recomputations, and src/races.tests
   tries about 1,000 orders of tasks.
