@@ -1,14 +1,5 @@
 # Notes
 
-## Open questions
-
-- **Should a clock that's wrongly behind make mail repeat?** The server can't tell it from one that
-  has just been put right, so it forgets the real mails that then seem to be from after tomorrow.
-  Once the clock is right, each of those bottles is mailed again, which can be a second warning or
-  "past". For now that's accepted, since rule 6 makes a repeat better than silence.
-- **Should a token outlast a wrong clock?** One that reads over 30 days ahead makes every token seem
-  unused, and they stay ended once it's put right. For now, sensors then have to log in again.
-
 ## Rules that must always hold
 
 1. No window opens before the bottling date plus the style's minimum age.
@@ -115,4 +106,3 @@
   covers. Both get the same 429.
 - A cellar takes one upload, thinning or removal at a time. One that has waited 20 seconds gets 429.
 - A token from a build whose tokens lasted 30 days keeps that end, and isn't counted among the 20.
-- A forgotten password can't be reset.

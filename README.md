@@ -145,6 +145,16 @@ exceptions:
 - A window closes after it opens. If you set one end and the forecast for the other would leave no
   window, that end gives way, and leaves a window of one day.
 
+## Limits
+
+- The future counts at the last reading, so one unusual reading can move a close by years until the
+  next comes.
+- The mail relay needs TLS. One that takes a mail without confirming it may be sent several copies.
+- Nothing limits the number of collectors, so the operator has to size the memory.
+- A forgotten password can't be reset.
+- If the server's clock is days behind for a while, a mail can be repeated. If it's over 30 days
+  ahead, every token ends, so sensors must log in again.
+
 ## What's proved, and what's tested
 
 The proofs say nothing of a call that crashes or never ends, and they trust the store to save what
