@@ -1,6 +1,8 @@
 import tasks
 import server/scenarios { anonymous, becomes_true, stored_rows }
-import ./helpers { add_bottle, add_cellar, post_bottle, sign_up, with_server }
+import ./helpers {
+  add_bottle, add_cellar, post_bottle, id_of, sign_up, with_server, with_server_on,
+}
 
 with scenarios
 
@@ -34,6 +36,23 @@ test "a bottle that can't exist is refused" {
   })
 }
 
+test "a cellar's or a producer's name may have 200 bytes" {
+  with_server_on("2027-01-07", () => {
+    ann = sign_up("ann")
+    cellar = add_cellar(ann)
+    longest = "é".repeat(100)
+    for (name, status) in [(longest, 201), ("{longest}a", 400)] {
+      expect ann.post("/cellars", json.object().put("name", name).finish()).status() == status
+      bottle = json.object()
+        .put("producer", name)
+        .put("vintage", 2020)
+        .put("style", "full_red")
+        .put("bottled_on", "2022-06-01")
+      expect ann.post("{cellar}/bottles", bottle.finish()).status() == status
+    }
+  })
+}
+
 test "a cellar's bottles come in pages, oldest entry first" {
   with_server(() => {
     ann = sign_up("ann")
@@ -45,6 +64,24 @@ test "a cellar's bottles come in pages, oldest entry first" {
     expect first.int_at("bottles.size") == 2 and first.int_at("bottles.0.vintage") == 2021
     rest = ann.get("{cellar}/bottles?from={first.text_at("next")}")
     expect rest.int_at("bottles.size") == 1 and rest.json_at("next") == "null"
+  })
+}
+
+test "a page has 100 bottles, unless it's given a limit from 1 to 1,000" {
+  with_server_on("2027-01-07", () => {
+    ann = sign_up("ann")
+    cellar = add_cellar(ann)
+    added = List.filled_by(101, _ => add_bottle(ann, cellar, "2024-12-01"))
+
+    first = ann.get("{cellar}/bottles")
+    expect first.int_at("bottles.size") == 100
+    for i in 0..100 { expect first.text_at("bottles.{i}.id") == id_of(added[i]) }
+    rest = ann.get("{cellar}/bottles?from={first.text_at("next")}")
+    expect rest.int_at("bottles.size") == 1 and rest.text_at("bottles.0.id") == id_of(added[100])
+    expect rest.json_at("next") == "null"
+    for limit in [0, 1_001] {
+      expect ann.get("{cellar}/bottles?limit={limit}").status() == 400
+    }
   })
 }
 

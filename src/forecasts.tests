@@ -1,7 +1,8 @@
 import tasks
 import server/scenarios { TestClient, kill, start, set_disk_fault, stored_rows, wait }
 import ./helpers {
-  add_bottle, add_cellar, post_bottle, post_logs, settle, sign_up, with_server, with_small_batches,
+  add_bottle, add_cellar, post_bottle, post_logs, settle, sign_up, with_server, with_server_on,
+  with_small_batches,
 }
 
 with scenarios
@@ -32,6 +33,22 @@ test "a new bottle gets a forecast, in which its age is its calendar age" {
     expect shown.text_at("forecast.as_of") == "2027-03-01"
     expect shown.int_at("forecast.age_days") == 2_281
       and shown.int_at("forecast.effective_age_days") == 2_281
+  })
+}
+
+test "a wine that's bottled tomorrow is forecast as of that day, when it has no age" {
+  with_server_on("2027-01-07", () => {
+    ann = sign_up("ann")
+    cellar = add_cellar(ann)
+    _ = post_logs(ann, cellar, ["2026-01-01T00:00:00Z 230"])
+    bottle = "{cellar}/bottles/{post_bottle(ann, cellar, 2027, "rose", "2027-01-08").text_at("id")}"
+    settle(ann, cellar)
+    expect window_of(ann, bottle) == "2027-04-08 to 2028-02-22"
+
+    shown = ann.get(bottle)
+    expect shown.text_at("forecast.as_of") == "2027-01-08"
+    expect shown.int_at("forecast.age_days") == 0
+      and shown.int_at("forecast.effective_age_days") == 0
   })
 }
 

@@ -122,6 +122,15 @@ test "a move takes up to 1,000 bottles" {
   })
 }
 
+test "a move that lists far too many bottles gets 400, or 413 once its body is over 64 KiB" {
+  with_three_cellars((ann, Cellars { room, cave, .. }) => {
+    for (count, status) in [(1_500, 400), (2_000, 413)] {
+      bottles = List.filled_by(count, i => "{room}/bottles/{i.zero_pad(32)}")
+      expect post_move(ann, bottles, cave, "2025-01-01").status() == status
+    }
+  })
+}
+
 test "a bottle whose mail is overdue can be moved after the clock has been set back" {
   with_three_cellars((ann, Cellars { room, cave, .. }) => {
     set_peer("smtp", :down)

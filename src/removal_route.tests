@@ -40,6 +40,23 @@ test "removing a stray reading mends each bottle that has a stay there, even aft
   })
 }
 
+test "a warm last hour sets the close until it's removed, even once it has been thinned" {
+  with_server_on("2027-01-07", () => {
+    ann = sign_up("ann")
+    cellar = add_cellar(ann)
+    red = add_red(ann, cellar)
+    warm_hour = ["00", "20", "40"].map(minute => "2027-01-06T06:{minute}:00Z 220").join("\n")
+    _ = post_logs(ann, cellar, ["2026-01-01T00:00:00Z 130", warm_hour])
+    expect closes_on(ann, red) == "2036-12-31"
+
+    expect post_thin(ann, cellar, "2027-01-07").int_at("removed") == 1
+    expect closes_on(ann, red) == "2036-12-31"
+
+    expect post_removal(ann, cellar, "2027-01-06", "2027-01-07").int_at("removed") == 2
+    expect ann.get(cellar).int_at("readings") == 1 and closes_on(ann, red) == "2045-12-26"
+  })
+}
+
 test "a removal runs from one midnight up to the other, in that cellar alone" {
   with_server_on("2027-01-07", () => {
     ann = sign_up("ann")

@@ -1,6 +1,6 @@
 // How long a token lasts.
 import server/scenarios { TestClient, day, kill, move_clock, start, wait }
-import ./helpers { add_cellar, log_in, post_logs, sign_up, with_server_on }
+import ./helpers { add_cellar, log_in, post_logs, sign_up, skip_to, with_server_on }
 
 with scenarios
 
@@ -101,5 +101,15 @@ test "a 21st session ends the one that was used longest ago" {
     for i, sensor in sensors {
       expect upload_status(sensor, cellar) == if i == 1 { 401 } else { 202 }
     }
+  })
+}
+
+test "a clock that's over 30 days ahead ends a token, even once it's put right" {
+  with_server_on("2027-01-07", () => {
+    ann = sign_up("ann")
+    cellar = add_cellar(ann)
+    for date in ["2027-02-07", "2027-01-07"] { skip_to(date) }
+    expect ann.get(cellar).status() == 401
+    expect log_in("ann").get(cellar).status() == 200
   })
 }

@@ -59,6 +59,24 @@ test "a mail isn't sent again if the clock is only put back across midnight" {
   })
 }
 
+test "a clock that's days behind repeats a mail, and the next still comes on its day" {
+  with_server_on("2027-01-07", () => {
+    ann = sign_up("ann")
+    since = checkpoint()
+    _ = post_bottle(ann, add_cellar(ann), 2022, "light_red", "2023-06-01")
+    ready = "1 bottle ready to drink:|  {light_red}"
+    skip_days(0)
+    expect bodies(since, "ann") == [ready]
+    skip_to("2026-12-01")
+    expect bodies(since, "ann") == [ready, ready]
+
+    for date in ["2027-01-07", "2029-11-29"] { skip_to(date) }
+    expect bodies(since, "ann").size == 2
+    skip_days(1)
+    expect bodies(since, "ann")[2..] == ["1 bottle to drink soon:|  {light_red}"]
+  })
+}
+
 test "a mail that didn't count still doesn't when its date really comes" {
   with_server_on("2027-01-07", () => {
     ann = sign_up("ann")
