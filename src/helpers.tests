@@ -6,7 +6,7 @@ import server/scenarios {
   Checkpoint, Reply, TestClient, anonymous, as_user, becomes_true, checkpoint, last_as_reply,
   mail_relay_address, day, move_clock, start, stored_rows, wait,
 }
-import ./logs
+import ./allowance { usual_allowance }
 import ./main as service
 
 // The scene begins on 2027-03-01, just after 09:00 UTC.
@@ -33,9 +33,7 @@ pub fn set_date(date: Str) {
 pub fn with_small_batches(scene: fn()) { scenarios.run(main, settings: mail_settings(), scene) }
 
 // Only a function of this name gets fresh providers at each restart.
-fn main() {
-  service.serve(batch_size: 2, allowance: logs.usual_allowance)
-}
+fn main() { service.serve(batch_size: 2, allowance: usual_allowance) }
 
 pub fn mail_settings() -> List<Text> {
   ["SMTP={mail_relay_address("smtp")}", "MAIL_FROM=cellar@example.com"]

@@ -8,20 +8,21 @@
 //   them out whatever dates an owner sets.
 // - An owner's dates are lost, or leave a trace in a forecast. They're saved beside it, and only
 //   `Bottle.window` puts the two together. Each function that edits a bottle claims what it keeps.
-// - An upload is accepted without one of its logs. logs.stet refuses a form that has a reading
+// - An upload is accepted without one of its logs. forms.stet refuses a form that has a reading
 //   outside its files, and forms.tests tries every small form.
-// - A reading is lost or saved out of order. logs.stet's claims and `State.rules` rule that out.
+// - A reading is lost or saved out of order. log_edits.stet's claims and `State.rules` rule that
+//   out.
 // - Thinning loses an hour's last reading, or touches what it wasn't asked to. The claims in
-//   thinning.stet and on `logs.thin_log` rule that out.
+//   thinning.stet and on `log_edits.thin_log` rule that out.
 // - A removal leaves a reading on its days, or takes any other. The claims on
-//   `logs.remove_readings` rule that out.
+//   `log_edits.remove_readings` rule that out.
 // - A log is saved and never reaches the bottles. `State.rules` has that change put each cellar
 //   that holds one out of date and give it a job, and forecast_proofs.stet shows that the job
 //   leaves no bottle out. `State.add_to_change` keeps track of which cellars those are.
 // - A move changes the past, or loses or copies a bottle. The claims in window.stet and on
 //   `moves.move_bottles` rule that out, and a unique index checks for copies again.
 // - A restaurant holds up a hobbyist. forecasts.stet gives collectors turns, and a claim below
-//   keeps their uploads, thinnings and removals within the allowance in logs.stet.
+//   keeps their uploads, thinnings and removals within what allowance.stet gives them.
 // - An owner is mailed over and over, or not warned. notice.stet's claims say when mail is due, and
 //   `State.rules` keeps a time to look for it.
 // - A wrong clock silences mail. `reminders.watch_clock` mends what it left, and mail_model.tests
@@ -46,9 +47,11 @@ import server/saved_state
 import server/work_queue
 import ./access
 import ./accounts
+import ./allowance { usual_allowance }
 import ./bottles
 import ./cellars
 import ./forecasts { BatchSize }
+import ./log_edits
 import ./logs
 import ./mailer { Mailer }
 import ./moves
@@ -65,13 +68,13 @@ claim never uses private_rows.read_as except [
 ]
 
 // Whichever route or job adds, thins or removes readings, it has first been charged for the work.
-claim before logs.add_readings { rate.enforce returned _ }
-claim before logs.thin_log { rate.enforce returned _ }
-claim before logs.remove_readings { rate.enforce returned _ }
+claim before log_edits.add_readings { rate.enforce returned _ }
+claim before log_edits.thin_log { rate.enforce returned _ }
+claim before log_edits.remove_readings { rate.enforce returned _ }
 
 // Nothing is thinned or removed unless its owner asks.
-claim never uses thinning.thin except [logs.thin]
-claim never uses logs.remove_readings except [logs.remove]
+claim never uses thinning.thinned except [logs.thin_route]
+claim never uses log_edits.remove_readings except [logs.removal_route]
 
 fn add_routes(
   edit router: http.Router<Text>,
@@ -96,7 +99,7 @@ fn sign_in(request: http.SignInRequest) -> auth.SignIn<Text> {
 }
 
 // README.md lists the settings.
-pub fn main() { serve(batch_size: 500, allowance: logs.usual_allowance) }
+pub fn main() { serve(batch_size: 500, allowance: usual_allowance) }
 
 // Tests pass smaller limits, so that a few bottles take several turns, and a few readings use up
 // the allowance for rewriting logs.

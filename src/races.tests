@@ -11,7 +11,7 @@ import server/work_queue
 import ./access
 import ./aging { Reading, Tenths }
 import ./forecasts
-import ./logs
+import ./log_edits
 import ./moves
 import ./state { Bottle, Cellar, State, database }
 import ./window { Vintage, Wine }
@@ -27,7 +27,7 @@ const wine = Wine {
 type Write = upload(Tenths) | add(Text) | remove(Text) | warm_attic | trip_to_attic(Text)
 
 fn upload(edit state: State, edit tx: Tx, cellar: Str, tenths: Tenths) {
-  _ = logs.add_readings(edit state, access.writer_for(tx), cellar, [Reading { at: 0, tenths }])
+  _ = log_edits.add_readings(edit state, access.writer_for(tx), cellar, [Reading { at: 0, tenths }])
   forecasts.request_for_log(edit state, edit tx, cellar)
 }
 

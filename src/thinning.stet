@@ -3,7 +3,7 @@ import ./aging { Reading, Tenths, is_in_order }
 
 fn hour_of(reading: Reading) -> Int { reading.at / 3_600 }
 
-pub fn thin(readings: [Reading]) -> List<Reading> {
+pub fn thinned(readings: [Reading]) -> List<Reading> {
   claim if is_in_order(readings) { is_thinning_of(readings, result) and is_in_order(result) }
 
   // No time is made up, and no hour's last reading is lost.

@@ -10,18 +10,18 @@ fn log(lines: [(Str, Tenths)]) -> List<Reading> {
 
 test "an hour keeps its last reading, and the mean of the others at the time of the first" {
   seven = log([("07:00:00", 140), ("07:30:00", 150)])
-  expect thin(log([("06:05:00", 120), ("06:20:00", 125), ("06:59:59", 180)]) + seven)
+  expect thinned(log([("06:05:00", 120), ("06:20:00", 125), ("06:59:59", 180)]) + seven)
     == log([("06:05:00", 123), ("06:59:59", 180)]) + seven
 }
 
 test "a half goes to the warmer, below zero too" {
-  expect thin(log([("06:00:00", -15), ("06:01:00", -16), ("06:02:00", 0)]))
+  expect thinned(log([("06:00:00", -15), ("06:01:00", -16), ("06:02:00", 0)]))
     == log([("06:00:00", -15), ("06:02:00", 0)])
 }
 
 test "an hour that's full of the hottest or the coldest readings stays so" {
   tenths: Tenths = each(-400, 850)
-  expect thin(List.filled_by(3_600, at => Reading { at, tenths }))
+  expect thinned(List.filled_by(3_600, at => Reading { at, tenths }))
     == [Reading { at: 0, tenths }, Reading { at: 3_599, tenths }]
 }
 
@@ -61,6 +61,6 @@ test "it matches a slow model, and a second time changes nothing" (
     tenths,
   }))
 
-  expect thin(readings) == slowly_thinned(readings)
-  expect thin(thin(readings)) == thin(readings)
+  expect thinned(readings) == slowly_thinned(readings)
+  expect thinned(thinned(readings)) == thinned(readings)
 }
