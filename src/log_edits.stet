@@ -82,16 +82,25 @@ fn add_to_day(edit state: State, viewer: Viewer, id: Str, day: Int, sent: [Readi
   added
 }
 
-pub fn days_before(state: State, viewer: Viewer, id: Str, before: time.Date) -> List<DayKey> {
-  claim every day in result { is_before(day, viewer.key(id), before.day_number()) }
+// The days of a cellar's log, in order, from one date, or else from its start, up to another.
+pub fn logged_days(
+  state: State,
+  cellar: CellarKey,
+  from: time.Date?,
+  before: time.Date,
+) -> List<DayKey> {
+  claim every day in result { is_before(day, cellar, before.day_number()) }
   claim every day: DayKey {
     result.has(day)
-      == (is_before(day, viewer.key(id), before.day_number()) and state.days.row(day) is not none)
+      == (is_before(day, cellar, before.day_number())
+        and not (from is some(first) and day.2 < first.day_number())
+        and state.days.row(day) is not none)
   }
 
   claim every i in 1..result.size { result[i - 1] < result[i] }
 
-  state.days.keys_in(:under(viewer.key(id))).filter(key => key.2 < before.day_number())
+  (start, end) = (from?.day_number() else Int.min_value(), before.day_number())
+  state.days.keys_in(:under(cellar)).filter(key => start <= key.2 < end)
 }
 
 // Thins the days of a cellar's log that are before a date. Returns how many readings that removed.
@@ -134,7 +143,7 @@ pub fn thin_log(edit state: State, viewer: Viewer, id: Str, before: time.Date) -
   claim identical(state.bottles, (old state).bottles)
 
   var cellar = error.found(viewer.cellar(state, id)), removed = 0
-  days = days_before(state, viewer, id, before)
+  days = logged_days(state, viewer.key(id), none, before)
   for done, next in days {
     invariant removed >= 0 and keeps_days(old state, state, viewer.collector())
     invariant if (old state).has_sound_logs() { state.has_sound_logs() }
@@ -211,15 +220,6 @@ spec fn Removal.covers(self, cellar: CellarKey, day: DayKey) -> Bool {
   (day.0, day.1) == cellar and @from.day_number() <= day.2 < @before.day_number()
 }
 
-pub fn days_to_remove(state: State, viewer: Viewer, id: Str, wanted: Removal) -> List<DayKey> {
-  claim every day: DayKey {
-    result.has(day) == (wanted.covers(viewer.key(id), day) and state.days.row(day) is not none)
-  }
-
-  (first, end) = (wanted.from.day_number(), wanted.before.day_number())
-  state.days.keys_in(:under(viewer.key(id))).filter(key => first <= key.2 < end)
-}
-
 // Removes some days from a cellar's log. Returns how many readings they had.
 pub fn remove_readings(edit state: State, viewer: Viewer, id: Str, wanted: Removal) -> Int {
   spec key = viewer.key(id)
@@ -262,7 +262,7 @@ pub fn remove_readings(edit state: State, viewer: Viewer, id: Str, wanted: Remov
   claim identical(state.bottles, (old state).bottles)
 
   var cellar = error.found(viewer.cellar(state, id)), removed = 0
-  for day in days_to_remove(state, viewer, id, wanted) {
+  for day in logged_days(state, viewer.key(id), wanted.from, wanted.before) {
     stored = state.days.get(day) else panic("its key was just found")
     count = viewer.open(stored).readings.size
     if count == 0 { panic("a day is only saved with a reading") }
