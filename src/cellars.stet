@@ -6,7 +6,8 @@ import server/private_rows { Private }
 import server/verbs { Verbs }
 import ./access
 import ./forecasts
-import ./state { Cellar, Name, database, max_cellars, max_waiting_jobs }
+import ./quotas { max_cellars, max_waiting_jobs }
+import ./state { Cellar, Name, database }
 
 pub fn add_routes(edit router: http.Router<Text>) {
   router.read("GET /cellars", list)

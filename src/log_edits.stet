@@ -7,7 +7,8 @@ import server/private_rows { Private }
 import ./access { Viewer }
 import ./aging { Reading, Second, reading_at, seconds_per_day }
 import ./log_format
-import ./state { Cellar, CellarKey, DayKey, DayLog, State, contents, max_readings }
+import ./quotas
+import ./state { Cellar, CellarKey, DayKey, DayLog, State, contents }
 import ./thinning
 
 // Merges readings, which are in order, into a cellar's log. Returns how many were new.
@@ -51,14 +52,7 @@ pub fn add_readings(edit state: State, viewer: Viewer, id: Str, readings: [Readi
 
   cellar.reading_count += added
   state.cellars.put(viewer.key(id), Private(viewer.collector(), cellar))
-
-  cellars = state.cellars.all().under(viewer.collector()).values()
-  if cellars.sum(stored => viewer.open(stored).reading_count) > max_readings {
-    fail error.conflict(
-      "You can't have more than {max_readings} readings. To make room, thin old ones with POST /cellars/:cellar/logs/thin."
-    )
-  }
-
+  quotas.check_readings(state, viewer)
   added
 }
 

@@ -8,15 +8,9 @@ import ./aging { Reading, Second, is_in_order, reading_at, seconds_per_day }
 import ./forecasts
 import ./notice { Told }
 import ./own_dates { OwnDates }
+import ./quotas { max_waiting_jobs }
 import ./storage { Stay, max_stays }
 import ./window { Window, Wine }
-
-// The most that one collector may have.
-pub const max_cellars = 100
-pub const max_bottles = 50_000
-pub const max_readings = 5_000_000
-const max_logged_days = 200_000
-pub const max_waiting_jobs = 200  // A removed cellar's job may still be among them.
 
 // A name goes on one line of a mail.
 pub type Name = Text where 1 <= it.size <= 200 and not it.is_blank() and is_one_line(it)
@@ -329,7 +323,7 @@ pub State is saved_state.Stored {
         revision_of(cellars, viewer, key.1) <= revision_of(before.cellars, viewer, key.1)
       })
 
-    tx.guard_rule("a new revision leaves a collector with at most 200 jobs", has_few_jobs)
+    tx.guard_rule("a new revision leaves a collector within the limit on jobs", has_few_jobs)
 
     are_unused = cellars.all_changes(before.cellars, (key, _, row) => {
       row is not none or after.holders(key).is_empty()
@@ -338,24 +332,7 @@ pub State is saved_state.Stored {
     tx.guard_rule("a cellar is removed only if no bottle has a stay in it", are_unused)
 
     guard_bottles(before, after, viewer, edit tx)
-
-    tx.guard_rule(
-      "a collector has at most 100 cellars",
-      cellars.count_under(tx.user_id) <= max_cellars,
-      message: "You can't have more than 100 cellars.",
-    )
-
-    tx.guard_rule(
-      "a collector has at most 50,000 bottles",
-      bottles.count_under(tx.user_id) <= max_bottles,
-      message: "You can't have more than 50,000 bottles.",
-    )
-
-    tx.guard_rule(
-      "a collector has at most 200,000 days of logs",
-      days.count_under(tx.user_id) <= max_logged_days,
-      message: "Your cellars' logs can't cover more than 200,000 days between them.",
-    )
+    quotas.guard(after, edit tx)
   }
 }
 

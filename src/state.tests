@@ -19,13 +19,15 @@ fn broken_rule(user_id: Str, make_edit: fn(edit State, edit Tx)) -> Text? {
 }
 
 // Follows the edit by asking for new forecasts, as a route does.
-fn is_allowed(user_id: Str, make_edit: fn(edit State)) -> Bool {
-  broken = broken_rule(user_id, (state, tx) => {
+fn refusal(user_id: Str, make_edit: fn(edit State)) -> Text? {
+  broken_rule(user_id, (state, tx) => {
     make_edit(edit state)
     for cellar in ["0", "1"] { revise(edit state, edit tx, cellar) }
   })
+}
 
-  broken is none
+fn is_allowed(user_id: Str, make_edit: fn(edit State)) -> Bool {
+  refusal(user_id, make_edit) is none
 }
 
 fn revise(edit state: State, edit tx: Tx, cellar: Str) {
@@ -83,7 +85,8 @@ test "a collector can change only their own counts of stays" {
 
 test "a collector has at most 200,000 days of logs" {
   expect is_allowed("ann", state => for i in 0..200_000 { add_day(edit state, "ann", "0", i) })
-  expect not is_allowed("ann", state => for i in 0..200_001 { add_day(edit state, "ann", "0", i) })
+  expect refusal("ann", state => for i in 0..200_001 { add_day(edit state, "ann", "0", i) })
+    == "Your cellars' logs can't cover more than 200,000 days between them."
 }
 
 test "every bottle and log is in a cellar" {
@@ -260,7 +263,7 @@ test "a new revision leaves a collector with at most 200 jobs" {
     revise(edit state, edit tx, "0")
   })
 
-  expect (broken == "a new revision leaves a collector with at most 200 jobs") == (count == 199)
+  expect (broken == "a new revision leaves a collector within the limit on jobs") == (count == 199)
 
   // A job can still end, however many there are.
   expect broken_rule("ann", (state, tx) => {
@@ -323,12 +326,14 @@ fn may_plan_mail(now: Moment, is_new: Bool, at: Moment?) -> Bool {
 
 test "a collector has at most 50,000 bottles" {
   expect is_allowed("ann", state => for i in 1..50_000 { add_bottle(edit state, "ann", i) })
-  expect not is_allowed("ann", state => for i in 1..50_001 { add_bottle(edit state, "ann", i) })
+  expect refusal("ann", state => for i in 1..50_001 { add_bottle(edit state, "ann", i) })
+    == "You can't have more than 50,000 bottles."
 }
 
 test "a collector has at most 100 cellars" {
   expect is_allowed("ann", state => for i in 1..100 { add_cellar(edit state, "ann", i) })
-  expect not is_allowed("ann", state => for i in 1..101 { add_cellar(edit state, "ann", i) })
+  expect refusal("ann", state => for i in 1..101 { add_cellar(edit state, "ann", i) })
+    == "You can't have more than 100 cellars."
 }
 
 test "a removed collector's rows are deleted, and nobody else's are" {
