@@ -7,5 +7,5 @@ limits src/main.stet
   // `including` lets an operator link a subfolder to another disk, which they name in MORE_DATA.
   may edit ($DATA or data) including $MORE_DATA
   may connect to $SMTP
-  // This would let a change out of the proofs in src/state.stet.
+  // This would let a change out of the proofs in src/state_rules.stet.
   nobody may use saved_state.Tx.skip_proof

@@ -7,8 +7,8 @@ import server/private_rows { Private }
 import server/verbs { Verbs }
 import ./access { Viewer }
 import ./forecasts
+import ./mail_plan
 import ./own_dates { OwnDates }
-import ./reminders
 import ./state { Bottle, Name, State, database }
 import ./storage { Stay }
 import ./window { BottlingDate, Style, Vintage, Window, Wine }
@@ -176,7 +176,7 @@ fn set_dates(
 ) -> Response {
   database.write(request, caller, (state, tx) => {
     bottle = save_dates(edit state, access.writer_for(tx), cellar, id, dates)
-    reminders.schedule(edit state, tx)
+    mail_plan.schedule(edit state, tx)
     http.json_of(202, view(cellar, id, bottle))
   })
 }

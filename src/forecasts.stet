@@ -19,7 +19,7 @@ import server/saved_state { Operator, Tx }
 import server/work_queue
 import ./access { Viewer }
 import ./aging { History, Reading, Second, is_in_order, reading_at, seconds_per_day }
-import ./reminders
+import ./mail_plan
 import ./state {
   Bottle, BottleKey, Cellar, CellarKey, DayKey, Forecast, State, contents, database, is_log_of,
   is_revised,
@@ -168,7 +168,7 @@ fn recompute(operator: Operator, id: CellarId, size: BatchSize) -> Int? {
       database.change(rules.no_caller(), (state, tx) => {
         tx.act_for(operator, id.collector)
         save_batch(edit state, access.writer_for(tx), id.cellar, batch.changed)
-        reminders.schedule(edit state, tx)
+        mail_plan.schedule(edit state, tx)
       })
     }
 

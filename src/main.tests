@@ -75,7 +75,7 @@ test "each route keeps collectors apart" {
   access_test.run(with_server, set_up_customer)
 }
 
-// This fails if a request breaks a rule in state.stet, causes a panic or gets a 500.
+// This fails if a request breaks a rule in state_rules.stet, causes a panic or gets a 500.
 test "no sequence of requests breaks a rule" (seed: request_search.Seed) {
   request_search.run(with_server, seed, set_up_customer)
 }

@@ -7,7 +7,7 @@ import server/private_rows { Private }
 import server/verbs { Verbs }
 import ./access { Viewer }
 import ./forecasts
-import ./reminders
+import ./mail_plan
 import ./state { Bottle, BottleKey, CellarKey, State, database }
 import ./storage { Refusal }
 
@@ -37,7 +37,7 @@ fn create(caller: SignedIn<Text>, request: Request, cellar: Str, wanted: Move) -
 
     // `State.rules` checks the mail time of each row that's saved, and the clock may have gone
     // back.
-    reminders.schedule(edit state, tx)
+    mail_plan.schedule(edit state, tx)
     http.json_of(202, Moved { moved: wanted.bottles.size })
   })
 }

@@ -23,7 +23,8 @@ fn number_in(message: Str) -> Int {
   number
 }
 
-// These are part of `State.rules`. An honest request can break one, and gets 409 with its message.
+// These are part of `State.rules`. They can't be proved, since an honest request may break one. It
+// then gets 409 with the message.
 pub fn guard(state: State, edit tx: Tx) {
   cellars = state.cellars.count_under(tx.user_id)
   bottles = state.bottles.count_under(tx.user_id)

@@ -13,13 +13,12 @@ import server/private_rows { Private }
 import server/rules
 import server/saved_state { Operator, Tx }
 import ./access { Viewer }
+import ./mail_plan
 import ./mailer { Mailer }
 import ./notice { Notice, Told }
 import ./state { Bottle, BottleKey, State, database }
 import ./window { Window }
 
-// A mail waits this long, so that it covers a whole recomputation or a batch of new bottles.
-const gathering_time = 5m
 const max_bottles_per_mail = 2_000
 
 const clock_check_interval = 1m
@@ -57,16 +56,6 @@ pub fn add_background_work(edit router: http.Router<Text>, mailer: Mailer) {
   })
 
   database.background(edit router, operator => watch_clock(operator))
-}
-
-// Sets the time of the next mail. Call it in each change that may make a bottle due sooner.
-pub fn schedule(edit state: State, tx: Tx) {
-  viewer = access.writer_for(tx)
-  rows = state.bottles.all_by(it => it.mail_due).under(tx.user_id).limit(1).values()
-  first = viewer.open(rows.first() else return)
-  due = first.mail_due() else panic("only a bottle with mail to come is in the index")
-  at = max(due.start_of_day(), tx.now + gathering_time)
-  state.mail_times.put(tx.user_id, min(at, state.mail_times.get(tx.user_id) else at))
 }
 
 fn queue_digest(edit state: State, edit tx: Tx) {
@@ -160,7 +149,7 @@ fn record_digest(edit state: State, tx: Tx, sent: [Item]) {
   }
 
   state.mail_times.remove(tx.user_id)
-  schedule(edit state, tx)
+  mail_plan.schedule(edit state, tx)
 }
 
 // Undoes what a clock that was ahead has done to mail. This sleeps by the steady clock, since a job
@@ -188,7 +177,8 @@ fn collectors_ahead(operator: Operator) -> List<Text> {
     collectors.dedup()
     collectors.filter(collector => {
       viewer = access.viewer_for_job(operator, collector)
-      not state.plans_mail(viewer, now) or not bottles_ahead(state, collector, now).is_empty()
+      not mail_plan.is_in_time(state, viewer, now)
+        or not bottles_ahead(state, collector, now).is_empty()
     })
   })
 
@@ -214,7 +204,7 @@ fn replan(edit state: State, tx: Tx) -> Bool {
     state.bottles.put(viewer.bottle_key(cellar, id), Private(tx.user_id, bottle))
   }
 
-  schedule(edit state, tx)
+  mail_plan.schedule(edit state, tx)
   keys.size == max_bottles_per_replan
 }
 
