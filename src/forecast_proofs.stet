@@ -127,9 +127,11 @@ proof fn next_day_extends_log(
   }
 }
 
-spec fn keeps_wines(before: State, after: State) -> Bool {
+// Whether no bottle has come or gone, and each has kept all but its forecast.
+spec fn bottles_differ_only_in_forecast(before: State, after: State) -> Bool {
   every key: BottleKey {
-    after.bottle(key)?.wine == before.bottle(key)?.wine
+    after.bottle(key)?.producer == before.bottle(key)?.producer
+      and after.bottle(key)?.wine == before.bottle(key)?.wine
       and after.bottle(key)?.recorded_stays == before.bottle(key)?.recorded_stays
       and after.bottle(key)?.own_dates == before.bottle(key)?.own_dates
       and after.bottle(key)?.told == before.bottle(key)?.told

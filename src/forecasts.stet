@@ -283,11 +283,11 @@ fn forecast(wine: Wine, kept: Storage, today: Date) -> Forecast {
 
 // Each bottle is read again, since it may have been changed or removed since the batch was made.
 fn save_batch(edit state: State, viewer: Viewer, cellar: Str, changed: [(Text, Forecast)]) {
-  claim keeps_wines(old state, state)
+  claim bottles_differ_only_in_forecast(old state, state)
   claim has_saved(changed, old state, state, viewer.key(cellar))
 
   for done, (id, latest) in changed {
-    invariant keeps_wines(old state, state)
+    invariant bottles_differ_only_in_forecast(old state, state)
     invariant has_saved(changed[..done], old state, state, viewer.key(cellar))
 
     var bottle = viewer.bottle(state, cellar, id) else continue

@@ -25,7 +25,7 @@
 //   keeps their uploads, thinnings and removals within what allowance.stet gives them.
 // - An owner is mailed over and over, or not warned. notice.stet's claims say when mail is due, and
 //   `State.rules` keeps a time to look for it.
-// - A wrong clock silences mail. `reminders.watch_clock` mends what it left, and mail_model.tests
+// - A wrong clock silences mail. wrong_clock.stet mends what it left, and mail_model.tests
 //   draws moves of the clock.
 // - A sensor is shut out while it's at work. `accounts.options` says when a token ends, and
 //   tokens.tests draws sequences of uploads, pauses, logouts and crashes.
@@ -58,6 +58,7 @@ import ./moves
 import ./reminders
 import ./state { database }
 import ./thinning
+import ./wrong_clock
 
 // A saved row can only be read for its owner. That takes this claim and those in access.stet. It
 // trusts sign-in, and doesn't hide keys, counts or what's in an index.
@@ -91,6 +92,7 @@ fn add_routes(
   logs.add_routes(edit router, allowance)
   forecasts.add_background_work(edit router, batch_size)
   reminders.add_background_work(edit router, sender)
+  wrong_clock.add_background_work(edit router)
   router.health("/healthz", () => true)
 }
 

@@ -441,20 +441,20 @@ fn after_warning(afterward: fn(TestClient, Str, Str, Checkpoint)) {
     first = checkpoint()
     rose = add_rose(ann, cellar)
     for date in ["2027-01-07", "2027-03-02"] { skip_to(date) }
-    expect bodies(first, "ann")[1..] == [rose_mail(:closing, "2027-04-01")]
+    expect bodies(first, "ann")[1..] == [rose_mail("to drink soon", "2027-04-01")]
     afterward(log_in("ann"), cellar, rose, checkpoint())
   })
 }
 
-fn rose_mail(news: Notice, closes: Str) -> Text {
-  "1 bottle {phrase(news)}:|  1 x Domaine ann 2024 (rose) in ann's cellar: opens 2025-05-30, closes {closes}"
+fn rose_mail(news: Str, closes: Str) -> Text {
+  "1 bottle {news}:|  1 x Domaine ann 2024 (rose) in ann's cellar: opens 2025-05-30, closes {closes}"
 }
 
 test "a warning is corrected, once, if a log brings the close much sooner" {
   after_warning((ann, cellar, _, since) => {
     _ = post_logs(ann, cellar, ["2027-02-01T00:00:00Z 220"])
     skip_days(0)
-    expect bodies(since, "ann") == [rose_mail(:closing, "2027-03-05")]
+    expect bodies(since, "ann") == [rose_mail("to drink soon", "2027-03-05")]
     for date in ["2027-03-03", "2027-03-05", "2027-04-01", "2028-01-01"] { skip_to(date) }
     expect subjects(since, "ann").size == 1
   })
@@ -468,7 +468,7 @@ test "a warning stands until the close is over seven days before the date that i
     }
 
     expect bodies(since, "ann")
-      == [rose_mail(:closing, "2027-03-24"), rose_mail(:past, "2027-03-01")]
+      == [rose_mail("to drink soon", "2027-03-24"), rose_mail("past the window", "2027-03-01")]
   })
 }
 
@@ -491,7 +491,7 @@ test "a correction isn't lost if a wrong clock made it seem too late" {
     skip_to("2037-03-02")
     expect subjects(since, "ann") == []
     skip_to("2027-03-02")
-    expect bodies(since, "ann") == [rose_mail(:closing, "2027-03-10")]
+    expect bodies(since, "ann") == [rose_mail("to drink soon", "2027-03-10")]
   })
 }
 
@@ -507,7 +507,7 @@ test "a warning is corrected if the close moves while it's being sent" {
     expect put_dates(ann, rose, "", "2027-03-10").status() == 202 and is_sending()
     wait(10m)
     expect bodies(since, "ann")
-      == [rose_mail(:closing, "2027-04-01"), rose_mail(:closing, "2027-03-10")]
+      == [rose_mail("to drink soon", "2027-04-01"), rose_mail("to drink soon", "2027-03-10")]
   })
 }
 
@@ -516,11 +516,11 @@ test "a bottle that a log reopens after its warning is ready again that day" {
     skip_to("2027-06-01")
     _ = post_logs(log_in("ann"), cellar, ["2025-03-01T00:00:00Z 30"])
     skip_days(0)
-    expect bodies(since, "ann") == [rose_mail(:ready, "2029-05-01")]
+    expect bodies(since, "ann") == [rose_mail("ready to drink", "2029-05-01")]
     skip_to("2029-03-31")
     expect subjects(since, "ann").size == 1
     skip_days(1)
-    expect bodies(since, "ann")[1..] == [rose_mail(:closing, "2029-05-01")]
+    expect bodies(since, "ann")[1..] == [rose_mail("to drink soon", "2029-05-01")]
   })
 }
 
@@ -533,7 +533,8 @@ test "a bottle that I give longer is ready 30 days after its warning, if over 30
     expect subjects(since, "ann") == []
     for date in ["2027-04-01", "2027-04-30", "2027-06-01"] {
       skip_to(date)
-      expect bodies(since, "ann") == if by == "2030-01-01" { [rose_mail(:ready, by)] } else { [] }
+      expect bodies(since, "ann")
+        == if by == "2030-01-01" { [rose_mail("ready to drink", by)] } else { [] }
     }
   })
 }
