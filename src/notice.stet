@@ -1,16 +1,20 @@
 // When an owner should next hear about a bottle, and what they should be told.
 import time { Date }
+import server/store
 import ./window { Window }
 
-// A bottle is about to leave its window for this many days before it does.
-const warning_days = 30
+// A warning goes this many days before a window closes.
+const warning_lead_days = 30
 
-// A warning still stands if the close moves, unless it ends up further off than this. Forecasts
-// move a little with every log, and that shouldn't cause mail.
-const warning_lasts_days = 60
+// For this many days after a warning, its bottle isn't called ready, even if it's given longer.
+const warning_stands_days = 30
+
+// So a close that's put off brings no mail unless it ends up more than this long after the warning.
+// Forecasts move a little with every log, and that shouldn't cause mail.
+const warning_reach_days = warning_stands_days + warning_lead_days
 
 // In the same way, a "ready" mail stands unless the opening ends up more than this long after it.
-const ready_lasts_days = 30
+const ready_reach_days = 30
 
 // A warning is corrected if the close ends up more than this long before the date that it gave.
 const warning_leeway_days = 7
@@ -21,24 +25,41 @@ pub type Notice = ready | closing | past
 pub data Told {
   notice: Notice,
   on: Date,
-  closes_on: Date? = none,   // The close that it gave, which older builds didn't save.
-  checked_on: Date? = none,  // The last day when it was found to stand.
+  closes_on: Date? = none,  // The close that it gave, which older builds didn't save.
+
+  // Some news is only worth a mail before a deadline, as that a window has reopened is until it
+  // closes again. `next_due` makes an index's keys, so it can't ask the clock whether that has
+  // passed. It goes by this stamp: the day when the bottle was last looked at and got no mail.
+  stamped_on: Date? = none,
 }
 
-// A mail that's dated after tomorrow came from a wrong clock, and counts as never sent. Any other
-// is marked as checked, which rules out news that's over by `today`.
-pub fn Told.as_of(self, today: Date) -> Told? {
-  claim if result is some(kept) { kept.earliest_today() <= today.day_number() }
+pub Told is store.Row { stamped_on as "checked_on" }
 
-  if time.days_between(today, @on) > 1 { none } else { Told { ..self, checked_on: today } }
+// Whether a deadline was still to come when this mail was sent, and when it was stamped.
+fn Told.leaves_time_before(self, deadline: Date) -> Bool {
+  time.days_between(@on, deadline) > 0 and time.days_between(@stamped_on else @on, deadline) > 0
 }
 
-// The number of the first day on which this can be trusted. Before that, it needs `as_of` again.
-pub fn Told.earliest_today(self) -> Int { @checked_on?.day_number() else (@on.day_number() - 1) }
+// A mail may be dated this many days ahead, as it is if the clock is put back across midnight.
+const clock_leeway_days = 1
 
-// Whether `day` was still to come when this mail was sent, and when it was last checked.
-fn Told.is_before(self, day: Date) -> Bool {
-  time.days_between(@on, day) > 0 and time.days_between(@checked_on else @on, day) > 0
+fn Told.is_from_wrong_clock(self, today: Date) -> Bool {
+  time.days_between(today, @on) > clock_leeway_days
+}
+
+// Returns this mail with today's stamp, or none if it came from a wrong clock and so counts as
+// never sent. A stamp from a wrong clock is replaced, which brings back any news that it had ruled
+// out.
+pub fn Told.stamp_or_forget(self, today: Date) -> Told? {
+  claim if result is some(kept) { kept.trusted_from() <= today.day_number() }
+
+  if @is_from_wrong_clock(today) { none } else { Told { ..self, stamped_on: today } }
+}
+
+// The number of the first day that this mail's date and stamp are believable on. If the clock reads
+// an earlier one, wrong_clock.stet finds the bottle by this, and calls `stamp_or_forget`.
+pub fn Told.trusted_from(self) -> Int {
+  @stamped_on?.day_number() else (@on.day_number() - clock_leeway_days)
 }
 
 // What a mail would say today, or none if the window hasn't opened.
@@ -55,7 +76,7 @@ pub fn notice_on(window: Window, today: Date) -> Notice? {
 
   days_left = time.days_between(today, window.closes_on)
   if time.days_between(window.opens_on, today) < 0 { return none }
-  if days_left > warning_days { :ready } else if days_left > 0 { :closing } else { :past }
+  if days_left > warning_lead_days { :ready } else if days_left > 0 { :closing } else { :past }
 }
 
 // Returns the day from which a mail is due, or none if the owner has heard all that there is.
@@ -73,26 +94,26 @@ pub fn next_due(window: Window, told: Told?) -> Date? {
   last = told else return window.opens_on
   days_to_open = time.days_between(last.on, window.opens_on)
   match last.notice {
-    :ready => if days_to_open > ready_lasts_days { window.opens_on } else { warning_date(window) }
+    :ready => if days_to_open > ready_reach_days { window.opens_on } else { warning_date(window) }
     :closing => if days_to_open > 0 { window.opens_on } else { due_after_warning(window, last) }
-    :past => if last.is_before(window.closes_on) { window.opens_on } else { none }
+    :past => if last.leaves_time_before(window.closes_on) { window.opens_on } else { none }
   }
 }
 
 fn due_after_warning(window: Window, warning: Told) -> Date? {
-  // On the day that this returns, over 30 are still left, so the bottle is ready again.
-  if time.days_between(warning.on, window.closes_on) > warning_lasts_days {
-    return Date.from_day_number(warning.on.day_number() + warning_days)
+  // On the day that this returns, it's too soon for a warning, so the bottle is ready again.
+  if time.days_between(warning.on, window.closes_on) > warning_reach_days {
+    return Date.from_day_number(warning.on.day_number() + warning_stands_days)
   }
 
   given = try warning.closes_on
   is_wrong = time.days_between(window.closes_on, given) > warning_leeway_days
-  if is_wrong and warning.is_before(given) { warning_date(window) } else { none }
+  if is_wrong and warning.leaves_time_before(given) { warning_date(window) } else { none }
 }
 
 fn warning_date(window: Window) -> Date {
   Date.from_day_number(
-    max(window.closes_on.day_number() - warning_days, window.opens_on.day_number())
+    max(window.closes_on.day_number() - warning_lead_days, window.opens_on.day_number())
   )
 }
 
@@ -100,7 +121,7 @@ fn warning_date(window: Window) -> Date {
 pub fn mail_on(window: Window, told: Told?, today: Date) -> Notice? {
   claim result is none or result == notice_on(window, today)
 
-  due = try next_due(window, told?.as_of(today))
+  due = try next_due(window, told?.stamp_or_forget(today))
   if time.days_between(due, today) < 0 { none } else { notice_on(window, today) }
 }
 
@@ -120,7 +141,11 @@ pub fn told_after(window: Window, told: Told?, today: Date) -> Told? {
   // The bottle doesn't come up again today.
   claim if next_due(window, result) is some(due) { due.day_number() > today.day_number() }
 
-  if mail_on(window, told, today) is none { told?.as_of(today) } else { told_on(window, today) }
+  if mail_on(window, told, today) is none {
+    told?.stamp_or_forget(today)
+  } else {
+    told_on(window, today)
+  }
 }
 
 // While a window stays put, the only mail that can follow another is the one for its last 30 days.

@@ -71,17 +71,17 @@ pub type DayKey = (Text, Text, Int)      // the same, and the day
 pub type StayKey = (Text, Text, Text)    // the same, and a cellar that bottles have gone on to
 
 pub data BottleIndexes {
-  id: store.Index<(Text, Text)>,  // the collector and the bottle, wherever it is
-  mail_due: store.Index<(Text, time.Date)>,
-  earliest_today: store.Index<(Text, Int)>,
+  id: store.Index<(Text, Text)>,             // the collector and the bottle, wherever it is
+  mail_due: store.Index<(Text, time.Date)>,  // the collector, and the day of its next mail
+  trusted_from: store.Index<(Text, Int)>,    // the collector, and `Told.trusted_from`
 }
 
 pub BottleIndexes is store.Indexes<BottleKey, Private<Bottle>> {
   fn add_keys(edit self, key: BottleKey, stored: Private<Bottle>) {
     @id.add_unique((key.0, key.2))
     if stored.read_for_index(@mail_due).mail_due() is some(date) { @mail_due.add((key.0, date)) }
-    if stored.read_for_index(@earliest_today).told is some(told) {
-      @earliest_today.add((key.0, told.earliest_today()))
+    if stored.read_for_index(@trusted_from).told is some(told) {
+      @trusted_from.add((key.0, told.trusted_from()))
     }
   }
 }

@@ -55,7 +55,7 @@ fn collectors_ahead(operator: Operator) -> List<Text> {
 }
 
 fn bottles_ahead(state: State, collector: Str, now: Moment) -> List<BottleKey> {
-  own = state.bottles.all_by(it => it.earliest_today).under(collector)
+  own = state.bottles.all_by(it => it.trusted_from).under(collector)
   own.after((collector, time.date(now).day_number())).limit(max_bottles_per_replan).keys()
 }
 
@@ -69,7 +69,7 @@ fn replan(edit state: State, tx: Tx) -> Bool {
     invariant bottles_differ_only_in_mail(old state, state)
 
     var bottle = viewer.bottle(state, cellar, id) else panic("it was just found")
-    bottle.told = bottle.told?.as_of(time.date(tx.now))
+    bottle.told = bottle.told?.stamp_or_forget(time.date(tx.now))
     state.bottles.put(viewer.bottle_key(cellar, id), Private(tx.user_id, bottle))
   }
 
