@@ -4,8 +4,8 @@ import server/scenarios {
   Reply, TestClient, anonymous, day, kill, move_clock, start, stored_rows, wait,
 }
 import ./helpers {
-  Cellars, add_cellar, add_red, forecast_of, hour_of_three, id_of, move, post_bottle, post_logs,
-  post_thin, put_dates, settle, sign_up, with_three_cellars,
+  Cellars, TestBottle, add_bottle, add_cellar, bottle_path, forecast_of, hour_of_three, id_of, move,
+  post_logs, post_thin, put_dates, red_2020, settle, sign_up, with_three_cellars,
 }
 
 with scenarios
@@ -14,13 +14,9 @@ fn dates_in(reply: Reply) -> Text { "{reply.json_at("drink_from")} {reply.json_a
 
 fn window_of(client: TestClient, bottle: Str) -> Text { forecast_of(client, bottle).cut(',').0 }
 
-fn add_wine(client: TestClient, cellar: Str, vintage: Int, style: Str, bottled_on: Str) -> Text {
-  "{cellar}/bottles/{post_bottle(client, cellar, vintage, style, bottled_on).text_at("id")}"
-}
-
 test "my dates are the bottle's window, and change neither its ages nor another bottle" {
   with_three_cellars((ann, Cellars { room, .. }) => {
-    (red, other) = (add_red(ann, room), add_red(ann, room))
+    (red, other) = (add_bottle(ann, room, red_2020), add_bottle(ann, room, red_2020))
     settle(ann, room)
     for bottle in [red, other] { expect dates_in(ann.get(bottle)) == "null null" }
     other_before = ann.get(other).body
@@ -35,7 +31,7 @@ test "my dates are the bottle's window, and change neither its ages nor another 
 
 test "a date that's null or left out is cleared, which leaves the bottle as it was" {
   with_three_cellars((ann, Cellars { room, .. }) => {
-    red = add_red(ann, room)
+    red = add_bottle(ann, room, red_2020)
     settle(ann, room)
     before = ann.get(red).body
     _ = put_dates(ann, red, "2029-01-01", "2035-06-01")
@@ -51,7 +47,7 @@ test "a date that's null or left out is cleared, which leaves the bottle as it w
 
 test "a wine that's shown as past its best can be given longer" {
   with_three_cellars((ann, Cellars { rack, .. }) => {
-    sparkling = add_wine(ann, rack, 2008, "sparkling", "2019-06-01")
+    sparkling = add_bottle(ann, rack, TestBottle(2008, "sparkling", "2019-06-01"))
     expect window_of(ann, sparkling) == "2020-05-31 to 2020-06-01"
     _ = put_dates(ann, sparkling, "", "2032-01-01")
     expect window_of(ann, sparkling) == "2020-05-31 to 2032-01-01"
@@ -62,7 +58,7 @@ test "a cold wine can open sooner than forecast, but not before its minimum age"
   with_three_cellars((ann, _) => {
     fridge = add_cellar(ann)
     _ = post_logs(ann, fridge, ["2020-01-01T00:00:00Z 50"])
-    red = add_wine(ann, fridge, 2024, "medium_red", "2025-03-01")
+    red = add_bottle(ann, fridge, TestBottle(2024, "medium_red", "2025-03-01"))
     expect window_of(ann, red) == "2029-11-22 to 2046-07-19"
     _ = put_dates(ann, red, "2028-09-01", "")
     expect window_of(ann, red) == "2028-09-01 to 2046-07-19"
@@ -74,7 +70,7 @@ test "a cold wine can open sooner than forecast, but not before its minimum age"
 
 test "my dates outlast a kill, a move, an upload and a thinning" {
   with_three_cellars((ann, Cellars { room, cave, .. }) => {
-    red = add_red(ann, room)
+    red = add_bottle(ann, room, red_2020)
     expect put_dates(ann, red, "2030-01-01", "").status() == 202
     kill()
     start([])
@@ -100,7 +96,7 @@ test "a log that takes the other end past my date leaves a window of one day" {
       ("", "2028-01-01", -100, "2027-12-31 to 2028-01-01"),
     )
 
-    red = add_red(ann, room)
+    red = add_bottle(ann, room, red_2020)
     _ = put_dates(ann, red, from, by)
     before = window_of(ann, red)
     _ = post_logs(ann, room, ["2007-01-01T00:00:00Z {tenths}"])
@@ -112,7 +108,7 @@ test "a log that takes the other end past my date leaves a window of one day" {
 
 test "dates that are refused change nothing" {
   with_three_cellars((ann, Cellars { room, cave, .. }) => {
-    (bo, red) = (sign_up("bo"), add_red(ann, room))
+    (bo, red) = (sign_up("bo"), add_bottle(ann, room, red_2020))
     _ = put_dates(ann, red, "2029-01-01", "2035-06-01")
     settle(ann, room)
     rows = ["cellars", "bottles", "mail_times"].map(table => stored_rows(table))
@@ -140,7 +136,7 @@ test "dates that are refused change nothing" {
       }
     }
 
-    expect put_dates(ann, "{cave}/bottles/{id_of(red)}", "", "2031-01-01").status() == 404
+    expect put_dates(ann, bottle_path(cave, id_of(red)), "", "2031-01-01").status() == 404
     expect put_dates(bo, red, "", "2031-01-01").status() == 404
     expect put_dates(anonymous(), red, "", "2031-01-01").status() == 401
 
@@ -153,7 +149,7 @@ test "dates that are refused change nothing" {
 
 test "two sets of dates and a log that come at the same time leave one set, and the log's forecast" {
   with_three_cellars((ann, Cellars { room, .. }) => {
-    red = add_red(ann, room)
+    red = add_bottle(ann, room, red_2020)
     statuses = simulate(
       only: [],
       () => tasks.all(
@@ -171,7 +167,7 @@ test "two sets of dates and a log that come at the same time leave one set, and 
 
 test "dates that race a move go with the bottle, unless they're refused" {
   with_three_cellars((ann, Cellars { room, cave, .. }) => {
-    red = add_red(ann, room)
+    red = add_bottle(ann, room, red_2020)
     (status, moved) = simulate(
       only: [],
       () => tasks.all(
@@ -188,7 +184,7 @@ test "dates that race a move go with the bottle, unless they're refused" {
 
 test "whatever fails, both dates are saved or neither is" {
   with_three_cellars((ann, Cellars { room, .. }) => {
-    red = add_red(ann, room)
+    red = add_bottle(ann, room, red_2020)
     settle(ann, room)
     reply = simulate(() => {
       sent = put_dates(ann, red, "2029-01-01", "2035-06-01")

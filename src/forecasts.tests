@@ -1,8 +1,8 @@
 import tasks
 import server/scenarios { TestClient, kill, start, set_disk_fault, stored_rows, wait }
 import ./helpers {
-  add_bottle, add_cellar, post_bottle, post_logs, settle, sign_up, with_server, with_server_on,
-  with_small_batches,
+  TestBottle, add_bottle, add_cellar, light_red, post_logs, settle, sign_up, with_server,
+  with_server_on, with_small_batches,
 }
 
 with scenarios
@@ -25,7 +25,7 @@ test "a new bottle gets a forecast, in which its age is its calendar age" {
     ann = sign_up("ann")
     cellar = add_cellar(ann)
     _ = post_logs(ann, cellar, ["2019-01-01T00:00:00Z 130\n2024-05-05T05:05:05Z 130"])
-    bottle = add_bottle(ann, cellar, "2020-12-01")
+    bottle = add_bottle(ann, cellar, light_red("2020-12-01"))
     settle(ann, cellar)
     expect window_of(ann, bottle) == reference_window
 
@@ -41,7 +41,7 @@ test "a wine that's bottled tomorrow is forecast as of that day, when it has no 
     ann = sign_up("ann")
     cellar = add_cellar(ann)
     _ = post_logs(ann, cellar, ["2026-01-01T00:00:00Z 230"])
-    bottle = "{cellar}/bottles/{post_bottle(ann, cellar, 2027, "rose", "2027-01-08").text_at("id")}"
+    bottle = add_bottle(ann, cellar, TestBottle(2027, "rose", "2027-01-08"))
     settle(ann, cellar)
     expect window_of(ann, bottle) == "2027-04-08 to 2028-02-22"
 
@@ -56,7 +56,10 @@ test "a log moves the windows in its own cellar only, and can be corrected" {
   with_server(() => {
     ann = sign_up("ann")
     (kitchen, cave) = (add_cellar(ann), add_cellar(ann))
-    (moved, unmoved) = (add_bottle(ann, kitchen, "2020-12-01"), add_bottle(ann, cave, "2020-12-01"))
+    (moved, unmoved) = (
+      add_bottle(ann, kitchen, light_red("2020-12-01")),
+      add_bottle(ann, cave, light_red("2020-12-01")),
+    )
     _ = post_logs(ann, kitchen, [warm])
     for cellar in [kitchen, cave] { settle(ann, cellar) }
     expect window_of(ann, moved) == warm_window and window_of(ann, unmoved) == reference_window
@@ -83,7 +86,7 @@ test "a log reaches every bottle, wherever the last batch ends" {
   with_small_batches(() => {
     ann = sign_up("ann")
     cellar = add_cellar(ann)
-    bottles = List.filled_by(count, _ => add_bottle(ann, cellar, "2020-12-01"))
+    bottles = List.filled_by(count, _ => add_bottle(ann, cellar, light_red("2020-12-01")))
     _ = post_logs(ann, cellar, [warm])
     settle(ann, cellar)
     for bottle in bottles { expect window_of(ann, bottle) == warm_window }
@@ -94,7 +97,7 @@ test "readings that come late fill a gap" {
   with_server(() => {
     ann = sign_up("ann")
     cellar = add_cellar(ann)
-    bottle = add_bottle(ann, cellar, "2020-12-01")
+    bottle = add_bottle(ann, cellar, light_red("2020-12-01"))
     _ = post_logs(ann, cellar, ["2023-01-01T00:00:00Z 230\n2023-01-31T00:00:00Z 130"])
     settle(ann, cellar)
     expect window_of(ann, bottle) == "2021-12-01 to 2027-10-31"
@@ -109,12 +112,15 @@ test "a log or a bottle that comes during a recomputation isn't missed" {
   with_server(() => {
     ann = sign_up("ann")
     cellar = add_cellar(ann)
-    (first, gone) = (add_bottle(ann, cellar, "2020-12-01"), add_bottle(ann, cellar, "2020-12-01"))
+    (first, gone) = (
+      add_bottle(ann, cellar, light_red("2020-12-01")),
+      add_bottle(ann, cellar, light_red("2020-12-01")),
+    )
     (_, second, _) = simulate(
       only: [],
       () => tasks.all(
         () => for log in [warm, cold] { _ = post_logs(ann, cellar, [log]) },
-        () => add_bottle(ann, cellar, "2020-12-01"),
+        () => add_bottle(ann, cellar, light_red("2020-12-01")),
         () => ann.delete(gone),
       ),
     )
@@ -129,7 +135,7 @@ test "whatever fails, a log that's kept reaches the cellar's bottles" {
   with_server(() => {
     ann = sign_up("ann")
     cellar = add_cellar(ann)
-    bottle = add_bottle(ann, cellar, "2020-12-01")
+    bottle = add_bottle(ann, cellar, light_red("2020-12-01"))
     reply = simulate(() => {
       sent = post_logs(ann, cellar, [warm])
       wait(1s)
@@ -148,7 +154,7 @@ test "a collector who leaves during a recomputation leaves no rows and no jobs" 
   with_small_batches(() => {
     ann = sign_up("ann")
     cellar = add_cellar(ann)
-    for _ in 0..12 { _ = add_bottle(ann, cellar, "2020-12-01") }
+    for _ in 0..12 { _ = add_bottle(ann, cellar, light_red("2020-12-01")) }
     set_disk_fault(:slow(1s))
     _ = post_logs(ann, cellar, [warm])
     wait(delay)
@@ -164,7 +170,7 @@ test "a cellar that's removed before its job has ended doesn't come back" {
   with_small_batches(() => {
     ann = sign_up("ann")
     cellar = add_cellar(ann)
-    bottle = add_bottle(ann, cellar, "2020-12-01")
+    bottle = add_bottle(ann, cellar, light_red("2020-12-01"))
     settle(ann, cellar)
     set_disk_fault(:slow(1s))
     (uploaded, _, removed) = tasks.all(
@@ -190,7 +196,7 @@ test "cellars that come and go can't pile up jobs" {
   with_server(() => {
     bistro = sign_up("bistro")
     cave = add_cellar(bistro)
-    bottle = add_bottle(bistro, cave, "2020-12-01")
+    bottle = add_bottle(bistro, cave, light_red("2020-12-01"))
     set_disk_fault(:slow(10ms))
     tasks.each_index(
       50,
@@ -199,7 +205,7 @@ test "cellars that come and go can't pile up jobs" {
         if added.status() == 429 { continue }
         cellar = "/cellars/{added.text_at("id")}"
         if has_bottle {
-          expect bistro.delete(add_bottle(bistro, cellar, "2020-12-01")).status() == 204
+          expect bistro.delete(add_bottle(bistro, cellar, light_red("2020-12-01"))).status() == 204
         } else {
           expect post_logs(bistro, cellar, [warm]).status() == 202
         }
@@ -222,7 +228,7 @@ test "a collector whose cellars are all busy can still have all 100" {
   with_server(() => {
     bistro = sign_up("bistro")
     cellars = tasks.map_index(99, _ => add_cellar(bistro))
-    _ = tasks.map(cellars, it => add_bottle(bistro, it, "2020-12-01"))
+    _ = tasks.map(cellars, it => add_bottle(bistro, it, light_red("2020-12-01")))
     set_disk_fault(:slow(1s))
     expect tasks
       .map(cellars, max_tasks: 99, it => post_logs(bistro, it, [warm]))
@@ -242,13 +248,13 @@ test "a hobbyist's forecast is made while restaurants' are still under way" {
       _ = tasks.map_index(
         8 * 500 + 1,
         max_tasks: 50,
-        _ => add_bottle(client, cellars[i], "2020-12-01"),
+        _ => add_bottle(client, cellars[i], light_red("2020-12-01")),
       )
     }
 
     ann = sign_up("ann")
     rack = add_cellar(ann)
-    bottle = add_bottle(ann, rack, "2020-12-01")
+    bottle = add_bottle(ann, rack, light_red("2020-12-01"))
     for i, client in restaurants { settle(client, cellars[i]) }
 
     set_disk_fault(:slow(1s))

@@ -2,7 +2,7 @@
 import multipart
 import server/scenarios
 import ./helpers {
-  add_cellar, add_red, log_file, post_form, post_logs, settle, sign_up, with_server,
+  add_bottle, add_cellar, log_file, post_form, post_logs, red_2020, settle, sign_up, with_server,
 }
 
 with scenarios
@@ -11,7 +11,7 @@ test "a log with no file name refuses the upload, and a label doesn't" {
   with_server(() => {
     ann = sign_up("ann")
     cellar = add_cellar(ann)
-    red = add_red(ann, cellar)
+    red = add_bottle(ann, cellar, red_2020)
     (summer, autumn) = ("2023-07-01T06:00:00Z 182", "2023-10-01T06:00:00Z 128")
     refused = post_form(ann, cellar, [log_file(summer), :field("log", autumn)])
     expect refused.status() == 400 and refused.text_at("error") == "bad_log"

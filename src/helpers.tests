@@ -68,32 +68,52 @@ pub fn add_cellar(client: TestClient) -> Text {
   "/cellars/{added.text_at("id")}"
 }
 
-pub fn post_bottle(
-  client: TestClient,
-  cellar: Str,
+// A bottle to send, which needn't be valid. Its producer is named after whoever sends it.
+pub data TestBottle { vintage: Int, style: Text, bottled_on: Text, arrived_on: Text? }
+
+pub fn TestBottle.new(
   vintage: Int,
   style: Str,
   bottled_on: Str,
-) -> Reply {
-  body = json.object()
+  arrived_on: Str? = none,
+) -> TestBottle {
+  TestBottle { vintage, style, bottled_on, arrived_on }
+}
+
+// Beside each is its window at the reference.
+pub const red_2020 = TestBottle(2020, "full_red", "2022-06-01")         // 2027-05-31 to 2045-12-26
+pub const light_red_2022 = TestBottle(2022, "light_red", "2023-06-01")  // 2024-05-31 to 2029-12-30
+pub const rose_2024 = TestBottle(2024, "rose", "2025-03-01")            // 2025-05-30 to 2027-04-01
+
+// A light red that's bottled in its vintage year. At the reference, it opens after 365 days and
+// closes after 2,555.
+pub fn light_red(bottled_on: Str) -> TestBottle {
+  vintage = bottled_on[..4].to_int() else panic("a date begins with its year")
+  TestBottle(vintage, "light_red", bottled_on)
+}
+
+pub fn post_bottle(client: TestClient, cellar: Str, bottle: TestBottle) -> Reply {
+  var body = json.object()
     .put("producer", "Domaine {client.name}")
-    .put("vintage", vintage)
-    .put("style", style)
-    .put("bottled_on", bottled_on)
+    .put("vintage", bottle.vintage)
+    .put("style", bottle.style)
+    .put("bottled_on", bottle.bottled_on)
+  if bottle.arrived_on is some(date) { body = body.put("arrived_on", date) }
   client.post("{cellar}/bottles", body.finish())
 }
 
-// Adds a light red that's bottled in its vintage year, and returns its path. At the reference, it
-// opens after 365 days and closes after 2,555.
-pub fn add_bottle(client: TestClient, cellar: Str, bottled_on: Str) -> Text {
-  vintage = bottled_on[..4].to_int() else panic("a date begins with its year")
-  "{cellar}/bottles/{post_bottle(client, cellar, vintage, "light_red", bottled_on).text_at("id")}"
+// Returns the bottle's path.
+pub fn add_bottle(client: TestClient, cellar: Str, bottle: TestBottle) -> Text {
+  bottle_path(cellar, post_bottle(client, cellar, bottle).text_at("id"))
 }
 
-// Adds a 2020 full red that was bottled on 2022-06-01, and returns its path.
-pub fn add_red(client: TestClient, cellar: Str) -> Text {
-  "{cellar}/bottles/{post_bottle(client, cellar, 2020, "full_red", "2022-06-01").text_at("id")}"
-}
+pub fn bottle_path(cellar: Str, id: Str) -> Text { "{cellar}/bottles/{id}" }
+
+// The path of the cellar that a bottle's path names.
+fn cellar_of(bottle: Str) -> Str { bottle.cut_text("/bottles/").0 }
+
+// The id at the end of a cellar's or a bottle's path.
+pub fn id_of(path: Str) -> Str { path.cut_last('/').1 else panic("that's a path") }
 
 // Uploads each text as a file of one form.
 pub fn post_logs(client: TestClient, cellar: Str, logs: [Str]) -> Reply {
@@ -157,23 +177,6 @@ pub fn with_three_cellars(scene: fn(TestClient, Cellars)) {
   })
 }
 
-// Adds a full red that has an `arrived_on`.
-pub fn post_arrival(
-  client: TestClient,
-  cellar: Str,
-  vintage: Int,
-  bottled_on: Str,
-  arrived_on: Str,
-) -> Reply {
-  body = json.object()
-    .put("producer", "Domaine {client.name}")
-    .put("vintage", vintage)
-    .put("style", "full_red")
-    .put("bottled_on", bottled_on)
-    .put("arrived_on", arrived_on)
-  client.post("{cellar}/bottles", body.finish())
-}
-
 // A bottle's stays, each as in "Room from 2025-01-01".
 pub fn stays_of(client: TestClient, bottle: Str) -> List<Text> {
   shown = client.get(bottle)
@@ -188,27 +191,24 @@ pub fn stays_of(client: TestClient, bottle: Str) -> List<Text> {
 
 // A bottle's window and effective age, once its cellar is up to date.
 pub fn forecast_of(client: TestClient, bottle: Str) -> Text {
-  settle(client, bottle.cut_text("/bottles/").0)
+  settle(client, cellar_of(bottle))
   shown = client.get(bottle)
   window = "{shown.text_at("forecast.opens_on")} to {shown.text_at("forecast.closes_on")}"
   "{window}, aged {shown.int_at("forecast.effective_age_days")}"
 }
 
-// The id at the end of a cellar's or a bottle's path.
-pub fn id_of(path: Str) -> Str { path.cut_last('/').1 else panic("that's a path") }
-
 // Moves bottles out of the cellar that the first of their paths names.
 pub fn post_move(client: TestClient, bottles: [Text], to: Str, on: Str) -> Reply {
   ids = bottles.map(it => Text(id_of(it)))
   body = json.object().put("to", id_of(to)).put("on", on).put("bottles", ids)
-  client.post("{bottles[0].cut_text("/bottles/").0}/moves", body.finish())
+  client.post("{cellar_of(bottles[0])}/moves", body.finish())
 }
 
 // Moves a bottle, and returns its new path.
 pub fn move(client: TestClient, bottle: Str, to: Str, on: Str) -> Text {
   reply = post_move(client, [bottle], to, on)
   expect reply.status() == 202 and reply.body == `{"moved":1}`
-  "{to}/bottles/{id_of(bottle)}"
+  bottle_path(to, id_of(bottle))
 }
 
 // An empty date is left out.
@@ -237,9 +237,4 @@ pub fn skip_to(date: Str) {
 pub fn bodies(since: Checkpoint, name: Str) -> List<Text> {
   since.outgoing_calls("MAIL {name}@example.com")
     .map(call => Text(call.body.trim().lines().join("|")))
-}
-
-// At the reference, it runs from 2025-05-30 to 2027-04-01.
-pub fn add_rose(client: TestClient, cellar: Str) -> Text {
-  "{cellar}/bottles/{post_bottle(client, cellar, 2024, "rose", "2025-03-01").text_at("id")}"
 }

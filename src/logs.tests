@@ -1,6 +1,6 @@
 import tasks
 import server/scenarios { stored_rows }
-import ./helpers { add_bottle, add_cellar, post_logs, sign_up, with_server }
+import ./helpers { add_bottle, add_cellar, light_red, post_logs, sign_up, with_server }
 
 with scenarios
 
@@ -51,7 +51,7 @@ test "a cellar is removed with its log, once it has no bottles" {
     ann = sign_up("ann")
     (cellar, other) = (add_cellar(ann), add_cellar(ann))
     for path in [cellar, other] { _ = post_logs(ann, path, ["2026-01-01T00:00:00Z 130"]) }
-    bottle = add_bottle(ann, cellar, "2024-12-01")
+    bottle = add_bottle(ann, cellar, light_red("2024-12-01"))
     expect ann.delete(cellar).status() == 409
     expect ann.delete(bottle).status() == 204 and ann.delete(cellar).status() == 204
     expect ann.get(cellar).status() == 404 and stored_rows("days").size == 1

@@ -2,7 +2,7 @@
 import time { Date }
 import server/scenarios { checkpoint }
 import ./helpers {
-  add_bottle, add_cellar, log_in, put_dates, sign_up, skip_days, subjects, with_server,
+  add_bottle, add_cellar, light_red, log_in, put_dates, sign_up, skip_days, subjects, with_server,
 }
 
 with scenarios
@@ -69,7 +69,7 @@ fn date(number: Int) -> Text { "{Date.from_day_number(number)}" }
 test "each mail is the one that's due, however the window and the clock move" (events: Events) {
   with_server(() => {
     ann = sign_up("ann")
-    path = add_bottle(ann, add_cellar(ann), "2000-01-01")
+    path = add_bottle(ann, add_cellar(ann), light_red("2000-01-01"))
     var bottle = ModelBottle { opens: today() - 8, closes: today() }
     for event in [Event.move_close(:month)] + events {
       since = checkpoint()

@@ -5,8 +5,8 @@ import server/request_search
 import server/scenarios { Reply, TestClient, anonymous, as_user, day, wait }
 import server/two_worlds
 import ./helpers {
-  add_bottle, add_cellar, log_in, mailed_code, post_bottle, post_join, post_logs, post_thin,
-  post_move, post_removal, hour_of_three, put_dates, sign_up, with_server,
+  add_bottle, add_cellar, hour_of_three, light_red, log_in, mailed_code, post_bottle, post_join,
+  post_logs, post_move, post_removal, post_thin, put_dates, rose_2024, sign_up, with_server,
 }
 
 with scenarios
@@ -57,14 +57,24 @@ test "the health check needs no token" {
 fn set_up_customer(name: Str) -> Customer {
   (owner, spare) = (sign_up(name), log_in(name))
   cellar = add_cellar(owner)
-  _ = put_dates(owner, add_bottle(owner, cellar, "2024-12-01"), "2026-06-01", "2030-01-01")
+  _ = put_dates(
+    owner,
+    add_bottle(owner, cellar, light_red("2024-12-01")),
+    "2026-06-01",
+    "2030-01-01",
+  )
   _ = post_logs(owner, cellar, ["2026-01-01T00:00:00Z 150"])
   _ = post_logs(owner, cellar, [hour_of_three("2025-06-01")])
   _ = post_thin(owner, cellar, "2025-06-02")
   _ = post_logs(owner, cellar, [hour_of_three("2025-06-01")])  // There's more to thin.
   _ = post_removal(owner, cellar, "2026-01-01", "2026-01-02")
   _ = post_logs(owner, cellar, ["2026-01-01T00:00:00Z 150"])  // And more to remove.
-  _ = post_move(owner, [add_bottle(owner, cellar, "2024-12-01")], add_cellar(owner), "2025-01-01")
+  _ = post_move(
+    owner,
+    [add_bottle(owner, cellar, light_red("2024-12-01"))],
+    add_cellar(owner),
+    "2025-01-01",
+  )
   _ = owner.delete(add_cellar(owner))
   _ = add_cellar(owner)  // Only an empty one can be removed.
   Customer { people: [owner], leavers: [(spare, spare.new_request("POST", "/logout", ""))] }
@@ -85,7 +95,7 @@ test "nobody else can tell that Ann has a cellar, a bottle or a log" {
   two_worlds.run(with_server, worlds => {
     (ann, bo) = (set_up_customer("ann").people[0], set_up_customer("bo").people[0])
     (cellar, other) = (add_cellar(ann), add_cellar(ann))
-    bottle = add_bottle(ann, cellar, "2024-12-01")
+    bottle = add_bottle(ann, cellar, light_red("2024-12-01"))
     theirs = add_cellar(bo)
     log = "2026-01-01T00:00:00Z 150"
     _ = worlds.secretly(owner: ann, outsiders: [bo, anonymous()], () => {
@@ -95,7 +105,7 @@ test "nobody else can tell that Ann has a cellar, a bottle or a log" {
       _ = post_removal(ann, cellar, "2026-01-01", "2026-01-02")
       _ = put_dates(ann, bottle, "2026-06-01", "2030-01-01")
       _ = post_move(ann, [bottle], other, "2025-01-01")
-      post_bottle(ann, cellar, 2024, "rose", "2025-03-01")
+      post_bottle(ann, cellar, rose_2024)
     })
 
     for outsider in [bo, anonymous()] {

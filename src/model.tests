@@ -3,8 +3,8 @@ import json
 import time { Date }
 import server/scenarios { TestClient, kill, power_loss, set_disk_fault, start, wait }
 import ./helpers {
-  add_bottle, add_cellar, id_of, post_move, post_logs, post_removal, post_thin, put_dates, settle,
-  sign_up, with_small_batches,
+  add_bottle, add_cellar, bottle_path, id_of, light_red, post_logs, post_move, post_removal,
+  post_thin, put_dates, settle, sign_up, with_small_batches,
 }
 
 with scenarios
@@ -120,7 +120,7 @@ fn ModelBottle.window(self, cellars: [ModelCellar]) -> Text {
 fn ModelCellar.set_dates(edit self, client: TestClient, which: Int, from: Own?, by: Own?) {
   if @bottles.is_empty() { return }
   edit bottle = @bottles[which % @bottles.size]
-  reply = put_dates(client, "{@path}/bottles/{bottle.id}", from?.date else "", by?.date else "")
+  reply = put_dates(client, bottle_path(@path, bottle.id), from?.date else "", by?.date else "")
   is_backward = from is some(first) and by is some(last) and last.date <= first.date
   expect reply.status() == if is_backward { 400 } else { 202 }
   if is_backward { return }
@@ -151,7 +151,7 @@ fn ModelCellar.remove_readings(edit self, client: TestClient, from: Str, before:
 
 fn ModelCellar.add(edit self, client: TestClient) {
   bottled_on = "2020-12-{(1 + @bottles.size).zero_pad(2)}"
-  id = id_of(add_bottle(client, @path, bottled_on))
+  id = id_of(add_bottle(client, @path, light_red(bottled_on)))
   @bottles.push(ModelBottle { id, bottled_on, stays: [(@place, bottled_on)] })
 }
 
@@ -169,7 +169,7 @@ fn move(
   moving = here.bottles[which % here.bottles.size..].first_items(2)
   status = post_move(
     client,
-    moving.map(it => "{here.path}/bottles/{it.id}"),
+    moving.map(it => bottle_path(here.path, it.id)),
     cellars[Int(to)].path,
     on,
   ).status()
@@ -239,7 +239,7 @@ fn play(actions: [Action]) {
           edit cellar = cellars[Int(place)]
           if cellar.bottles.is_empty() { continue }
           gone = cellar.bottles.remove(Int(which) % cellar.bottles.size)
-          expect ann.delete("{cellar.path}/bottles/{gone.id}").status() == 204
+          expect ann.delete(bottle_path(cellar.path, gone.id)).status() == 204
         }
         :move(from, which, to, on) => move(edit cellars, ann, from, which, to, on.date)
         :set_dates(place, which, from, by) => cellars[Int(place)].set_dates(ann, which, from, by)

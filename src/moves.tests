@@ -4,15 +4,15 @@ import server/scenarios {
   TestClient, anonymous, day, move_clock, set_disk_fault, set_peer, stored_rows, wait,
 }
 import ./helpers {
-  Cellars, add_cellar, add_red, forecast_of, id_of, move, post_arrival, post_move, settle, sign_up,
-  stays_of, with_three_cellars,
+  Cellars, TestBottle, add_bottle, add_cellar, bottle_path, forecast_of, id_of, move, post_move,
+  red_2020, settle, sign_up, stays_of, with_three_cellars,
 }
 
 with scenarios
 
 test "a bottle that's moved keeps its id and its past, and its old cellar is kept for it" {
   with_three_cellars((ann, Cellars { room, cave, .. }) => {
-    red = add_red(ann, room)
+    red = add_bottle(ann, room, red_2020)
     expect forecast_of(ann, red).starts_with("2027-05-31 to 2038-02-17")
     set_disk_fault(:slow(1s))
     moved = move(ann, red, cave, "2025-01-01")
@@ -30,7 +30,7 @@ test "a bottle that's moved keeps its id and its past, and its old cellar is kep
 
 test "a move can be undone, corrected or followed by another, but not put before the last" {
   with_three_cellars((ann, Cellars { room, cave, rack }) => {
-    red = move(ann, add_red(ann, room), cave, "2025-01-01")
+    red = move(ann, add_bottle(ann, room, red_2020), cave, "2025-01-01")
     for to in [room, rack] {
       expect post_move(ann, [red], to, "2024-12-31").status() == 409
     }
@@ -52,9 +52,10 @@ test "a move can be undone, corrected or followed by another, but not put before
 test "a move that's refused moves nothing, and gets the first of 400, 404 and 409" {
   with_three_cellars((ann, Cellars { room, cave, rack }) => {
     bo = sign_up("bo")
-    (red, racked, theirs) = (add_red(ann, room), add_red(ann, rack), add_cellar(bo))
+    (red, racked, theirs) =
+      (add_bottle(ann, room, red_2020), add_bottle(ann, rack, red_2020), add_cellar(bo))
     late =
-      "{room}/bottles/{post_arrival(ann, room, 2020, "2022-06-01", "2026-06-01").text_at("id")}"
+      add_bottle(ann, room, TestBottle(2020, "full_red", "2022-06-01", arrived_on: "2026-06-01"))
     for cellar in [room, rack] { settle(ann, cellar) }
     rows = ["cellars", "bottles"].map(table => stored_rows(table))
 
@@ -95,7 +96,7 @@ test "a move that's refused moves nothing, and gets the first of 400, 404 and 40
 
 test "a bottle may have 20 stays" {
   with_three_cellars((ann, Cellars { room, cave, .. }) => {
-    var red = add_red(ann, room)
+    var red = add_bottle(ann, room, red_2020)
     for date in 1..=19 {
       red = move(ann, red, if date % 2 == 1 { cave } else { room }, "2026-01-{date.zero_pad(2)}")
     }
@@ -113,7 +114,7 @@ test "a bottle may have 20 stays" {
 
 test "a move takes up to 1,000 bottles" {
   with_three_cellars((ann, Cellars { room, cave, .. }) => {
-    reds = tasks.map_index(1_001, max_tasks: 50, _ => add_red(ann, room))
+    reds = tasks.map_index(1_001, max_tasks: 50, _ => add_bottle(ann, room, red_2020))
     expect post_move(ann, reds, cave, "2025-01-01").status() == 400
     expect post_move(ann, reds[..1_000], cave, "2025-01-01").int_at("moved") == 1_000
     settle(ann, cave)
@@ -125,7 +126,7 @@ test "a move takes up to 1,000 bottles" {
 test "a move that lists far too many bottles gets 400, or 413 once its body is over 64 KiB" {
   with_three_cellars((ann, Cellars { room, cave, .. }) => {
     for (count, status) in [(1_500, 400), (2_000, 413)] {
-      bottles = List.filled_by(count, i => "{room}/bottles/{i.zero_pad(32)}")
+      bottles = List.filled_by(count, i => bottle_path(room, i.zero_pad(32)))
       expect post_move(ann, bottles, cave, "2025-01-01").status() == status
     }
   })
@@ -135,7 +136,7 @@ test "a bottle whose mail is overdue can be moved after the clock has been set b
   with_three_cellars((ann, Cellars { room, cave, .. }) => {
     set_peer("smtp", :down)
     ready =
-      "{room}/bottles/{post_arrival(ann, room, 2010, "2012-06-01", "2012-06-01").text_at("id")}"
+      add_bottle(ann, room, TestBottle(2010, "full_red", "2012-06-01", arrived_on: "2012-06-01"))
     wait(6m)
     move_clock(-1h)
     _ = move(ann, ready, cave, "2025-01-01")
@@ -148,7 +149,7 @@ fn count_in(client: TestClient, cellar: Str) -> Int {
 
 test "of two moves of the same bottle at the same time, one moves all and the other none" {
   with_three_cellars((ann, Cellars { room, cave, rack }) => {
-    reds = List.filled_by(3, _ => add_red(ann, room))
+    reds = List.filled_by(3, _ => add_bottle(ann, room, red_2020))
     statuses = simulate(
       only: [],
       () => tasks.all(
@@ -165,7 +166,7 @@ test "of two moves of the same bottle at the same time, one moves all and the ot
 
 test "a move and the removal of the cellar that it's to don't both succeed" {
   with_three_cellars((ann, Cellars { room, cave, .. }) => {
-    red = add_red(ann, room)
+    red = add_bottle(ann, room, red_2020)
     statuses = simulate(
       only: [],
       () => tasks.all(
@@ -181,7 +182,7 @@ test "a move and the removal of the cellar that it's to don't both succeed" {
 
 test "whatever fails, a move is saved whole or not at all, and reaches the forecasts" {
   with_three_cellars((ann, Cellars { room, cave, .. }) => {
-    reds = List.filled_by(2, _ => add_red(ann, room))
+    reds = List.filled_by(2, _ => add_bottle(ann, room, red_2020))
     settle(ann, room)
     reply = simulate(() => {
       sent = post_move(ann, reds, cave, "2025-01-01")
@@ -193,7 +194,7 @@ test "whatever fails, a move is saved whole or not at all, and reaches the forec
     if reply.end is :status(202) { expect is_saved }
     (cellar, closes_on) = if is_saved { (cave, "2046-11-18") } else { (room, "2038-02-17") }
     for red in reds {
-      expect forecast_of(ann, "{cellar}/bottles/{id_of(red)}").contains(closes_on)
+      expect forecast_of(ann, bottle_path(cellar, id_of(red))).contains(closes_on)
     }
 
     expect stored_rows("bottles").size == 2
@@ -202,7 +203,7 @@ test "whatever fails, a move is saved whole or not at all, and reaches the forec
 
 test "a collector who leaves takes their moved bottles, and the cellars that those came from" {
   with_three_cellars((ann, Cellars { room, cave, .. }) => {
-    _ = move(ann, add_red(ann, room), cave, "2025-01-01")
+    _ = move(ann, add_bottle(ann, room, red_2020), cave, "2025-01-01")
     expect ann.delete("/me").status() == 204
     wait(1m)
     expect ["cellars", "bottles", "days", "stay_counts", "kit_jobs"].all(

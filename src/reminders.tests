@@ -4,9 +4,9 @@ import server/scenarios {
   stored_rows, wait, Reply, TestClient,
 }
 import ./helpers {
-  add_bottle, add_cellar, mailed_code, post_bottle, post_join, post_logs, set_date, settle, sign_up,
-  with_server, with_server_on, Cellars, log_in, move, put_dates, with_three_cellars, add_rose,
-  bodies, skip_days, skip_to, subjects,
+  Cellars, TestBottle, add_bottle, add_cellar, bodies, light_red, light_red_2022, log_in,
+  mailed_code, move, post_join, post_logs, put_dates, rose_2024, settle, sign_up, skip_days,
+  skip_to, subjects, with_server, with_server_on, with_three_cellars,
 }
 
 with scenarios
@@ -16,7 +16,7 @@ test "an owner is mailed on the day that a window opens, and 30 days before it c
     (ann, _) = (sign_up("ann"), sign_up("bo"))
     cellar = add_cellar(ann)
     since = checkpoint()
-    for _ in 0..3 { _ = add_bottle(ann, cellar, "2026-03-11") }
+    for _ in 0..3 { _ = add_bottle(ann, cellar, light_red("2026-03-11")) }
     skip_days(9)
     expect subjects(since, "ann") == []
 
@@ -40,7 +40,7 @@ test "bottles that are added together share one mail" {
     ann = sign_up("ann")
     since = checkpoint()
     for bottled_on in ["2025-01-01", "2020-03-15", "2010-01-01", "2027-01-01"] {
-      _ = add_bottle(ann, add_cellar(ann), bottled_on)
+      _ = add_bottle(ann, add_cellar(ann), light_red(bottled_on))
       wait(10s)
     }
 
@@ -59,7 +59,7 @@ test "a name can't break a mail" {
 
     since = checkpoint()
     cellar = ann.post("/cellars", `{"name":"Cave à vin 🍷"}`).text_at("id")
-    _ = add_bottle(ann, "/cellars/{cellar}", "2025-01-01")
+    _ = add_bottle(ann, "/cellars/{cellar}", light_red("2025-01-01"))
     skip_days(0)
     expect last_as_reply(since.outgoing_calls("MAIL")).body.contains("in Cave à vin 🍷: opens")
   })
@@ -69,7 +69,7 @@ test "mail goes to the mailbox that got the sign-up code, however its address wa
   with_server(() => {
     ann = as_user("ann").with_login(post_join(each("Ann", "aNN"), mailed_code("ann")))
     since = checkpoint()
-    _ = add_bottle(ann, add_cellar(ann), "2025-01-01")
+    _ = add_bottle(ann, add_cellar(ann), light_red("2025-01-01"))
     skip_days(0)
     expect since.places_reached("Domaine ann") == [:mail("ann@example.com")]
   })
@@ -80,7 +80,7 @@ test "a log causes mail only if there's news" {
     ann = sign_up("ann")
     cellar = add_cellar(ann)
     since = checkpoint()
-    _ = add_bottle(ann, cellar, "2020-12-01")
+    _ = add_bottle(ann, cellar, light_red("2020-12-01"))
     skip_days(0)
     _ = post_logs(ann, cellar, ["2027-01-01T00:00:00Z 140"])
     skip_days(0)
@@ -97,7 +97,7 @@ test "an owner isn't told again that a bottle is past, unless it has reopened" {
     ann = sign_up("ann")
     cellar = add_cellar(ann)
     since = checkpoint()
-    bottle = add_bottle(ann, cellar, "2020-02-25")
+    bottle = add_bottle(ann, cellar, light_red("2020-02-25"))
     skip_days(0)
     skip_days(10)
 
@@ -120,7 +120,7 @@ fn after_cold_start(thaw: Str, afterward: fn(Reply, Checkpoint)) {
     ann = sign_up("ann")
     cellar = add_cellar(ann)
     first = checkpoint()
-    rose = "{cellar}/bottles/{post_bottle(ann, cellar, 2026, "rose", "2026-10-01").text_at("id")}"
+    rose = add_bottle(ann, cellar, TestBottle(2026, "rose", "2026-10-01"))
     skip_days(0)
     expect ann.get(rose).text_at("forecast.opens_on") == "2026-12-30"
     expect subjects(first, "ann") == ["1 bottle ready to drink"]
@@ -161,7 +161,7 @@ test "a ready mail comes again if a late log puts the opening 31 days after it" 
 test "there's no mail about a bottle that's been drunk, or to a collector who has left" {
   with_server(() => {
     clients = ["ann", "bo", "cy"].map(name => sign_up(name))
-    bottles = clients.map(client => add_bottle(client, add_cellar(client), "2026-03-11"))
+    bottles = clients.map(client => add_bottle(client, add_cellar(client), light_red("2026-03-11")))
     since = checkpoint()
     wait(1s)
     expect clients[0].delete(bottles[0]).status() == 204
@@ -176,7 +176,7 @@ test "mail outlasts an outage of the relay that's longer than a job's tries" {
     ann = sign_up("ann")
     since = checkpoint()
     set_peer("smtp", :down)
-    _ = add_bottle(ann, add_cellar(ann), "2025-01-01")
+    _ = add_bottle(ann, add_cellar(ann), light_red("2025-01-01"))
     for _ in 0..3 { skip_days(2) }
     set_peer("smtp", :ok)
     skip_days(1)
@@ -189,7 +189,7 @@ test "bottles that don't fit in one mail go in the next" {
     ann = sign_up("ann")
     cellar = add_cellar(ann)
     since = checkpoint()
-    _ = tasks.map_index(2_001, max_tasks: 50, _ => add_bottle(ann, cellar, "2026-03-02"))
+    _ = tasks.map_index(2_001, max_tasks: 50, _ => add_bottle(ann, cellar, light_red("2026-03-02")))
     settle(ann, cellar)
     skip_days(1)
     expect subjects(since, "ann") == ["2,000 bottles ready to drink", "1 bottle ready to drink"]
@@ -201,7 +201,7 @@ test "whatever fails, the owner is mailed" {
   with_server(() => {
     ann = sign_up("ann")
     cellar = add_cellar(ann)
-    _ = add_bottle(ann, cellar, "2026-03-02")
+    _ = add_bottle(ann, cellar, light_red("2026-03-02"))
     settle(ann, cellar)
     since = checkpoint()
     simulate(() => {
@@ -220,7 +220,7 @@ test "collectors whose mail is due at once each hear only of their own bottles" 
     for i, name in names {
       client = sign_up(name)
       cellar = add_cellar(client)
-      for _ in 0..=i { _ = add_bottle(client, cellar, "2026-03-02") }
+      for _ in 0..=i { _ = add_bottle(client, cellar, light_red("2026-03-02")) }
       settle(client, cellar)
     }
 
@@ -250,7 +250,7 @@ fn during_digest(meanwhile: fn(TestClient, Str, Str), afterward: fn(TestClient, 
   with_server(() => {
     ann = sign_up("ann")
     cellar = add_cellar(ann)
-    bottle = add_bottle(ann, cellar, "2026-03-02")
+    bottle = add_bottle(ann, cellar, light_red("2026-03-02"))
     settle(ann, cellar)
     since = checkpoint()
     set_peer("smtp", :slow(20s))
@@ -292,7 +292,7 @@ test "an opening that's put off while its digest is being sent is announced agai
 
 test "a bottle that's added while a digest is being sent is alone in the next" {
   during_digest(
-    (ann, cellar, _) => _ = add_bottle(ann, cellar, "2025-01-01"),
+    (ann, cellar, _) => _ = add_bottle(ann, cellar, light_red("2025-01-01")),
     (_, _, since) => {
       expect subjects(since, "ann") == ["1 bottle ready to drink", "1 bottle ready to drink"]
       expect bodies(since, "ann").map(it => it.contains("Domaine ann 2025")) == [false, true]
@@ -323,7 +323,7 @@ test "a mail that the relay refuses is tried again the next day" {
   with_server(() => {
     ann = sign_up("ann")
     set_peer("smtp", :status(550))
-    _ = add_bottle(ann, add_cellar(ann), "2025-01-01")
+    _ = add_bottle(ann, add_cellar(ann), light_red("2025-01-01"))
     skip_days(0)
     set_peer("smtp", :ok)
     since = checkpoint()
@@ -339,7 +339,7 @@ test "a bottle's last mail goes with it, even if it's moved while that's being s
   with_three_cellars((ann, Cellars { cave, rack, .. }) => {
     since = checkpoint()
     if is_during { set_peer("smtp", :slow(20s)) }
-    rose = add_rose(ann, rack)
+    rose = add_bottle(ann, rack, rose_2024)
     wait(5m + 5s)
     expect is_sending() == is_during and ann.get(rose).text_at("forecast.closes_on") == "2027-04-01"
     moved = move(ann, rose, cave, "2027-01-07")
@@ -359,7 +359,7 @@ test "a bottle's last mail goes with it, even if it's moved while that's being s
 
 test "a move that brings the close near is warned of in the next mail" {
   with_three_cellars((ann, Cellars { room, rack, .. }) => {
-    rose = add_rose(ann, rack)
+    rose = add_bottle(ann, rack, rose_2024)
     skip_days(0)
     since = checkpoint()
     _ = move(ann, rose, room, "2026-08-01")
@@ -373,7 +373,7 @@ test "a move that brings the close near is warned of in the next mail" {
 test "a date that brings the close near is warned of in the next mail" {
   with_three_cellars((ann, Cellars { rack, .. }) => {
     since = checkpoint()
-    rose = add_rose(ann, rack)
+    rose = add_bottle(ann, rack, rose_2024)
     skip_days(0)
     expect subjects(since, "ann") == ["1 bottle ready to drink"]
     _ = put_dates(ann, rose, "", "2027-01-20")
@@ -392,7 +392,7 @@ test "a bottle is ready on the day that I set, or on the forecast's if I clear t
   is_cleared = each(false, true)
   with_three_cellars((ann, Cellars { rack, .. }) => {
     since = checkpoint()
-    red = "{rack}/bottles/{post_bottle(ann, rack, 2022, "light_red", "2023-06-01").text_at("id")}"
+    red = add_bottle(ann, rack, light_red_2022)
     _ = put_dates(ann, red, "2027-03-01", "")
     for date in ["2027-01-07", "2027-02-28"] { skip_to(date) }
     expect subjects(since, "ann") == []
@@ -409,10 +409,10 @@ test "a bottle is ready on the day that I set, or on the forecast's if I clear t
 test "a bottle that was past is ready again once I give it longer, and that's said once" {
   with_three_cellars((ann, Cellars { rack, .. }) => {
     since = checkpoint()
-    id = post_bottle(ann, rack, 2008, "sparkling", "2019-06-01").text_at("id")
+    sparkling = add_bottle(ann, rack, TestBottle(2008, "sparkling", "2019-06-01"))
     skip_days(0)
     for by in ["2026-01-01", "2032-01-01", "2032-01-01", "2033-01-01"] {
-      _ = put_dates(ann, "{rack}/bottles/{id}", "", by)
+      _ = put_dates(ann, sparkling, "", by)
       skip_days(0)
     }
 
@@ -439,7 +439,7 @@ fn after_warning(afterward: fn(TestClient, Str, Str, Checkpoint)) {
     ann = sign_up("ann")
     cellar = add_cellar(ann)
     first = checkpoint()
-    rose = add_rose(ann, cellar)
+    rose = add_bottle(ann, cellar, rose_2024)
     for date in ["2027-01-07", "2027-03-02"] { skip_to(date) }
     expect bodies(first, "ann")[1..] == [rose_mail("to drink soon", "2027-04-01")]
     afterward(log_in("ann"), cellar, rose, checkpoint())
@@ -498,7 +498,7 @@ test "a correction isn't lost if a wrong clock made it seem too late" {
 test "a warning is corrected if the close moves while it's being sent" {
   with_server(() => {
     ann = sign_up("ann")
-    rose = add_rose(ann, add_cellar(ann))
+    rose = add_bottle(ann, add_cellar(ann), rose_2024)
     skip_days(0)
     since = checkpoint()
     set_peer("smtp", :slow(20s))

@@ -2,8 +2,8 @@
 import tasks
 import server/scenarios { TestClient, anonymous, kill, start, stored_rows }
 import ./helpers {
-  add_cellar, add_red, move, post_logs, post_removal, post_thin, hour_of_three, saved_log, settle,
-  sign_up, with_server_on,
+  add_bottle, add_cellar, hour_of_three, move, post_logs, post_removal, post_thin, red_2020,
+  saved_log, settle, sign_up, with_server_on,
 }
 
 with scenarios
@@ -25,7 +25,10 @@ fn closes_on(client: TestClient, bottle: Str) -> Text {
 
 test "removing a stray reading mends each bottle that has a stay there, even after a kill" {
   with_stray_reading((ann, cave) => {
-    reds = [add_red(ann, cave), move(ann, add_red(ann, cave), add_cellar(ann), "2025-01-01")]
+    reds = [
+      add_bottle(ann, cave, red_2020),
+      move(ann, add_bottle(ann, cave, red_2020), add_cellar(ann), "2025-01-01"),
+    ]
     expect reds.map(red => closes_on(ann, red)) == ["2042-10-04", "2043-08-29"]
 
     reply = post_removal(ann, cave, "1970-01-01", "2026-01-01")
@@ -44,7 +47,7 @@ test "a warm last hour sets the close until it's removed, even once it has been 
   with_server_on("2027-01-07", () => {
     ann = sign_up("ann")
     cellar = add_cellar(ann)
-    red = add_red(ann, cellar)
+    red = add_bottle(ann, cellar, red_2020)
     warm_hour = ["00", "20", "40"].map(minute => "2027-01-06T06:{minute}:00Z 220").join("\n")
     _ = post_logs(ann, cellar, ["2026-01-01T00:00:00Z 130", warm_hour])
     expect closes_on(ann, red) == "2036-12-31"
@@ -74,7 +77,7 @@ test "a removal runs from one midnight up to the other, in that cellar alone" {
 
 test "a removal may name any real dates, and one that finds nothing changes nothing" {
   with_stray_reading((ann, cave) => {
-    red = add_red(ann, cave)
+    red = add_bottle(ann, cave, red_2020)
     settle(ann, cave)
     rows = ["cellars", "days", "bottles"].map(table => stored_rows(table))
     expect post_removal(ann, cave, "0001-01-01", "1970-01-01").int_at("removed") == 0

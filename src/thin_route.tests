@@ -2,7 +2,7 @@
 import tasks
 import server/scenarios { anonymous, stored_rows }
 import ./helpers {
-  add_cellar, add_red, hour_of_three, post_logs, post_thin, saved_log, settle, sign_up,
+  add_bottle, add_cellar, hour_of_three, post_logs, post_thin, red_2020, saved_log, settle, sign_up,
   with_server_on,
 }
 
@@ -27,7 +27,7 @@ test "only the crowded hours before the date are thinned, in that cellar, and on
       expect post_logs(ann, path, [crowded, rest]).int_at("added") == 8
     }
 
-    _ = add_red(ann, cellar)
+    _ = add_bottle(ann, cellar, red_2020)
     untouched = saved_log(other)
 
     thinned = post_thin(ann, cellar, "2023-07-02")
@@ -55,7 +55,7 @@ test "thinning can move a forecast, and sending the log again moves it back" {
   with_server(() => {
     ann = sign_up("ann")
     cellar = add_cellar(ann)
-    red = add_red(ann, cellar)
+    red = add_bottle(ann, cellar, red_2020)
     expect post_logs(ann, cellar, [log]).int_at("added") == 26_280
     settle(ann, cellar)
     expect ann.get(red).text_at("forecast.closes_on") == "2043-12-18"

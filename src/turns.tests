@@ -3,7 +3,8 @@
 import tasks
 import server/scenarios { TestClient, becomes_true, checkpoint, set_disk_fault, wait }
 import ./helpers {
-  add_bottle, add_cellar, id_of, post_move, post_logs, settle, sign_up, with_small_batches,
+  add_bottle, add_cellar, bottle_path, id_of, light_red, post_logs, post_move, settle, sign_up,
+  with_small_batches,
 }
 
 with scenarios
@@ -17,7 +18,7 @@ const warm_close: Str = "2024-06-01"
 // Returns the path of a cellar that's up to date.
 fn stocked_cellar(client: TestClient, bottles: Size) -> Text {
   cellar = add_cellar(client)
-  _ = tasks.map_index(bottles, _ => add_bottle(client, cellar, "2020-12-01"))
+  _ = tasks.map_index(bottles, _ => add_bottle(client, cellar, light_red("2020-12-01")))
   settle(client, cellar)
   cellar
 }
@@ -106,7 +107,10 @@ test "a restaurant that moves bottles and uploads without pause doesn't hold up 
   with_small_batches(() => {
     (bistro, ann) = (sign_up("bistro"), sign_up("ann"))
     (cellars, rack) = (List.filled_by(6, _ => add_cellar(bistro)), stocked_cellar(ann, 1))
-    ids = List.filled_by(12, _ => Text(id_of(add_bottle(bistro, cellars[0], "2020-12-01"))))
+    ids = List.filled_by(
+      12,
+      _ => Text(id_of(add_bottle(bistro, cellars[0], light_red("2020-12-01")))),
+    )
     for i in 1..5 {
       move_all(bistro, ids, cellars[i - 1], cellars[i], "2021-01-0{i}")
     }
@@ -133,7 +137,7 @@ test "a restaurant that moves bottles and uploads without pause doesn't hold up 
 }
 
 fn move_all(client: TestClient, ids: [Text], from: Str, to: Str, on: Str) {
-  expect post_move(client, ids.map(id => "{from}/bottles/{id}"), to, on).status() == 202
+  expect post_move(client, ids.map(id => bottle_path(from, id)), to, on).status() == 202
 }
 
 test "logs that keep coming don't put off a mail" {
