@@ -1,8 +1,6 @@
 // PUT /cellars/:cellar/bottles/:id/dates
 import tasks
-import server/scenarios {
-  Reply, TestClient, anonymous, day, kill, move_clock, start, stored_rows, wait,
-}
+import server/scenarios { Reply, anonymous, day, kill, move_clock, start, stored_rows, wait }
 import ./helpers {
   Cellars, TestBottle, add_bottle, add_cellar, bottle_path, forecast_of, hour_of_three, id_of, move,
   post_logs, post_thin, put_dates, red_2020, settle, sign_up, with_three_cellars,
@@ -11,8 +9,6 @@ import ./helpers {
 with scenarios
 
 fn dates_in(reply: Reply) -> Text { "{reply.json_at("drink_from")} {reply.json_at("drink_by")}" }
-
-fn window_of(client: TestClient, bottle: Str) -> Text { forecast_of(client, bottle).cut(',').0 }
 
 test "my dates are the bottle's window, and change neither its ages nor another bottle" {
   with_three_cellars((ann, Cellars { room, .. }) => {
@@ -23,8 +19,8 @@ test "my dates are the bottle's window, and change neither its ages nor another 
 
     reply = put_dates(ann, red, "2029-01-01", "2035-06-01")
     expect reply.status() == 202 and dates_in(reply) == `"2029-01-01" "2035-06-01"`
-    expect forecast_of(ann, red) == "2029-01-01 to 2035-06-01, aged 3037"
-    expect ann.get(red).int_at("forecast.age_days") == 2_197 and ann.get(red).body == reply.body
+    expect forecast_of(ann, red).window_and_age() == "2029-01-01 to 2035-06-01, aged 3037"
+    expect forecast_of(ann, red).age_days == 2_197 and ann.get(red).body == reply.body
     expect ann.get("{room}/bottles").json_at("bottles") == "[{reply.body},{other_before}]"
   })
 }
@@ -37,20 +33,21 @@ test "a date that's null or left out is cleared, which leaves the bottle as it w
     _ = put_dates(ann, red, "2029-01-01", "2035-06-01")
     move_clock(day)
     expect dates_in(put_dates(ann, red, "", "2042-01-01")) == `null "2042-01-01"`
-    expect window_of(ann, red) == "2027-05-31 to 2042-01-01"
+    expect forecast_of(ann, red).window() == "2027-05-31 to 2042-01-01"
 
     cleared = ann.put("{red}/dates", each(`{}`, `{"drink_from":null,"drink_by":null}`))
     expect cleared.status() == 202 and dates_in(cleared) == "null null"
-    expect window_of(ann, red) == "2027-05-31 to 2038-02-17" and ann.get(red).body == before
+    expect forecast_of(ann, red).window() == "2027-05-31 to 2038-02-17"
+      and ann.get(red).body == before
   })
 }
 
 test "a wine that's shown as past its best can be given longer" {
   with_three_cellars((ann, Cellars { rack, .. }) => {
     sparkling = add_bottle(ann, rack, TestBottle(2008, "sparkling", "2019-06-01"))
-    expect window_of(ann, sparkling) == "2020-05-31 to 2020-06-01"
+    expect forecast_of(ann, sparkling).window() == "2020-05-31 to 2020-06-01"
     _ = put_dates(ann, sparkling, "", "2032-01-01")
-    expect window_of(ann, sparkling) == "2020-05-31 to 2032-01-01"
+    expect forecast_of(ann, sparkling).window() == "2020-05-31 to 2032-01-01"
   })
 }
 
@@ -59,12 +56,12 @@ test "a cold wine can open sooner than forecast, but not before its minimum age"
     fridge = add_cellar(ann)
     _ = post_logs(ann, fridge, ["2020-01-01T00:00:00Z 50"])
     red = add_bottle(ann, fridge, TestBottle(2024, "medium_red", "2025-03-01"))
-    expect window_of(ann, red) == "2029-11-22 to 2046-07-19"
+    expect forecast_of(ann, red).window() == "2029-11-22 to 2046-07-19"
     _ = put_dates(ann, red, "2028-09-01", "")
-    expect window_of(ann, red) == "2028-09-01 to 2046-07-19"
+    expect forecast_of(ann, red).window() == "2028-09-01 to 2046-07-19"
 
     expect dates_in(put_dates(ann, red, "2027-01-01", "")) == `"2027-01-01" null`
-    expect window_of(ann, red) == "2028-02-29 to 2046-07-19"
+    expect forecast_of(ann, red).window() == "2028-02-29 to 2046-07-19"
   })
 }
 
@@ -74,18 +71,18 @@ test "my dates outlast a kill, a move, an upload and a thinning" {
     expect put_dates(ann, red, "2030-01-01", "").status() == 202
     kill()
     start([])
-    expect window_of(ann, red) == "2030-01-01 to 2038-02-17"
+    expect forecast_of(ann, red).window() == "2030-01-01 to 2038-02-17"
     moved = move(ann, red, cave, "2025-01-01")
-    expect window_of(ann, moved) == "2030-01-01 to 2046-11-18"
+    expect forecast_of(ann, moved).window() == "2030-01-01 to 2046-11-18"
     _ = post_logs(ann, room, ["2024-01-01T00:00:00Z 230"])
-    expect window_of(ann, moved) == "2030-01-01 to 2046-04-29"
+    expect forecast_of(ann, moved).window() == "2030-01-01 to 2046-04-29"
 
     _ = post_logs(ann, cave, [hour_of_three("2019-06-01")])
     expect post_thin(ann, cave, "2026-01-01").int_at("removed") == 1
-    expect window_of(ann, moved) == "2030-01-01 to 2046-04-29"
+    expect forecast_of(ann, moved).window() == "2030-01-01 to 2046-04-29"
     expect dates_in(ann.get(moved)) == `"2030-01-01" null`
     _ = put_dates(ann, moved, "", "")
-    expect window_of(ann, moved) == "2027-05-31 to 2046-04-29"
+    expect forecast_of(ann, moved).window() == "2027-05-31 to 2046-04-29"
   })
 }
 
@@ -98,11 +95,11 @@ test "a log that takes the other end past my date leaves a window of one day" {
 
     red = add_bottle(ann, room, red_2020)
     _ = put_dates(ann, red, from, by)
-    before = window_of(ann, red)
+    before = forecast_of(ann, red).window()
     _ = post_logs(ann, room, ["2007-01-01T00:00:00Z {tenths}"])
-    expect window_of(ann, red) == squeezed
+    expect forecast_of(ann, red).window() == squeezed
     _ = post_logs(ann, room, ["2007-01-01T00:00:00Z 180"])
-    expect window_of(ann, red) == before
+    expect forecast_of(ann, red).window() == before
   })
 }
 
@@ -142,7 +139,7 @@ test "dates that are refused change nothing" {
 
     expect ["cellars", "bottles", "mail_times"].map(table => stored_rows(table)) == rows
     expect dates_in(ann.get(red)) == `"2029-01-01" "2035-06-01"`
-    expect window_of(ann, red) == "2029-01-01 to 2035-06-01"
+    expect forecast_of(ann, red).window() == "2029-01-01 to 2035-06-01"
     expect put_dates(ann, red, "1800-01-01", "2499-12-31").status() == 202
   })
 }
@@ -160,7 +157,7 @@ test "two sets of dates and a log that come at the same time leave one set, and 
     )
 
     expect statuses == (202, 202, 202)
-    expect "{dates_in(ann.get(red))}: {window_of(ann, red)}" is `"2030-01-01" null: 2030-01-01 to 2045-12-26`
+    expect "{dates_in(ann.get(red))}: {forecast_of(ann, red).window()}" is `"2030-01-01" null: 2030-01-01 to 2045-12-26`
       | `null "2042-01-01": 2027-05-31 to 2042-01-01`
   })
 }
@@ -176,7 +173,7 @@ test "dates that race a move go with the bottle, unless they're refused" {
       ),
     )
 
-    expect (status, window_of(ann, moved)) is (202, "2030-01-01 to 2046-11-18")
+    expect (status, forecast_of(ann, moved).window()) is (202, "2030-01-01 to 2046-11-18")
       | (404, "2027-05-31 to 2046-11-18")
     expect stored_rows("bottles").size == 1
   })
@@ -194,7 +191,7 @@ test "whatever fails, both dates are saved or neither is" {
 
     is_saved = dates_in(ann.get(red)) != "null null"
     if reply.end is :status(202) { expect is_saved }
-    expect window_of(ann, red)
+    expect forecast_of(ann, red).window()
       == if is_saved { "2029-01-01 to 2035-06-01" } else { "2027-05-31 to 2038-02-17" }
   })
 }

@@ -1,8 +1,8 @@
 import tasks
-import server/scenarios { TestClient, kill, start, set_disk_fault, stored_rows, wait }
+import server/scenarios { kill, start, set_disk_fault, stored_rows, wait }
 import ./helpers {
-  TestBottle, add_bottle, add_cellar, light_red, post_logs, settle, sign_up, with_server,
-  with_server_on, with_small_batches,
+  TestBottle, add_bottle, add_cellar, forecast_of, light_red, post_logs, settle, sign_up,
+  with_server, with_server_on, with_small_batches,
 }
 
 with scenarios
@@ -15,24 +15,16 @@ const reference_window: Str = "2021-12-01 to 2027-11-30"
 const warm_window: Str = "2021-12-01 to 2024-06-01"
 const cold_window: Str = "2022-12-01 to 2034-11-28"
 
-fn window_of(client: TestClient, bottle: Str) -> Text {
-  shown = client.get(bottle)
-  "{shown.text_at("forecast.opens_on")} to {shown.text_at("forecast.closes_on")}"
-}
-
 test "a new bottle gets a forecast, in which its age is its calendar age" {
   with_server(() => {
     ann = sign_up("ann")
     cellar = add_cellar(ann)
     _ = post_logs(ann, cellar, ["2019-01-01T00:00:00Z 130\n2024-05-05T05:05:05Z 130"])
     bottle = add_bottle(ann, cellar, light_red("2020-12-01"))
-    settle(ann, cellar)
-    expect window_of(ann, bottle) == reference_window
-
-    shown = ann.get(bottle)
-    expect shown.text_at("forecast.as_of") == "2027-03-01"
-    expect shown.int_at("forecast.age_days") == 2_281
-      and shown.int_at("forecast.effective_age_days") == 2_281
+    shown = forecast_of(ann, bottle)
+    expect shown.window() == reference_window
+    expect shown.as_of == "2027-03-01"
+    expect shown.age_days == 2_281 and shown.effective_age_days == 2_281
   })
 }
 
@@ -42,13 +34,10 @@ test "a wine that's bottled tomorrow is forecast as of that day, when it has no 
     cellar = add_cellar(ann)
     _ = post_logs(ann, cellar, ["2026-01-01T00:00:00Z 230"])
     bottle = add_bottle(ann, cellar, TestBottle(2027, "rose", "2027-01-08"))
-    settle(ann, cellar)
-    expect window_of(ann, bottle) == "2027-04-08 to 2028-02-22"
-
-    shown = ann.get(bottle)
-    expect shown.text_at("forecast.as_of") == "2027-01-08"
-    expect shown.int_at("forecast.age_days") == 0
-      and shown.int_at("forecast.effective_age_days") == 0
+    shown = forecast_of(ann, bottle)
+    expect shown.window() == "2027-04-08 to 2028-02-22"
+    expect shown.as_of == "2027-01-08"
+    expect shown.age_days == 0 and shown.effective_age_days == 0
   })
 }
 
@@ -61,13 +50,12 @@ test "a log moves the windows in its own cellar only, and can be corrected" {
       add_bottle(ann, cave, light_red("2020-12-01")),
     )
     _ = post_logs(ann, kitchen, [warm])
-    for cellar in [kitchen, cave] { settle(ann, cellar) }
-    expect window_of(ann, moved) == warm_window and window_of(ann, unmoved) == reference_window
-    expect ann.get(moved).int_at("forecast.effective_age_days") == 2 * 2_281
+    expect forecast_of(ann, moved).window() == warm_window
+      and forecast_of(ann, unmoved).window() == reference_window
+    expect forecast_of(ann, moved).effective_age_days == 2 * 2_281
 
     _ = post_logs(ann, kitchen, [cold])
-    settle(ann, kitchen)
-    expect window_of(ann, moved) == cold_window
+    expect forecast_of(ann, moved).window() == cold_window
   })
 }
 
@@ -88,8 +76,7 @@ test "a log reaches every bottle, wherever the last batch ends" {
     cellar = add_cellar(ann)
     bottles = List.filled_by(count, _ => add_bottle(ann, cellar, light_red("2020-12-01")))
     _ = post_logs(ann, cellar, [warm])
-    settle(ann, cellar)
-    for bottle in bottles { expect window_of(ann, bottle) == warm_window }
+    for bottle in bottles { expect forecast_of(ann, bottle).window() == warm_window }
   })
 }
 
@@ -99,12 +86,10 @@ test "readings that come late fill a gap" {
     cellar = add_cellar(ann)
     bottle = add_bottle(ann, cellar, light_red("2020-12-01"))
     _ = post_logs(ann, cellar, ["2023-01-01T00:00:00Z 230\n2023-01-31T00:00:00Z 130"])
-    settle(ann, cellar)
-    expect window_of(ann, bottle) == "2021-12-01 to 2027-10-31"
+    expect forecast_of(ann, bottle).window() == "2021-12-01 to 2027-10-31"
 
     _ = post_logs(ann, cellar, ["2023-01-11T00:00:00Z 130"])
-    settle(ann, cellar)
-    expect window_of(ann, bottle) == "2021-12-01 to 2027-11-20"
+    expect forecast_of(ann, bottle).window() == "2021-12-01 to 2027-11-20"
   })
 }
 
@@ -125,8 +110,8 @@ test "a log or a bottle that comes during a recomputation isn't missed" {
       ),
     )
 
-    settle(ann, cellar)
-    expect window_of(ann, first) == cold_window and window_of(ann, second) == cold_window
+    expect forecast_of(ann, first).window() == cold_window
+      and forecast_of(ann, second).window() == cold_window
     expect ann.get(gone).status() == 404
   })
 }
@@ -145,7 +130,7 @@ test "whatever fails, a log that's kept reaches the cellar's bottles" {
     settle(ann, cellar)
     is_kept = ann.get(cellar).int_at("readings") == 1
     if reply.end is :status(202) { expect is_kept }
-    expect window_of(ann, bottle) == if is_kept { warm_window } else { reference_window }
+    expect forecast_of(ann, bottle).window() == if is_kept { warm_window } else { reference_window }
   })
 }
 
@@ -218,8 +203,7 @@ test "cellars that come and go can't pile up jobs" {
 
     // The cellar that stayed still takes logs, and soon there's room for another.
     expect post_logs(bistro, cave, [warm]).status() == 202
-    settle(bistro, cave)
-    expect window_of(bistro, bottle) == warm_window
+    expect forecast_of(bistro, bottle).window() == warm_window
     expect bistro.post("/cellars", `{"name":"Annex"}`).status() == 201
   })
 }
@@ -260,8 +244,7 @@ test "a hobbyist's forecast is made while restaurants' are still under way" {
     set_disk_fault(:slow(1s))
     _ = tasks.map_index(3, i => post_logs(restaurants[i], cellars[i], [warm]))
     _ = post_logs(ann, rack, [warm])
-    settle(ann, rack)
-    expect window_of(ann, bottle) == warm_window
+    expect forecast_of(ann, bottle).window() == warm_window
     for i, client in restaurants {
       expect client.get(cellars[i]).json_at("up_to_date") == "false"
     }

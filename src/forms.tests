@@ -2,7 +2,8 @@
 import multipart
 import server/scenarios
 import ./helpers {
-  add_bottle, add_cellar, log_file, post_form, post_logs, red_2020, settle, sign_up, with_server,
+  add_bottle, add_cellar, forecast_of, log_file, post_form, post_logs, red_2020, sign_up,
+  with_server,
 }
 
 with scenarios
@@ -19,13 +20,11 @@ test "a log with no file name refuses the upload, and a label doesn't" {
 
     labeled = post_form(ann, cellar, [log_file(summer), :field("log", "north wall")])
     expect labeled.status() == 202 and labeled.int_at("received") == 1
-    settle(ann, cellar)
-    expect ann.get(red).text_at("forecast.closes_on") == "2038-04-18"
+    expect forecast_of(ann, red).closes_on == "2038-04-18"
 
     both = post_logs(ann, cellar, [summer, autumn])
     expect both.status() == 202 and both.body == `{"received":2,"added":1}`
-    settle(ann, cellar)
-    expect ann.get(red).text_at("forecast.closes_on") == "2046-01-29"
+    expect forecast_of(ann, red).closes_on == "2046-01-29"
   })
 }
 

@@ -1,5 +1,5 @@
 // What the scenario tests share.
-import json
+import json { Json }
 import multipart
 import time
 import server/scenarios {
@@ -133,6 +133,18 @@ pub fn hour_of_three(date: Str) -> Text {
   "{date}T06:00:00Z 120\n{date}T06:20:00Z 140\n{date}T06:40:00Z 130"
 }
 
+// A log of 2023 with a hot reading in every hour, so that thinning it moves a forecast.
+pub fn year_of_spikes() -> Text {
+  var log = ""
+  for hour in 0..8_760 {
+    for (second, tenths) in [(0, 130), (1_200, 331), (3_599, 130)] {
+      log.add("{Moment.from_seconds(1_672_531_200 + hour * 3_600 + second)} {tenths}\n")
+    }
+  }
+
+  log
+}
+
 pub fn post_thin(client: TestClient, cellar: Str, before: Str) -> Reply {
   client.post("{cellar}/logs/thin", json.object().put("before", before).finish())
 }
@@ -189,12 +201,22 @@ pub fn stays_of(client: TestClient, bottle: Str) -> List<Text> {
   stays
 }
 
-// A bottle's window and effective age, once its cellar is up to date.
-pub fn forecast_of(client: TestClient, bottle: Str) -> Text {
+pub data ShownForecast is Json {
+  opens_on: Text,
+  closes_on: Text,
+  as_of: Text,
+  age_days: Int,
+  effective_age_days: Int,
+}
+
+pub fn ShownForecast.window(self) -> Text { "{@opens_on} to {@closes_on}" }
+
+pub fn ShownForecast.window_and_age(self) -> Text { "{@window()}, aged {@effective_age_days}" }
+
+// Waits until a bottle's cellar is up to date, and reads its forecast.
+pub fn forecast_of(client: TestClient, bottle: Str) -> ShownForecast {
   settle(client, cellar_of(bottle))
-  shown = client.get(bottle)
-  window = "{shown.text_at("forecast.opens_on")} to {shown.text_at("forecast.closes_on")}"
-  "{window}, aged {shown.int_at("forecast.effective_age_days")}"
+  json.decode<ShownForecast>(client.get(bottle).json_at("forecast"))
 }
 
 // Moves bottles out of the cellar that the first of their paths names.

@@ -13,14 +13,14 @@ with scenarios
 test "a bottle that's moved keeps its id and its past, and its old cellar is kept for it" {
   with_three_cellars((ann, Cellars { room, cave, .. }) => {
     red = add_bottle(ann, room, red_2020)
-    expect forecast_of(ann, red).starts_with("2027-05-31 to 2038-02-17")
+    expect forecast_of(ann, red).window() == "2027-05-31 to 2038-02-17"
     set_disk_fault(:slow(1s))
     moved = move(ann, red, cave, "2025-01-01")
     expect ann.get(red).status() == 404 and ann.get("{room}/bottles").int_at("bottles.size") == 0
     expect stays_of(ann, moved) == ["Room from 2022-06-01", "Cave from 2025-01-01"]
     expect ann.get(moved).text_at("forecast.closes_on") == "2038-02-17"
     expect [room, cave].map(it => ann.get(it).json_at("up_to_date")) == ["true", "false"]
-    expect forecast_of(ann, moved) == "2027-05-31 to 2046-11-18, aged 2595"
+    expect forecast_of(ann, moved).window_and_age() == "2027-05-31 to 2046-11-18, aged 2595"
 
     refused = ann.delete(room)
     expect refused.status() == 409 and refused.text_at("message").contains("has a stay")
@@ -44,7 +44,7 @@ test "a move can be undone, corrected or followed by another, but not put before
     moved = move(ann, red, to, on)
     stays = stays_of(ann, moved)
     expect stays[0] == "Room from 2022-06-01" and stays[1..].join(", ") == later_stays
-    expect forecast_of(ann, moved).starts_with("2027-05-31 to {closes_on}")
+    expect forecast_of(ann, moved).window() == "2027-05-31 to {closes_on}"
     expect ann.delete(cave).status() == removal
   })
 }
@@ -194,7 +194,7 @@ test "whatever fails, a move is saved whole or not at all, and reaches the forec
     if reply.end is :status(202) { expect is_saved }
     (cellar, closes_on) = if is_saved { (cave, "2046-11-18") } else { (room, "2038-02-17") }
     for red in reds {
-      expect forecast_of(ann, bottle_path(cellar, id_of(red))).contains(closes_on)
+      expect forecast_of(ann, bottle_path(cellar, id_of(red))).closes_on == closes_on
     }
 
     expect stored_rows("bottles").size == 2

@@ -2,8 +2,8 @@
 import tasks
 import server/scenarios { TestClient, anonymous, kill, start, stored_rows }
 import ./helpers {
-  add_bottle, add_cellar, hour_of_three, move, post_logs, post_removal, post_thin, red_2020,
-  saved_log, settle, sign_up, with_server_on,
+  add_bottle, add_cellar, forecast_of, hour_of_three, move, post_logs, post_removal, post_thin,
+  red_2020, saved_log, settle, sign_up, with_server_on,
 }
 
 with scenarios
@@ -18,25 +18,20 @@ fn with_stray_reading(scene: fn(TestClient, Str)) {
   })
 }
 
-fn closes_on(client: TestClient, bottle: Str) -> Text {
-  settle(client, bottle.cut_text("/bottles/").0)
-  client.get(bottle).text_at("forecast.closes_on")
-}
-
 test "removing a stray reading mends each bottle that has a stay there, even after a kill" {
   with_stray_reading((ann, cave) => {
     reds = [
       add_bottle(ann, cave, red_2020),
       move(ann, add_bottle(ann, cave, red_2020), add_cellar(ann), "2025-01-01"),
     ]
-    expect reds.map(red => closes_on(ann, red)) == ["2042-10-04", "2043-08-29"]
+    expect reds.map(red => forecast_of(ann, red).closes_on) == ["2042-10-04", "2043-08-29"]
 
     reply = post_removal(ann, cave, "1970-01-01", "2026-01-01")
     expect reply.status() == 202 and reply.body == `{"removed":1}`
     kill()
     start([])
     expect ann.get(cave).int_at("readings") == 1
-    expect reds.map(red => closes_on(ann, red)) == ["2045-12-26", "2045-12-26"]
+    expect reds.map(red => forecast_of(ann, red).closes_on) == ["2045-12-26", "2045-12-26"]
 
     again = post_removal(ann, cave, "1970-01-01", "2026-01-01")
     expect again.status() == 202 and again.body == `{"removed":0}`
@@ -50,13 +45,14 @@ test "a warm last hour sets the close until it's removed, even once it has been 
     red = add_bottle(ann, cellar, red_2020)
     warm_hour = ["00", "20", "40"].map(minute => "2027-01-06T06:{minute}:00Z 220").join("\n")
     _ = post_logs(ann, cellar, ["2026-01-01T00:00:00Z 130", warm_hour])
-    expect closes_on(ann, red) == "2036-12-31"
+    expect forecast_of(ann, red).closes_on == "2036-12-31"
 
     expect post_thin(ann, cellar, "2027-01-07").int_at("removed") == 1
-    expect closes_on(ann, red) == "2036-12-31"
+    expect forecast_of(ann, red).closes_on == "2036-12-31"
 
     expect post_removal(ann, cellar, "2027-01-06", "2027-01-07").int_at("removed") == 2
-    expect ann.get(cellar).int_at("readings") == 1 and closes_on(ann, red) == "2045-12-26"
+    expect ann.get(cellar).int_at("readings") == 1
+      and forecast_of(ann, red).closes_on == "2045-12-26"
   })
 }
 
@@ -86,7 +82,7 @@ test "a removal may name any real dates, and one that finds nothing changes noth
 
     _ = post_logs(ann, cave, ["2027-01-08T00:00:00Z 13"])
     expect post_removal(ann, cave, "0001-01-01", "9999-12-31").int_at("removed") == 3
-    expect stored_rows("days").is_empty() and closes_on(ann, red) == "2045-12-26"
+    expect stored_rows("days").is_empty() and forecast_of(ann, red).closes_on == "2045-12-26"
   })
 }
 

@@ -2,7 +2,7 @@
 import server/scenarios { kill, set_disk_fault, start }
 import ./helpers {
   Cellars, TestBottle, add_bottle, bottle_path, forecast_of, id_of, move, post_bottle, post_logs,
-  post_thin, red_2020, settle, stays_of, with_three_cellars,
+  post_thin, red_2020, settle, stays_of, with_three_cellars, year_of_spikes,
 }
 
 with scenarios
@@ -14,12 +14,12 @@ test "the time before a bottle arrived counts at the reference" {
     expect added.json_at("stays") == `[{"cellar":"` + id_of(room) + `","from":"2027-01-07"}]`
     bought = bottle_path(room, added.text_at("id"))
     expect stays_of(ann, bought) == ["Room from 2027-01-07"]
-    expect forecast_of(ann, bought) == "2017-05-31 to 2032-12-30, aged 5850"
-    expect ann.get(bought).int_at("forecast.age_days") == 5_850
+    expect forecast_of(ann, bought).window_and_age() == "2017-05-31 to 2032-12-30, aged 5850"
+    expect forecast_of(ann, bought).age_days == 5_850
 
     kept = add_bottle(ann, room, TestBottle(2010, "full_red", "2012-06-01"))
     expect stays_of(ann, kept) == ["Room from 2012-06-01"]
-    expect forecast_of(ann, kept) == "2017-05-31 to 2028-02-17, aged 8516"
+    expect forecast_of(ann, kept).window_and_age() == "2017-05-31 to 2028-02-17, aged 8516"
     expect ann.get("{room}/bottles").json_at("bottles.0.stays") == added.json_at("stays")
   })
 }
@@ -55,25 +55,18 @@ test "a late log reaches a bottle that has left, even after a crash, but only fo
       start([])
     }
 
-    expect forecast_of(ann, red) == "2027-05-31 to 2046-04-29, aged 2778"
+    expect forecast_of(ann, red).window_and_age() == "2027-05-31 to 2046-04-29, aged 2778"
     expect post_logs(ann, room, ["2025-01-01T00:00:00Z 850"]).status() == 202
-    expect forecast_of(ann, red) == "2027-05-31 to 2046-04-29, aged 2778"
+    expect forecast_of(ann, red).window_and_age() == "2027-05-31 to 2046-04-29, aged 2778"
   })
 }
 
 test "a thinning reaches a bottle that has left" {
-  var log = ""
-  for hour in 0..8_760 {
-    for (second, tenths) in [(0, 130), (1_200, 331), (3_599, 130)] {
-      log.add("{Moment.from_seconds(1_672_531_200 + hour * 3_600 + second)} {tenths}\n")  // 2023
-    }
-  }
-
   with_three_cellars((ann, Cellars { cave, rack, .. }) => {
-    expect post_logs(ann, rack, [log]).status() == 202
+    expect post_logs(ann, rack, [year_of_spikes()]).status() == 202
     red = move(ann, add_bottle(ann, rack, red_2020), cave, "2025-01-01")
-    expect forecast_of(ann, red).starts_with("2027-05-31 to 2046-01-25")
+    expect forecast_of(ann, red).window() == "2027-05-31 to 2046-01-25"
     expect post_thin(ann, rack, "2024-01-01").status() == 202
-    expect forecast_of(ann, red).starts_with("2027-05-31 to 2047-03-10")
+    expect forecast_of(ann, red).window() == "2027-05-31 to 2047-03-10"
   })
 }

@@ -2,16 +2,14 @@
 import tasks
 import server/scenarios { anonymous, stored_rows }
 import ./helpers {
-  add_bottle, add_cellar, hour_of_three, post_logs, post_thin, red_2020, saved_log, settle, sign_up,
-  with_server_on,
+  add_bottle, add_cellar, forecast_of, hour_of_three, post_logs, post_thin, red_2020, saved_log,
+  settle, sign_up, with_server_on, year_of_spikes,
 }
 
 with scenarios
 
-fn with_server(scene: fn()) { with_server_on("2027-01-07", scene) }
-
 test "only the crowded hours before the date are thinned, in that cellar, and only once" {
-  with_server(() => {
+  with_server_on("2027-01-07", () => {
     ann = sign_up("ann")
     (cellar, other) = (add_cellar(ann), add_cellar(ann))
     crowded = "2023-07-01T06:05:00Z 120\n2023-07-01T06:20:00Z 125"
@@ -45,34 +43,25 @@ test "only the crowded hours before the date are thinned, in that cellar, and on
 }
 
 test "thinning can move a forecast, and sending the log again moves it back" {
-  var log = ""
-  for hour in 0..8_760 {
-    for (second, tenths) in [(0, 130), (1_200, 331), (3_599, 130)] {
-      log.add("{Moment.from_seconds(1_672_531_200 + hour * 3_600 + second)} {tenths}\n")  // 2023
-    }
-  }
-
-  with_server(() => {
+  log = year_of_spikes()
+  with_server_on("2027-01-07", () => {
     ann = sign_up("ann")
     cellar = add_cellar(ann)
     red = add_bottle(ann, cellar, red_2020)
     expect post_logs(ann, cellar, [log]).int_at("added") == 26_280
-    settle(ann, cellar)
-    expect ann.get(red).text_at("forecast.closes_on") == "2043-12-18"
+    expect forecast_of(ann, red).closes_on == "2043-12-18"
 
     expect post_thin(ann, cellar, "2024-01-01").int_at("removed") == 8_760
-    settle(ann, cellar)
-    expect ann.get(red).text_at("forecast.closes_on") == "2044-12-19"
-    expect ann.get(red).text_at("forecast.opens_on") == "2027-05-31"
+    expect forecast_of(ann, red).closes_on == "2044-12-19"
+    expect forecast_of(ann, red).opens_on == "2027-05-31"
 
     expect post_logs(ann, cellar, [log]).int_at("added") == 8_760
-    settle(ann, cellar)
-    expect ann.get(red).text_at("forecast.closes_on") == "2043-12-18"
+    expect forecast_of(ann, red).closes_on == "2043-12-18"
   })
 }
 
 test "a bad date, a stranger or another collector thins nothing" {
-  with_server(() => {
+  with_server_on("2027-01-07", () => {
     (ann, bo) = (sign_up("ann"), sign_up("bo"))
     cellar = add_cellar(ann)
     _ = post_logs(ann, cellar, [hour_of_three("2023-01-01")])
@@ -94,7 +83,7 @@ test "a bad date, a stranger or another collector thins nothing" {
 }
 
 test "there may be nothing to thin, and today never is" {
-  with_server(() => {
+  with_server_on("2027-01-07", () => {
     ann = sign_up("ann")
     cellar = add_cellar(ann)
     empty = post_thin(ann, cellar, "2027-01-07")
@@ -111,7 +100,7 @@ test "there may be nothing to thin, and today never is" {
 }
 
 test "thinnings and an upload at the same time keep the count true, and lose no new reading" {
-  with_server(() => {
+  with_server_on("2027-01-07", () => {
     ann = sign_up("ann")
     cellar = add_cellar(ann)
     _ = post_logs(ann, cellar, [hour_of_three("2023-01-01")])
@@ -133,7 +122,7 @@ test "thinnings and an upload at the same time keep the count true, and lose no 
 }
 
 test "whatever fails, a thinning is saved whole or not at all" {
-  with_server(() => {
+  with_server_on("2027-01-07", () => {
     ann = sign_up("ann")
     cellar = add_cellar(ann)
     _ = post_logs(ann, cellar, [hour_of_three("2023-01-01"), hour_of_three("2023-01-02")])

@@ -25,7 +25,7 @@ test "an hour that's full of the hottest or the coldest readings stays so" {
     == [Reading { at: 0, tenths }, Reading { at: 3_599, tenths }]
 }
 
-// The ticket's words, for a log of four hours. The mean is found by trying every temperature.
+// The rule in README.md, for a log of four hours. The mean is found by trying every temperature.
 fn slowly_thinned(readings: [Reading]) -> List<Reading> {
   var kept = List<Reading>()
   for hour in 0..4 {
