@@ -260,3 +260,8 @@ pub fn bodies(since: Checkpoint, name: Str) -> List<Text> {
   since.outgoing_calls("MAIL {name}@example.com")
     .map(call => Text(call.body.trim().lines().join("|")))
 }
+
+// A mail about Ann's `rose_2024`, as `bodies` gives it.
+pub fn rose_mail(news: Str, closes: Str) -> Text {
+  "1 bottle {news}:|  1 x Domaine ann 2024 (rose) in ann's cellar: opens 2025-05-30, closes {closes}"
+}
