@@ -10,14 +10,11 @@ import itertools
 import pathlib
 import statistics
 import sys
-import time
-from concurrent.futures import ThreadPoolExecutor
 from datetime import date, timedelta
+from functools import partial
 
 sys.path.insert(0, str(pathlib.Path(__file__).resolve().parent.parent / "test"))
-from harness import (
-    MULTIPART, Client, check_windows, form_with, full_uploads, seconds_for, sign_up, start, timed, times_of_day,
-)
+from harness import Hobbyist, Server, check_windows, full_uploads, sign_up, timed, times_of_day
 
 CELLARS, GROUPS, GROUP_SIZE = 100, 5, 100
 FIRST_DAY, LOGGED_DAYS = date(2021, 7, 1), 2_000
@@ -33,11 +30,6 @@ def id_of(cellar):
 def move(client, ids, source, to, on):
     wanted = {"to": id_of(to), "on": str(on), "bottles": ids}
     assert client.call("POST", f"{source}/moves", wanted, 202)["moved"] == len(ids)
-
-
-def in_parallel(work, items, threads):
-    with ThreadPoolExecutor(threads) as pool:
-        return list(pool.map(lambda item: work(Client(bistro.token), item), items))
 
 
 def route_to(home, group):
@@ -57,35 +49,23 @@ def stock(client, home):
     return stocked
 
 
-def keep_uploading(client, first, step, end):
-    """Sends a reading again to one cellar after another, since the quota has no room for new ones."""
-    for turn in itertools.count(first, step):
-        if time.monotonic() > end:
-            return
-        cellar = cellars[turn % CELLARS]
-        log = f"{FIRST_DAY}T00:00:00Z {logs[cellar][FIRST_DAY]}"
-        status, text = client.send("POST", f"{cellar}/logs", form_with(log), MULTIPART)
-        assert status in (202, 429), (status, text)
+def upload_to_next(turns, client):
+    """Sends a reading again to the cellar whose turn it is, since the quota has no room for new ones."""
+    cellar = cellars[next(turns) % CELLARS]
+    client.upload_unless_busy(cellar, f"{FIRST_DAY}T00:00:00Z {logs[cellar][FIRST_DAY]}")
 
 
-def keep_moving(client, home, end):
+def move_and_return(home, client):
     """Moves a cellar's 500 bottles to the cellar 20 further on, where none has a stay, and back."""
-    while time.monotonic() < end:
-        move(client, stocks[home], cellars[home], cellars[(home + 20) % CELLARS], MOVE_DAYS[-1])
-        move(client, stocks[home], cellars[(home + 20) % CELLARS], cellars[home], MOVE_DAYS[-1])
+    move(client, stocks[home], cellars[home], cellars[(home + 20) % CELLARS], MOVE_DAYS[-1])
+    move(client, stocks[home], cellars[(home + 20) % CELLARS], cellars[home], MOVE_DAYS[-1])
 
 
-def hobbyist_waits(senders):
+def longest_wait(senders):
     """Times the hobbyist again and again, while that many upload and as many move."""
-    end, times = time.monotonic() + 15, []
-    with ThreadPoolExecutor(2 * senders) as pool:
-        busy = [pool.submit(keep_uploading, Client(bistro.token), i, senders, end) for i in range(senders)]
-        busy += [pool.submit(keep_moving, Client(bistro.token), i, end) for i in range(senders)]
-        while time.monotonic() < end:
-            time.sleep(0.2)
-            times.append(seconds_for(lambda: (ann.upload(rack, "2010-01-01T00:00:00Z 180"), ann.settle(rack))))
-        for work in busy:
-            work.result()
+    uploads = [partial(upload_to_next, itertools.count(i, senders)) for i in range(senders)]
+    moves = [partial(move_and_return, i) for i in range(senders)]
+    times = hobbyist.waits_beside(bistro, uploads + moves, seconds=15)
     print(f"the hobbyist beside {senders} of each: {statistics.median(times):.2f} s, and {max(times):.2f} s at most", flush=True)
     return max(times)
 
@@ -100,11 +80,8 @@ def temperatures_of(bottle):
     return found
 
 
-server = start()
-try:
-    bistro, ann = sign_up("bistro@example.com"), sign_up("ann@example.com")
-    rack = ann.add_cellar()
-    ann.add_bottle(rack, 0)
+with Server() as server:
+    bistro, hobbyist = sign_up("bistro@example.com"), Hobbyist()
     cellars = [bistro.add_cellar() for _ in range(CELLARS)]
     logs = {
         cellar: {FIRST_DAY + timedelta(i): 90 + (i * 37 + number * 11) % 130 for i in range(LOGGED_DAYS)}
@@ -112,15 +89,15 @@ try:
     }
     for cellar, log in logs.items():
         bistro.upload(cellar, next(full_uploads(log, times_of_day(25, 60))))
-    stocks = timed("adding and moving 50,000 bottles", lambda: in_parallel(stock, range(CELLARS), 8))
+    stocks = timed("adding and moving 50,000 bottles", lambda: bistro.in_parallel(stock, range(CELLARS), threads=8))
 
-    ann = Client(ann.token)  # The server closes a connection that's been idle for long.
-    waits = [hobbyist_waits(senders) for senders in (1, 100)]
+    hobbyist.client.reconnect()  # The server closes a connection that's been idle for long.
+    waits = [longest_wait(senders) for senders in (1, 100)]
     assert max(waits) < 1, "the hobbyist waited for the restaurant"
-    check_windows(ann.bottles(rack), {date(2010, 1, 1): 180})
+    hobbyist.check_window()
 
     # The largest move, and a change to a log that nearly every cellar needs.
-    bistro = Client(bistro.token)
+    bistro.reconnect()
     move(bistro, stocks[1], cellars[1], cellars[2], MOVE_DAYS[-1])
     timed("moving 1,000 bottles", lambda: move(bistro, stocks[1] + stocks[2], cellars[2], cellars[50], MOVE_DAYS[-1]))
     logs[cellars[7]] = {day: 230 for day in logs[cellars[7]]}
@@ -128,10 +105,7 @@ try:
     timed("correcting a whole log", lambda: bistro.upload(cellars[7], log))
     timed("thinning it", lambda: bistro.thin(cellars[7], date.today()))
 
-    server.kill()
-    server.wait()
-    server = timed("starting again", start)
-    bistro = Client(bistro.token)
+    server.crash(bistro)
     timed("the restaurant's forecasts", lambda: [bistro.settle(cellar) for cellar in cellars])
     bottles = [bottle for cellar in cellars for bottle in bistro.bottles(cellar)]
     assert sorted(bottle["id"] for bottle in bottles) == sorted(id for ids in stocks for id in ids)
@@ -139,8 +113,4 @@ try:
     for bottle in bottles[::47]:
         check_windows([bottle], temperatures_of(bottle))
 
-    bistro.call("DELETE", "/me", {"password": "a long password"}, 204)
-    server.terminate()
-    assert server.wait(30) == 0
-finally:
-    server.kill()
+    bistro.leave()

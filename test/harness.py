@@ -7,19 +7,25 @@ import json
 import os
 import re
 import subprocess
+import threading
 import time
+from concurrent.futures import ThreadPoolExecutor
 from datetime import date, timedelta
 
 MAX_BOTTLES, MAX_READINGS, MAX_UPLOAD = 50_000, 5_000_000, 16 << 20
 EPOCH = date(1970, 1, 1)
 MULTIPART = "multipart/form-data; boundary=cut"
-STYLES = {}  # By name. `start` fills it.
+PASSWORD = "a long password"
+STYLES = {}  # By name. `Server.start` fills it.
 
 
 class Client:
     def __init__(self, token=""):
         self.token = token
         self.connection = http.client.HTTPConnection("127.0.0.1", int(os.environ["PORT"]))
+
+    def reconnect(self):
+        self.connection.close()  # The next request opens another.
 
     def send(self, method, path, body, content_type):
         headers = {"Content-Type": content_type} if body else {}
@@ -51,6 +57,10 @@ class Client:
     def upload(self, cellar, log, status=202):
         return self.call("POST", f"{cellar}/logs", form_with(log), status, MULTIPART)
 
+    def upload_unless_busy(self, cellar, log):
+        status, text = self.send("POST", f"{cellar}/logs", form_with(log), MULTIPART)
+        assert status in (202, 429), (status, text)
+
     def thin(self, cellar, before):
         return self.call("POST", f"{cellar}/logs/thin", {"before": str(before)}, 202)["removed"]
 
@@ -66,6 +76,51 @@ class Client:
             page = self.call("GET", f"{cellar}/bottles?limit=1000&from={cursor}")
             found, cursor = found + page["bottles"], page["next"]
         return found
+
+    def leave(self):
+        self.call("DELETE", "/me", {"password": PASSWORD}, 204)
+
+    def in_parallel(self, work, items, threads=16):
+        """Returns each `work(client, item)`. Each thread has a client of its own, for this collector."""
+        local = threading.local()
+
+        def connect():
+            local.client = Client(self.token)
+
+        with ThreadPoolExecutor(threads, initializer=connect) as pool:
+            return list(pool.map(lambda item: work(local.client, item), items))
+
+
+class Hobbyist:
+    """A collector with one bottle, whom no restaurant may hold up."""
+
+    def __init__(self):
+        self.client = sign_up("ann@example.com")
+        self.rack = self.client.add_cellar()
+        self.client.add_bottle(self.rack, 0)
+
+    def get_forecast(self):
+        self.client.upload(self.rack, "2010-01-01T00:00:00Z 180")
+        self.client.settle(self.rack)
+
+    def check_window(self):
+        check_windows(self.client.bottles(self.rack), {date(2010, 1, 1): 180})
+
+    def waits_beside(self, restaurant, chores, seconds):
+        """Times forecasts, while the restaurant repeats each `chore(client)` without pause, all at once."""
+        end, waits = time.monotonic() + seconds, []
+
+        def repeat(client, chore):
+            while time.monotonic() < end:
+                chore(client)
+
+        with ThreadPoolExecutor(1) as background:
+            busy = background.submit(restaurant.in_parallel, repeat, chores, len(chores))
+            while time.monotonic() < end:
+                time.sleep(0.2)
+                waits.append(seconds_for(self.get_forecast))
+            busy.result()
+        return waits
 
 
 def form_with(log):
@@ -94,13 +149,35 @@ def seconds_for(action):
     return time.monotonic() - began
 
 
-def start():
-    settings = {**os.environ, "SMTP": "log", "MAIL_FROM": "cellar@example.com"}
-    with open("server.log", "a") as log:
-        started = subprocess.Popen([os.environ["PROGRAM"]], env=settings, stdout=subprocess.PIPE, stderr=log)
-    assert started.stdout.readline(), "the server didn't start"
-    STYLES.update({style["name"]: style for style in Client().call("GET", "/styles")["styles"]})
-    return started
+class Server:
+    """Runs for as long as a `with` block, and then has to stop cleanly."""
+
+    def __enter__(self):
+        self.start()
+        return self
+
+    def __exit__(self, failure, *_):
+        try:
+            if not failure:
+                self.process.terminate()
+                assert self.process.wait(30) == 0
+        finally:
+            self.process.kill()
+
+    def start(self):
+        settings = {**os.environ, "SMTP": "log", "MAIL_FROM": "cellar@example.com"}
+        with open("server.log", "a") as log:
+            self.process = subprocess.Popen([os.environ["PROGRAM"]], env=settings, stdout=subprocess.PIPE, stderr=log)
+        assert self.process.stdout.readline(), "the server didn't start"
+        STYLES.update({style["name"]: style for style in Client().call("GET", "/styles")["styles"]})
+
+    def crash(self, *clients):
+        """Kills the server, starts it again and reconnects these clients. That renews every allowance."""
+        self.process.kill()
+        self.process.wait()
+        timed("starting again", self.start)
+        for client in clients:
+            client.reconnect()
 
 
 def sign_up(email):
@@ -111,7 +188,7 @@ def sign_up(email):
     earlier = len(codes())
     Client().call("POST", "/codes", {"email": email}, 202)
     code = wait_for(lambda: codes()[earlier:])[0]
-    form = {"email": email, "password": "a long password", "code": code}
+    form = {"email": email, "password": PASSWORD, "code": code}
     return Client(Client().call("POST", "/join", form, 201)["token"])
 
 
