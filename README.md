@@ -1,13 +1,55 @@
 # Cellar Drinking Window Forecaster
 
-An HTTP service that forecasts when each stored bottle will be ready to drink, from its vintage, its
-style and the temperature logs of the cellars that it has been in. It mails the owner when a bottle
-enters its window, and 30 days before it leaves, and again if the close then moves a long way.
+This HTTP service tells wine collectors when to drink each of their bottles. You record your bottles
+and upload your cellars' temperature logs. It forecasts each bottle's drinking window from its
+vintage, its style and how warm it has been kept, and mails you when that window opens and before it
+closes.
 
 ## Running it
 
-    stet build
-    SMTP=log MAIL_FROM=cellar@example.com tmp/main
+Paste this into a shell at the top of the project. It needs `stet`, `curl` and `jq`. It starts a
+server that prints its mail, signs up with the mailed code, adds a bottle and a log, and shows the
+forecast.
+
+```sh
+stet build
+DATA=$(mktemp -d) SMTP=log MAIL_FROM=cellar@example.com tmp/main > server.log 2>&1 &
+SERVER=$!
+until curl -sf -o /dev/null 127.0.0.1:8080/healthz; do sleep 1; done
+
+curl -s 127.0.0.1:8080/codes --json '{"email": "ann@example.com"}'
+until grep -q 'to sign up' server.log; do sleep 1; done
+CODE=$(sed -n 's/.*to sign up: \(.*\)"/\1/p' server.log)
+TOKEN=$(curl -s 127.0.0.1:8080/join \
+  --json '{"email": "ann@example.com", "password": "a long password", "code": "'$CODE'"}' |
+  jq -r .token)
+api() { curl -s -H "Authorization: Bearer $TOKEN" 127.0.0.1:8080"$@"; }
+
+CELLAR=$(api /cellars --json '{"name": "Basement"}' | jq -r .id)
+BOTTLE=$(api /cellars/$CELLAR/bottles \
+  --json '{"producer": "Tempier", "vintage": 2020, "style": "full_red", "bottled_on": "2022-06-01"}' |
+  jq -r .id)
+printf '2023-07-01T06:00:00Z 182\n2023-10-01T06:00:00Z 128\n' |
+  api /cellars/$CELLAR/logs -F 'log=@-;filename=sensor.log' | jq -c .
+until api /cellars/$CELLAR | jq -e .up_to_date > /dev/null; do sleep 1; done
+api /cellars/$CELLAR/bottles/$BOTTLE | jq .forecast
+```
+
+It ends by printing the upload's receipt and the forecast. The last three values depend on the day.
+
+```json
+{"received":2,"added":2}
+{
+  "opens_on": "2027-05-31",
+  "closes_on": "2046-01-29",
+  "as_of": "2027-01-07",
+  "age_days": 2197,
+  "effective_age_days": 2232
+}
+```
+
+The later examples go on in the same shell. When you're done, `kill $SERVER` stops the server. For
+real use, give it a mail relay and a lasting folder, with these environment variables:
 
 | Setting | |
 |-|-|
@@ -17,22 +59,13 @@ enters its window, and 30 days before it leaves, and again if the close then mov
 | `HOST`, `PORT`, `HOSTS` | Where it listens (127.0.0.1:8080), and the names that it answers to |
 | `DATA` | The folder for its data (data) |
 
-Sign up with the code that's mailed to you, which here is in the server's log. Set `CODE`, `TOKEN`
-and `CELLAR` from the step before each.
-
-    curl 127.0.0.1:8080/codes --json '{"email": "ann@example.com"}'
-    curl 127.0.0.1:8080/join --json '{"email": "ann@example.com", "password": "a long password", "code": "'$CODE'"}'
-    curl 127.0.0.1:8080/cellars -H "Authorization: Bearer $TOKEN" --json '{"name": "Basement"}'
-    curl 127.0.0.1:8080/cellars/$CELLAR/bottles -H "Authorization: Bearer $TOKEN" \
-      --json '{"producer": "Tempier", "vintage": 2020, "style": "full_red", "bottled_on": "2022-06-01"}'
-    printf '2023-07-01T06:00:00Z 182\n2023-10-01T06:00:00Z 128\n' |
-      curl 127.0.0.1:8080/cellars/$CELLAR/logs -H "Authorization: Bearer $TOKEN" -F 'log=@-;filename=sensor.log'
-    curl 127.0.0.1:8080/cellars/$CELLAR/bottles -H "Authorization: Bearer $TOKEN"
+## Routes
 
 | Route | |
 |-|-|
 | `POST /codes`, `/join`, `/login`, `/logout` | Accounts. `/login` takes `email` and `password` |
 | `DELETE /me` | Deletes the account and its data. It takes `password`, unless you've just logged in |
+| `GET /healthz` | Answers 200 while the server is up, and needs no token |
 | `GET /styles` | Each style's minimum age and span |
 | `GET`, `POST /cellars` | Your cellars |
 | `GET`, `DELETE /cellars/:cellar` | `up_to_date` is false while its forecasts are being recomputed. It can't be removed while any bottle has a stay in it |
@@ -48,9 +81,12 @@ A token ends at logout, after 30 days unused, or ten years (3,650 days) after it
 may have 20 at once, and a further login ends the one that was used longest ago. Sensors can share
 one.
 
+## Temperature logs
+
 Each line of a log is an RFC 3339 time, a space, and the temperature in tenths of a degree Celsius,
 from -400 to 850. Blank lines and lines that begin with `#` are skipped. A log needs a file
-name: if a part without one has a reading in it, the whole upload gets 400 and `bad_log`.
+name: if a part without one has a reading in it, the whole upload gets 400 and `bad_log`. Of two
+readings for the same second, the one that was sent later stands.
 
 **A file that's cut short is still accepted,** if its last line is still a reading. When `130` has
 become `13`, it can't be told from a whole file, and counts as 1.3 °C until the next reading. Send
@@ -58,7 +94,7 @@ the whole file again to correct it.
 
 A collector may keep 5,000,000 readings. To make room, thin a cellar's old ones:
 
-    curl 127.0.0.1:8080/cellars/$CELLAR/logs/thin -H "Authorization: Bearer $TOKEN" --json '{"before": "2026-01-01"}'
+    api /cellars/$CELLAR/logs/thin --json '{"before": "2026-01-01"}'
 
 In each UTC hour before that day that has over two readings, the last one stays. The others become
 one, at the time of the earliest, with their mean temperature to the nearest tenth, and a half goes
@@ -68,8 +104,7 @@ keep your sensors' files if you may want the detail back.
 
 To get rid of wrong readings, such as those from a sensor whose clock wasn't set, remove their days:
 
-    curl 127.0.0.1:8080/cellars/$CELLAR/logs/remove -H "Authorization: Bearer $TOKEN" \
-      --json '{"from": "1970-01-01", "before": "2023-01-01"}'
+    api /cellars/$CELLAR/logs/remove --json '{"from": "1970-01-01", "before": "2023-01-01"}'
 
 That takes the cellar's readings from midnight UTC on `from` up to, but not including, midnight on
 `before`, and frees them and their days from your quotas. The answer is 202, with how many were
@@ -77,36 +112,13 @@ That takes the cellar's readings from midnight UTC on `from` up to, but not incl
 yours, and 429 if you should try again later. **A removal can't be undone,** except by sending those
 readings again.
 
-## Stays and moves
-
-Each bottle shows its `stays`, oldest first, as in `{"cellar": ID, "from": "2025-01-01"}`. A stay
-runs from midnight UTC until the next begins, and the last is where the bottle is now. The first
-begins on `arrived_on`, or on the bottling date if you leave that out.
-
-    curl 127.0.0.1:8080/cellars/$CELLAR/moves -H "Authorization: Bearer $TOKEN" \
-      --json '{"to": "'$OTHER_CELLAR'", "on": "2025-01-01", "bottles": ["'$BOTTLE'"]}'
-
-The answer is 202, with how many were `moved`. Each keeps its id, its own dates and its last
-mail, and shows its old forecast until its new cellar is up to date. To correct or undo a move, move
-the bottle again with the same `on`, which replaces its last stay. All of the bottles move, or none
-does:
-
-| Status | If |
-|-|-|
-| 400 | A field is missing, `on` isn't a date up to tomorrow in UTC, `to` is the same cellar, or the list doesn't have 1 to 1,000 different ids |
-| 404 | Either cellar isn't yours, or a bottle isn't in the first |
-| 409 | `on` is before a bottle's last stay began, or it would have over 20 stays. The message has its id |
-
-An upload, a thinning or a removal reaches every bottle that has a stay in its cellar, wherever it
-is now.
-
 ## The forecast
 
 A day at 13.0 °C is one effective day. The pace doubles for every 10 °C warmer and halves for every
 10 °C colder, changing evenly in between. A reading holds until the next one, and the last holds
 from then on. A wine's age counts from the end of its vintage year, or from bottling if that's
-earlier. The time before its first stay counts at 13.0 °C. A stay counts at its cellar's last
-reading, even one from before the bottle came, or at 13.0 °C until there is one.
+earlier. The time before it came to you counts at 13.0 °C. Its stay in each cellar counts at that
+cellar's last reading, even one from before the bottle came, or at 13.0 °C until there is one.
 
 `opens_on` is the first day when the effective age has reached the style's minimum, and the wine has
 also spent that long in the bottle. `closes_on` is the first later day when it has reached the
@@ -129,7 +141,7 @@ minimum plus the span. Days are in UTC, and a year here is 365 of them.
 If you know better than the forecast, set either end of a bottle's window, or both. Each bottle
 shows its `drink_from` and `drink_by`, which are null until you do.
 
-    curl -X PUT 127.0.0.1:8080/cellars/$CELLAR/bottles/$BOTTLE/dates -H "Authorization: Bearer $TOKEN" \
+    api /cellars/$CELLAR/bottles/$BOTTLE/dates -X PUT \
       --json '{"drink_from": "2029-01-01", "drink_by": "2035-06-01"}'
 
 The answer is 202, with the bottle. It replaces both dates, so one that's null or left out is
@@ -144,6 +156,51 @@ exceptions:
   `drink_from`, it opens on that day. If `drink_by` isn't after that day, it closes a day later.
 - A window closes after it opens. If you set one end and the forecast for the other would leave no
   window, that end gives way, and leaves a window of one day.
+
+## Stays and moves
+
+Each bottle shows its `stays`, oldest first, as in `{"cellar": ID, "from": "2025-01-01"}`. A stay
+runs from midnight UTC until the next begins, and the last is where the bottle is now. The first
+begins on `arrived_on`, or on the bottling date if you leave that out.
+
+    OTHER_CELLAR=$(api /cellars --json '{"name": "Cave"}' | jq -r .id)
+    api /cellars/$CELLAR/moves \
+      --json '{"to": "'$OTHER_CELLAR'", "on": "2025-01-01", "bottles": ["'$BOTTLE'"]}'
+
+The answer is 202, with how many were `moved`. Each keeps its id, its own dates and its last
+mail, and shows its old forecast until its new cellar is up to date. To correct or undo a move, move
+the bottle again with the same `on`, which replaces its last stay. All of the bottles move, or none
+does:
+
+| Status | If |
+|-|-|
+| 400 | A field is missing, `on` isn't a date up to tomorrow in UTC, `to` is the same cellar, or the list doesn't have 1 to 1,000 different ids |
+| 404 | Either cellar isn't yours, or a bottle isn't in the first |
+| 409 | `on` is before a bottle's last stay began, or it would have over 20 stays. The message has its id |
+
+An upload, a thinning or a removal reaches every bottle that has a stay in its cellar, wherever it
+is now.
+
+## When mail comes
+
+A mail is a digest of all your bottles that have news. It gives each one's window and the cellar
+where it is now, under one of three headings:
+
+| Heading | When you get it |
+|-|-|
+| "ready to drink" | The window has opened, and has over 30 days left |
+| "to drink soon" | The window is open, and has 30 days or fewer left. This is the warning |
+| "past the window" | The window has closed, and you got no warning, or one that was wrong |
+
+The mail goes from midnight UTC on the day that there's news. If a new bottle, a move, a log or your
+own dates make news, it goes five minutes later.
+
+Forecasts shift a little with every log, and that doesn't repeat a mail. You hear of a bottle again
+if its last mail has become wrong: its opening has been put off, it has much longer left than you
+were told, or it closes over a week sooner than its warning said. NOTES.md has the exact rule.
+
+If the relay refuses a mail, it's tried again by the next day. A crash just as a mail is sent can
+send it twice.
 
 ## Limits
 
@@ -162,138 +219,55 @@ it's given. Reading and checking a request, and choosing the status of a refusal
 
 ### Proved
 
-Of the forecast, for any wine, stays and logs, before any dates of your own are applied:
+- **Every window** opens no sooner than the bottling date plus the style's minimum age, and closes
+  after it opens. Warmer storage never makes it open or close later. Those hold whatever dates you
+  set.
+- **The forecast** opens and closes on the days that "The forecast" describes. A gap counts at the
+  last reading, and at a steady 13.0 °C, effective age equals calendar age.
+- **Your own dates** give the window that "Your own dates" describes, and saving them changes
+  nothing else about any bottle. Saving a log, a move, a forecast or a mail leaves them alone.
+- **A move** that succeeds takes just the listed bottles, and changes only their stays. It doesn't
+  change their effective age up to its day, or their windows if both cellars have the same log.
+- **A saved log** is always in order. Merging an upload gives each second the last reading that was
+  sent for it. Thinning and removal do what "Temperature logs" describes, only their own routes run
+  them, and thinning again changes nothing. All three pass a rate limit first, and leave every other
+  cellar's log alone.
+- **A cellar goes out of date** when a bottle comes to it, or a log changes where one of its bottles
+  is on record as having stayed. A recomputation makes it up to date only if no such change has come
+  since it began, and each bottle then has the window that its stays and logs give. That last part
+  is proved of a copy of the job's loop, which calls the real steps.
+- **Mail is due** first on the day that a window opens, and never sooner. With the clock right, a
+  warning is due in its last 30 days, unless you've had one from 60 days before the close or later.
+  Mail is due again only for a reason that NOTES.md gives, and never because the close alone moves
+  within a week of its warning's date. Until that date, a close that's over a week sooner is
+  announced, if the window has opened and the date was saved.
+- **No request or job changes another collector's data,** provided that sign-in is right and each
+  job names the right collector.
 
-- No window opens before the bottling date plus the style's minimum age, and every window closes
-  after it opens.
-- `opens_on` and `closes_on` are the days that "The forecast" describes, when aging is added up
-  second by second, in the cellar where the bottle was then.
-- A gap counts at the last reading. If every reading is at the reference, effective age equals
-  calendar age.
-- A warmer temperature always has a faster pace. If a bottle is kept at least as warm at every
-  moment, by warmer logs or by other stays, its window opens no later and closes no later.
-- That a bottle shows the right `age_days` and `effective_age_days` for its `as_of` day is only
-  tested. The proofs under `up_to_date` cover just its window.
+### Checked on every call
 
-Of your own dates, whatever they are:
-
-- The window still opens no sooner than the minimum age, and closes after it opens. Warmer storage
-  still never makes it open or close later.
-- The window that's shown has each date that you've set, and the forecast's for an end that you
-  haven't, with just the two exceptions under "Your own dates".
-- Saving them changes nothing else about the bottle, and no other bottle. Its ages don't depend on
-  them, and once they're cleared its window is the forecast's again.
-- The steps that save an upload, thinning, removal, move, forecast or mail leave them as they are.
-- That nothing else changes them, that they outlast a crash, and that mail goes by them, are only
-  tested.
-
-Of a move:
-
-- Up to the start of `on`, a bottle's effective age is what it was without the move. If the two
-  cellars have the same log, its window stays as it was.
-- If the move succeeds, each bottle that's listed has left the one cellar, and is in the other from
-  `on`, with its id, wine, forecast, own dates and last mail. No other bottle changes.
-- That a refused move saves nothing is only tested.
-
-Of the saved log:
-
-- When readings are merged into a log, each second gets the last reading that was sent for it, or
-  keeps the one that it had, and no other cellar's log changes. Reading the uploaded files, and
-  counting how many readings were new, are only tested.
-- A saved log is always in order of time, and a recomputation reads all of it.
-- An upload, thinning or removal passes a rate limit before it changes a log. That the right
-  collector is charged, and the right amount, is only tested.
-
-Of thinning a saved log:
-
-- Each hour before the date ends up as "Running it" describes, and so keeps its last reading. The
-  log from that date on stays as it was, and so does every other cellar's.
-- Thinning it again removes nothing and changes no log.
-- Only the thinning route's handler thins. That it runs only when you ask, for the cellar and the
-  date that you gave, and that `removed` is right, are only tested.
-
-Of removing readings:
-
-- No reading is left from the one midnight up to the other, and those days are freed. The rest of
-  that log stays as it was, and so does every other cellar's. Windows then follow the log that's
-  left, as under `up_to_date`.
-- Only the removal route's handler calls that step. That it does so for the cellar and the dates
-  that you gave, and that `removed` and the cellar's count are right, are only tested.
-
-Of `up_to_date`:
-
-- A cellar goes out of date when a bottle is added or moved to it, or its log changes while it has a
-  bottle. So does each cellar that's on record as holding a bottle with a stay in that log's cellar.
-  Keeping that record is only tested.
-- A recomputation makes a cellar up to date only if no such change has come since it began.
-  Otherwise another one follows.
-- A recomputation that no such change disturbs leaves each bottle with the window that its stays and
-  the saved logs give. This is proved of a copy of its loop, which calls the real steps.
-- It's only tested that the real loop matches that copy, that it notes when it began before it reads
-  anything, and that nothing else writes a forecast or calls a cellar up to date.
-
-Of when mail is due, however a window has moved since the last mail:
-
-- None is due before a window opens, and the first is due on the day that it does.
-- A last mail that's dated after tomorrow doesn't count in any of the rules below.
-- While a bottle is in its window with over 30 days left, "ready" is due unless you've had one from
-  30 days before the opening or later, or a warning since it opened that's under 30 days old.
-- In its last 30 days, a warning is due unless you've had one from 60 days before the close or
-  later. On the very last, a "past the window" that's dated tomorrow also stands.
-- Before the date that the last warning gave, a close that's over 7 days sooner makes another due,
-  or "past the window" if it has closed. That's once the window has opened, and not for a warning
-  from a build that didn't save its date.
-- If only the close moves, and stays within 7 days of the warning's date, no mail is due.
-- Once a window is over, a mail is due unless the last one was a warning or said "past the window".
-- A mail is due again only as NOTES.md says. Two "ready" mails in a row are over 30 days apart, and
-  so are two warnings, unless the opening has moved or the second is such a correction. "Past the
-  window" is never due twice in a row.
-- Finding the bottles that are due, and sending and recording their mail, are only tested. So is
-  recovering from a wrong clock. A crash just as a mail is sent can send it twice, and so can a
-  clock that's days behind for a while.
-
-Of privacy:
-
-- No request or background job changes another collector's data, and every bottle and log is in one
-  of its owner's cellars. That a cellar, a bottle or a log is read only for its owner is checked on
-  every read.
-- This trusts sign-in, and that each background job names the right collector. It's only tested that
-  nobody can learn of another's cellars from a count or a refusal.
-
-### Checked as it runs
-
-Before a change is saved, it's checked again that logs are in order, that data stays with its owner
-and in a cellar, and that cellars go out of date. It's also refused if it breaks one of these rules,
-which aren't proved of every route:
-
-- A saved forecast's window opens after the bottle's minimum age, and closes later.
-- A saved forecast changes only while its cellar is out of date.
-- A bottle has up to 20 stays, in order from its bottling, each in one of its owner's cellars, and
-  the last where it is. No two of a collector's bottles have the same id.
-- A cellar is removed only if no bottle is on record as having a stay in it.
-- A collector has at least as many recomputations waiting as cellars that are out of date, and no
-  bottle, move or log leaves them with over 200.
-- The service will look for a bottle's next mail by the day that it's due, or within a day.
-- The quotas on cellars, bottles and logged days hold. The upload route checks that on readings.
+A cellar, a bottle or a log is read only for its owner. A change is refused unless it keeps the
+quotas and the other rules in src/state_rules.stet. Those that aren't proved include that a bottle's
+stays are in order, that a cellar isn't removed while a bottle has a stay in it, and that
+recomputations and mail are planned when they're needed.
 
 ### Only tested
 
-- The numbers in the pace and the styles, the day that age counts from, and a bottle's JSON.
-- That an upload that's accepted has had none of its logs left out. src/forms.tests tries every
-  small form.
-- That a thinning, removal, move or pair of dates is saved whole or not at all, whatever fails.
-- That valid requests are accepted, and that a recomputation always ends. src/model.tests compares
-  the server with a plain model, with writes and crashes during recomputations, and src/races.tests
-  tries about 1,000 orders of tasks.
-- That collectors take turns, even if a restaurant has many busy cellars, or uploads and moves
-  bottles without pause, and that the allowance stops one from having a long log rewritten over and
-  over.
-- That mail that's due is sent, to its owner alone, even if bottles change or move while it's on
-  its way. The relay is a fake. src/mail_model.tests compares it with a plain model, while the
-  window and the clock move both ways.
-- That mail goes by itself once a wrong clock is put right, with or without a restart.
-- When a token ends.
-- Size: test/largest.py runs the built server with 50,000 bottles and 5,000,000 readings, sets
-  some of their dates, thins one full log and removes another. slow/restaurant.py has those bottles
-  go through 20 of 100 cellars each, and times a hobbyist meanwhile. It takes a few minutes, so run
-  it by hand.
+- Requests are read and refused correctly, and the proved steps get the cellar and the dates that
+  you gave. No log in an accepted upload is left out.
+- The numbers in the pace and the styles are right, and so are the ages and counts in the answers
+  and what's charged against the rate limit.
+- A change is saved whole or not at all, and outlasts a crash. Nothing else alters your own dates.
+- The record of which cellars a log reaches is kept right. The real recomputation notes when it
+  began, matches its proved copy and always ends, and nothing else writes a forecast.
+  src/model.tests compares the server with a plain model, and src/races.tests tries many orders of
+  tasks.
+- A restaurant doesn't hold up a hobbyist.
+- Mail that's due is found, sent to its owner alone and recorded, even after a wrong clock.
+  src/mail_model.tests compares it with a plain model. The relay is a fake.
+- Tokens end when they should, and nobody can learn of your cellars from a count or a refusal.
+- The server works at its limits. test/largest.py runs it with 50,000 bottles and 5,000,000
+  readings, and slow/restaurant.py moves each of those bottles through 20 of 100 cellars.
+
+To check all this, run `stet prove --thorough` and `stet test --thorough --scripts`. They leave out
+slow/restaurant.py, which takes a few minutes, and whose top says how to run it.
