@@ -1,4 +1,5 @@
-// Runs the server's mail beside a plain model of NOTES.md, which shares none of its code.
+// Runs the server's mail beside a plain model of README.md and NOTES.md, which shares none of its
+// code.
 import time { Date }
 import server/scenarios { checkpoint }
 import ./helpers {
