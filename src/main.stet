@@ -1,6 +1,13 @@
-// Forecasts when each bottle in a cellar will be ready to drink. aging.stet, storage.stet,
-// window.stet, own_dates.stet and notice.stet have the rules, state.stet has the data, and
-// access.stet says who may see it. forecasts.stet and reminders.stet work in the background.
+// Forecasts when each bottle in a cellar will be ready to drink.
+//
+// Where things are:
+// - The rules, on plain values: aging, storage, window, own_dates, thinning, log_format and notice.
+// - The data: state has the rows, state_rules and quotas say what may be saved, and access says who
+//   may see it.
+// - The routes: accounts, cellars, bottles, moves and logs. The last reads an upload with forms,
+//   charges it by allowance and saves it with log_edits.
+// - In the background: forecasts recomputes windows. mail_plan says when to look for mail,
+//   reminders sends it, digest words it, and wrong_clock repairs it.
 //
 // What must never happen (see NOTES.md), and what stops it:
 // - A window opens too soon, closes before it opens, or is put off by warmth. window.stet's claims
